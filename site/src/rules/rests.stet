@@ -1,0 +1,154 @@
+// Applies the rest rules to a team's stops. Nothing here is saved, so a corrected time corrects
+// every ruling that follows from it.
+import ./race { Bib, Rest, Rules, Taken }
+import ./stop { Stop }
+import ./team { Team }
+
+// What the rules say about one stop.
+pub data Ruling {
+  // The rest that the team has to finish before it may leave.
+  rest: Rest?,
+  // The minutes of starting adjustment that are added to that rest.
+  adjustment: Int,
+  may_leave_at: Int,
+  // This is 0 unless the team has left, and left too soon.
+  minutes_early: Int,
+  // The rest that the team earned by the time that it left.
+  earned: Rest?,
+}
+
+// The required rest, unless the team has it behind it already.
+pub fn required_rest(rules: Rules, taken: Taken) -> Rest? {
+  claim result
+    == if rules.required_here is some(rest) and not taken.has(rest) { some(rest) } else { none }
+
+  rest = try rules.required_here
+  if taken.has(rest) { none } else { rest }
+}
+
+// One stop counts as one rest at most, and a required one comes before the musher's choice.
+fn rest_due(rules: Rules, taken: Taken, stop: Stop) -> Rest? {
+  if stop.has_scratched { return none }
+  if required_rest(rules, taken) is some(required) { return required }
+  declared = try stop.declared
+  if taken.has(declared) { none } else { declared }
+}
+
+// Rules on a stop that a team makes with the rests in `taken` behind it.
+pub fn rule_on(rules: Rules, bib: Bib, taken: Taken, stop: Stop) -> Ruling {
+  rest = rest_due(rules, taken, stop)
+  adjustment = if rest == :long { rules.adjustment(bib) } else { 0 }
+  hours: Int = if rest is some(due) { rules.hours(due) } else { 0 }
+  may_leave_at = stop.arrived_at + hours * 60 + adjustment
+  minutes_early = if stop.departure is some(out) { max(may_leave_at - out.at, 0) } else { 0 }
+  earned = if stop.is_open() or minutes_early > 0 { none } else { rest }
+  Ruling { rest, adjustment, may_leave_at, minutes_early, earned }
+}
+
+// Gives a ruling for each of a team's stops. The claims are the page's promises about rests.
+pub fn rulings(rules: Rules, team: Team) -> List<Ruling> {
+  claim result.size == team.stops.size
+
+  // A stop is held for the rest that's required here, or else the one that was declared, unless
+  // the team has scratched or has that rest behind it.
+  claim every i, ruling in result {
+    is_rest_due(rules, team, result[..i], team.stops[i], ruling.rest)
+  }
+
+  // The wait runs from this stop's own arrival, however long the team's other stops were.
+  claim every i, ruling in result {
+    ruling.may_leave_at == team.stops[i].arrived_at + full_wait(rules, team.bib, ruling.rest)
+  }
+
+  // A rest is earned by one unbroken stay of the full length, and in no other way.
+  claim every i, ruling in result {
+    ruling.earned
+      == if has_stayed(team.stops[i], full_wait(rules, team.bib, ruling.rest)) {
+        ruling.rest
+      } else {
+        none
+      }
+  }
+
+  // Every early departure is flagged, to the minute, and no other is.
+  claim every i, ruling in result {
+    ruling.minutes_early == match team.stops[i].departure {
+      some(out) if out.at < ruling.may_leave_at => ruling.may_leave_at - out.at
+      else => 0
+    }
+  }
+
+  // The adjustment is served exactly once, with the long rest, and not here if that was earlier.
+  claim result.sum(adjustment_served)
+    == if has_earned(result, :long) { rules.adjustment(team.bib) } else { 0 }
+
+  // No musher is held again for a rest that they've finished.
+  claim every i, ruling in result {
+    if ruling.rest is some(rest) { not is_behind(team, result[..i], rest) }
+  }
+
+  var taken = team.taken_earlier, found = List<Ruling>()
+  for stop in team.stops {
+    invariant taken.long == is_behind(team, found, :long)
+    invariant taken.short == is_behind(team, found, :short)
+    invariant found.sum(adjustment_served)
+      == if has_earned(found, :long) { rules.adjustment(team.bib) } else { 0 }
+    invariant every i, ruling in found {
+      is_rest_due(rules, team, found[..i], team.stops[i], ruling.rest)
+    }
+
+    ruling = rule_on(rules, team.bib, taken, stop)
+    if ruling.earned is some(rest) { taken.add(rest) }
+    found.push(ruling)
+  }
+
+  found
+}
+
+// The rests that a team has behind it as its stop with this index begins.
+pub fn taken_before(rules: Rules, team: Team, index: Size) -> Taken {
+  var taken = team.taken_earlier
+  for i, ruling in rulings(rules, team) {
+    if i < index and ruling.earned is some(rest) { taken.add(rest) }
+  }
+
+  taken
+}
+
+// The rest of this file says what the claims mean, without the code that they check.
+
+spec fn full_wait(rules: Rules, bib: Bib, rest: Rest?) -> Int {
+  match rest {
+    some(:long) => rules.long_hours * 60 + max(rules.last_bib - bib, 0) * rules.start_gap
+    some(:short) => rules.short_hours * 60
+    none => 0
+  }
+}
+
+spec fn has_stayed(stop: Stop, minutes: Int) -> Bool {
+  stop.departure is some(out) and out.at - stop.arrived_at >= minutes
+}
+
+spec fn has_earned(rulings: [Ruling], rest: Rest) -> Bool {
+  rulings.any(ruling => ruling.earned == rest)
+}
+
+spec fn is_behind(team: Team, earlier: [Ruling], rest: Rest) -> Bool {
+  team.taken_earlier.has(rest) or has_earned(earlier, rest)
+}
+
+spec fn is_rest_due(rules: Rules, team: Team, earlier: [Ruling], stop: Stop, rest: Rest?) -> Bool {
+  if stop.has_scratched {
+    rest is none
+  } else if rules.required_here is some(required) and not is_behind(team, earlier, required) {
+    rest == required
+  } else if stop.declared is some(declared) and not is_behind(team, earlier, declared) {
+    rest == declared
+  } else {
+    rest is none
+  }
+}
+
+spec fn adjustment_served(ruling: Ruling) -> Int {
+  if ruling.earned is none { 0 } else { ruling.adjustment }
+}

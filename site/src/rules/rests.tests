@@ -1,0 +1,66 @@
+import ./race { Minute }
+import ./stop { Departure }
+
+const day = 24 * 60
+
+// Bib 1 starts 20 minutes ahead of bib 11.
+const rules = Rules { last_bib: 11 }
+
+fn Team.stay(edit self, from: Minute, minutes: Int, declared: Rest?) {
+  var stop = Stop(from, 14, declared: declared)
+  stop.leave(Departure { at: from + minutes, dogs: 14 })
+  @arrive(stop)
+}
+
+test "the long rest carries the adjustment, and the short one doesn't" {
+  var team = Team(1, "Ada")
+  team.stay(0, 8 * 60, :short)
+  team.stay(1000, day + 20, :long)
+  expect rulings(rules, team).map(it => (it.may_leave_at, it.earned))
+    == [(480, :short), (2460, :long)]
+}
+
+test "two half rests don't make a whole one" {
+  var team = Team(1, "Ada")
+  team.stay(0, 13 * 60, :long)
+  team.stay(13 * 60, 13 * 60, :long)
+  expect rulings(rules, team).map(it => it.minutes_early) == [680, 680]
+  expect taken_before(rules, team, 2) == Taken {}
+}
+
+test "a team that skips only its adjustment is early, and still owes all of it" {
+  var team = Team(1, "Ada")
+  team.stay(0, day + 19, :long)
+  team.arrive(Stop(2000, 14, declared: :long))
+  expect rulings(rules, team).map(it => (it.minutes_early, it.may_leave_at))
+    == [(1, 1460), (0, 3460)]
+}
+
+test "a team that has served its adjustment isn't held for it again" {
+  var team = Team(1, "Ada")
+  team.stay(0, day + 20, :long)
+  team.arrive(Stop(2000, 14, declared: :long))
+  expect rulings(rules, team).map(it => it.adjustment) == [20, 0]
+  expect taken_before(rules, team, 0) == Taken {}
+  expect taken_before(rules, team, 1) == Taken { long: true }
+
+  team.taken_earlier = Taken { long: true }
+  expect rulings(rules, team).map(it => it.may_leave_at) == [0, 2000]
+}
+
+test "a required rest holds a team whatever it declares, unless it scratches" {
+  required = Rules { ..rules, required_here: :short }
+  for declared in [none, some(Rest.long)] {
+    expect rule_on(required, 1, Taken {}, Stop(0, 14, declared: declared)).may_leave_at == 480
+  }
+
+  var scratched = Stop(0, 14)
+  scratched.has_scratched = true
+  expect rule_on(required, 1, Taken {}, scratched).rest is none
+}
+
+test "a long stay that wasn't declared earns nothing" {
+  var team = Team(1, "Ada")
+  team.stay(0, 2 * day, none)
+  expect taken_before(rules, team, 1) == Taken {}
+}
