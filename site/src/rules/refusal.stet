@@ -7,3 +7,6 @@ pub type Refusal =
   | miscount(expected: Int, counted: Int)
   | no_dogs_left
   | no_such_entry
+  | bib_taken(bib: Int)
+  | past_last_bib(bib: Int, last_bib: Int)
+  | has_stops

@@ -1,0 +1,67 @@
+// The whole log: where it's kept, the rules that it's kept by, and the teams.
+import json { Json }
+import ./race { Bib, Rules }
+import ./refusal { Refusal }
+import ./team { Team }
+
+pub const max_miles = 300
+pub const max_speed = 25
+
+pub type Miles = Int where 1 <= it <= max_miles
+pub type MilesAnHour = Int where 1 <= it <= max_speed
+
+// The village, and the leg of the trail that leads to it.
+pub data Place { name: Text, previous: Text, miles: Miles, usual_speed: MilesAnHour = 8 }
+
+pub type Checkpoint {
+  pub place: Place,
+  pub readonly rules: Rules,
+  pub readonly teams: Map<Bib, Team> = Map(),
+}
+  // No bib is used twice, and no team starts after the one that adjustments are counted from.
+  claim every bib, team in @teams { team.bib == bib and bib <= @rules.last_bib }
+
+pub Checkpoint is Json
+
+pub fn Checkpoint.new(place: Place, rules: Rules) -> Checkpoint { Checkpoint { place, rules } }
+
+pub fn Checkpoint.teams_by_bib(self) -> List<Team> {
+  claim is_permutation(result, @teams.values())
+
+  @teams.values().sorted_by(team => team.bib)
+}
+
+pub fn Checkpoint.set_rules(edit self, rules: Rules) {
+  if @teams.any((bib, _) => bib > rules.last_bib) {
+    highest = @teams.keys().max() else panic("a team was just found")
+    fail Refusal.past_last_bib(highest, rules.last_bib)
+  }
+
+  @rules = rules
+}
+
+pub fn Checkpoint.add_team(edit self, bib: Bib, musher: Str) {
+  if @teams.has(bib) { fail Refusal.bib_taken(bib) }
+  if bib > @rules.last_bib { fail Refusal.past_last_bib(bib, @rules.last_bib) }
+  @teams[bib] = Team(bib, musher)
+}
+
+// A team that has been here stays in the log, or its dogs and its flags would go with it.
+pub fn Checkpoint.remove_team(edit self, bib: Bib) {
+  claim every other, team in old @teams { team.stops.is_empty() or @teams.get(other) == team }
+
+  team = @teams.get(bib) else fail Refusal.no_such_entry
+  if not team.stops.is_empty() { fail Refusal.has_stops }
+  _ = @teams.swap_remove(bib)
+}
+
+// Changes one team. If the change is refused partway through, none of it is kept.
+pub fn Checkpoint.change_team(edit self, bib: Bib, change: fn(edit Team) fails Refusal) {
+  claim if fails { identical(self, old self) }
+  claim every other, team in old @teams { other == bib or @teams.get(other) == team }
+
+  var team = copy @teams.get(bib) else fail Refusal.no_such_entry
+  change(edit team)
+  if team.bib != bib { panic("a change gave a team another bib") }
+  @teams[bib] = team
+}
