@@ -1,0 +1,76 @@
+// Estimates when teams will come in, from the departures that the previous checkpoint radios.
+import ./checkpoint { Checkpoint }
+import ./race { Bib }
+import ./team { Radioed, Team }
+
+// The trail changes through a night, so only this many of the latest runs set the pace.
+const runs_considered = 5
+
+// A team this many minutes past its estimate is worth a call on the radio.
+pub const overdue_after = 60
+
+// How long the leg takes. `runs` is how many real runs that rests on, or 0 for the usual speed.
+pub data Pace { minutes: Int, runs: Size }
+
+pub data Incoming { bib: Bib, musher: Text, radioed: Radioed, due_at: Int }
+
+data Run { arrived_at: Int, minutes: Int }
+
+// Only a team's first arrival ends a run from the previous checkpoint.
+fn run_of(team: Team) -> Run? {
+  radioed = try team.radioed
+  arrived_at = (try team.stops.first()).arrived_at
+  if arrived_at > radioed.left_at {
+    Run { arrived_at, minutes: arrived_at - radioed.left_at }
+  } else {
+    none
+  }
+}
+
+// A musher who camps on the trail would drag a mean a long way, and doesn't move a median. Of two
+// middle values this takes the quicker, as it's better to be outside too soon than too late.
+fn median(minutes: [Int]) -> Int? {
+  claim (result is none) == minutes.is_empty()
+  claim if result is some(middle) { minutes.has(middle) }
+
+  if minutes.is_empty() { return none }
+  minutes.sorted()[(minutes.size - 1) / 2]
+}
+
+pub fn pace(checkpoint: Checkpoint) -> Pace {
+  var runs = checkpoint.teams_by_bib().filter_map(run_of)
+  runs.sort_by(run => -run.arrived_at)
+  runs.truncate(runs_considered)
+  place = checkpoint.place
+  usual = (place.miles * 60).ceil_div(place.usual_speed)
+  Pace { minutes: median(runs.map(run => run.minutes)) else usual, runs: runs.size }
+}
+
+// The teams that have left the previous checkpoint and haven't reached this one, soonest first.
+pub fn incoming(checkpoint: Checkpoint) -> List<Incoming> {
+  claim every i in 1..result.size { result[i - 1].due_at <= result[i].due_at }
+
+  run_time = pace(checkpoint).minutes
+  var found = List<Incoming>()
+  for team in checkpoint.teams_by_bib() {
+    if team.stops.is_empty() and team.radioed is some(radioed) {
+      found.push(Incoming {
+        bib: team.bib,
+        musher: team.musher,
+        radioed,
+        due_at: radioed.left_at + run_time,
+      })
+    }
+  }
+
+  found.sorted_by(it => it.due_at)
+}
+
+pub fn Incoming.is_overdue(self, now: Int) -> Bool { now - @due_at >= overdue_after }
+
+// How far along the leg the team should be, from 0 to 100.
+pub fn Incoming.percent_done(self, now: Int) -> Int {
+  if now >= @due_at { return 100 }
+  if now <= @radioed.left_at { return 0 }
+  (now - @radioed.left_at) * 100 / (@due_at - @radioed.left_at)
+}

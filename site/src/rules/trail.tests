@@ -1,0 +1,47 @@
+import ./checkpoint { Place }
+import ./race { Minute, Rules }
+import ./stop { Stop }
+
+// Teams leave the previous checkpoint at the first time, and arrive at the second if there is one.
+fn after(runs: [(Minute, Minute?)]) -> Checkpoint {
+  place = Place { name: "Takotna", previous: "McGrath", miles: 18, usual_speed: 8 }
+  var checkpoint = Checkpoint(place, Rules { last_bib: 99 })
+  for i, (left_at, arrived_at) in runs {
+    checkpoint.add_team(i + 1, "Musher")
+    checkpoint.change_team(i + 1, team => {
+      team.radioed = Radioed { left_at }
+      if arrived_at is some(at) { team.arrive(Stop(at, 14)) }
+    })
+  }
+
+  checkpoint
+}
+
+test "before anyone is in, the estimate uses the usual speed" {
+  checkpoint = after([(50, none), (10, none)])
+  expect pace(checkpoint) == Pace { minutes: 135, runs: 0 }
+  expect incoming(checkpoint).map(it => (it.bib, it.due_at)) == [(2, 145), (1, 185)]
+}
+
+test "a team that camped on the way doesn't throw off the estimate" {
+  checkpoint = after([(0, 150), (0, 600), (0, 160), (700, none)])
+  expect incoming(checkpoint).map(it => (it.bib, it.due_at)) == [(4, 860)]
+  expect pace(after([(0, 150), (0, 600)])).minutes == 150
+}
+
+test "only the five latest runs count" {
+  runs: List<(Minute, Minute?)> = [
+    (1000, 1200), (0, 100), (1, 101), (2, 102), (3, 103), (1001, 1211), (1002, 1222),
+  ]
+  expect pace(after(runs)) == Pace { minutes: 200, runs: 5 }
+}
+
+test "a radioed time that's no earlier than the arrival is a mistake, and not a run" {
+  expect pace(after([(200, 150), (150, 150)])) == Pace { minutes: 135, runs: 0 }
+}
+
+test "a team moves along the leg, waits at its end, and is overdue after an hour" {
+  team = incoming(after([(100, none)]))[0]
+  expect [90, 100, 127, 235, 999].map(now => team.percent_done(now)) == [0, 0, 20, 100, 100]
+  expect not team.is_overdue(294) and team.is_overdue(295)
+}
