@@ -1,0 +1,91 @@
+// Turns the log's minutes into what the clock on the wall says, and back. Times are in the device's
+// zone, or in UTC if it has none, and on the 24-hour clock that's used over the radio.
+import locale
+import time { Date, TimeOfDay }
+import ./rules/race { Minute }
+
+pub fn minute_of(moment: Moment) -> Minute { moment.seconds() / 60 }
+
+// A moment whose time in UTC is what the local clock showed at this minute.
+fn as_local(minute: Int) -> Moment {
+  moment = Moment.from_seconds(minute * 60)
+  moment + (locale.utc_offset(moment) else 0s)
+}
+
+pub fn day(minute: Int) -> Date { time.date(as_local(minute)) }
+
+pub fn time_of_day(minute: Int) -> TimeOfDay { time.time_of_day(as_local(minute)) }
+
+// As in "02:14".
+pub fn clock(minute: Int) -> Text {
+  shown = time_of_day(minute)
+  "{shown.hour.zero_pad(2)}:{shown.minute.zero_pad(2)}"
+}
+
+const weekdays: [Str; 7] = ["Mon", "Tue", "Wed", "Thu", "Fri", "Sat", "Sun"]
+
+pub fn weekday(date: Date) -> Str { weekdays[date.weekday() - 1] }
+
+pub fn month_and_day(date: Date) -> Text { "{time.month_names[date.month - 1][..3]} {date.day}" }
+
+// Names the day unless it's today: by its weekday if that's near enough to be clear, or its date.
+pub fn day_unless_today(minute: Int, now: Int) -> Text? {
+  date = day(minute)
+  match time.days_between(day(now), date).abs() {
+    0 => none
+    1..=3 => weekday(date)
+    else => month_and_day(date)
+  }
+}
+
+// As in "02:14" or "Sun 23:50".
+pub fn when(minute: Int, now: Int) -> Text {
+  if day_unless_today(minute, now) is some(name) { "{name} {clock(minute)}" } else { clock(minute) }
+}
+
+// As in "45 min", "8 h" or "24 h 6 min".
+pub fn span(minutes: Int) -> Text {
+  match (minutes / 60, minutes % 60) {
+    (0, rest) => "{rest} min"
+    (hours, 0) => "{hours} h"
+    (hours, rest) => "{hours} h {rest} min"
+  }
+}
+
+// As in "in 45 min", "now" or "8 h ago".
+pub fn from_now(minute: Int, now: Int) -> Text {
+  if minute == now { return "now" }
+  if minute > now { "in {span(minute - now)}" } else { "{span(now - minute)} ago" }
+}
+
+// Reads "02:14" or "2:14", and also "0214" or "214", since a phone's number pad has no colon.
+pub fn read_clock(typed: Str) -> TimeOfDay? {
+  text = typed.trim()
+  (hour, minute) = match text.cut(':') {
+    (before, some(after)) => (before, after)
+    else => {
+      if text.size < 3 or not text.bytes.all(it => it.is_digit()) { return none }
+      (text[..text.size - 2], text[text.size - 2..])
+    }
+  }
+
+  if hour.size > 2 or minute.size != 2 { return none }
+  TimeOfDay.of(try hour.parse_digits(10), try minute.parse_digits(10), 0)
+}
+
+// The day on which the clock shows this time nearest to `anchor`. So "23:55", typed just after
+// midnight, means a few minutes ago.
+pub fn nearest_day(shown: TimeOfDay, anchor: Int) -> Date {
+  ahead = day(anchor).at(shown) - as_local(anchor)
+  shift = if ahead > 12h { -1 } else if ahead <= -12h { 1 } else { 0 }
+  day(anchor).plus_days(shift) else day(anchor)
+}
+
+// The minute at which the clock showed this day and time. There's none in the hour that's skipped
+// in spring. In the hour that's repeated in the fall, it's the one nearer to `anchor`.
+pub fn minute_at(date: Date, shown: TimeOfDay, anchor: Int) -> Minute? {
+  moment = locale.moment_at(date, shown) else date.at(shown)
+  first = try Minute.of(moment.seconds().floor_div(60))
+  matches = [first, first + 60].filter(it => time_of_day(it) == shown)
+  Minute.of(try matches.min_by(it => (it - anchor).abs()))
+}
