@@ -2,6 +2,7 @@
 import json { Json }
 import ./race { Bib, Rules }
 import ./refusal { Refusal }
+import ./stop { Stop }
 import ./team { Team }
 
 pub const max_miles = 300
@@ -64,4 +65,13 @@ pub fn Checkpoint.change_team(edit self, bib: Bib, change: fn(edit Team) fails R
   change(edit team)
   if team.bib != bib { panic("a change gave a team another bib") }
   @teams[bib] = team
+}
+
+pub fn Checkpoint.change_stop(
+  edit self,
+  bib: Bib,
+  index: Size,
+  change: fn(edit Stop) fails Refusal,
+) {
+  @change_team(bib, team => team.change_stop(index, change))
 }

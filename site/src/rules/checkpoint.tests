@@ -1,5 +1,5 @@
 import ./race { Minute, Rest, Taken }
-import ./stop { Departure, Dog, Stop, WakeUp }
+import ./stop { Departure, Dog, WakeUp }
 import ./tally { Tally, tally }
 import ./visits { all_visits, leaving_order, wake_up_list }
 
@@ -86,13 +86,13 @@ test "the log agrees with a stopwatch and a head count" (required_here: Rest?, s
       :fly_out => {
         stop = all_visits(checkpoint).last()?.stop else continue
         dog = stop.dropped.find_where(it => it.flown_out_at is none) else continue
-        checkpoint.change_team(1, team => team.change_stop(last, it => it.set_flown_out(dog, now)))
+        checkpoint.change_stop(1, last, it => it.set_flown_out(dog, now))
         model.dogs.with_vets -= 1
         model.dogs.flown_out += 1
       }
       :leave if is_here => {
         departure = Departure { at: now, dogs: model.dogs.here_in_teams }
-        checkpoint.change_team(1, team => team.change_stop(last, stop => stop.leave(departure)))
+        checkpoint.change_stop(1, last, stop => stop.leave(departure))
         needed = match model.resting {
           some(:long) => 124
           some(:short) => 60

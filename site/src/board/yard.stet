@@ -1,0 +1,88 @@
+// The teams that are here, in the order in which they may leave.
+import icons { Icon }
+import ../logbook
+import ../parts { BibNumber, BigTime }
+import ../rules/visits { Visit, leaving_order, scratched_here }
+import ../wall_clock { span, when }
+import ../wording
+
+pub view Yard() {
+  live racing = leaving_order(logbook.visits)
+  live here = @racing + scratched_here(logbook.visits)
+
+  <section id="yard" aria-labelledby="yard-title">
+    <h2 id="yard-title"><Icon name={icons.tent_tree}/>"Who may leave next"</h2>
+    if @here.is_empty() { <p class="empty">"The dog yard is empty."</p> }
+    <ol class="teams" tabindex="-1">
+      for visit in @here key visit.id() { <TeamCard visit={visit}/> }
+    </ol>
+  </section>
+}
+
+view TeamCard(visit: Visit) {
+  live stop = visit.stop
+  live is_free = visit.wait_left(logbook.now) == 0 and not @stop.has_scratched
+
+  <li class="team" class.free={@is_free}>
+    <BibNumber bib={visit.bib}/>
+    <div class="who">
+      <h3>{visit.musher}</h3>
+      <p class="facts">
+        "In {when(@stop.arrived_at, logbook.now)} · {wording.dogs(@stop.dogs_in_team())}"
+        if not @stop.dropped.is_empty() { " · {@stop.dropped.size} dropped" }
+      </p>
+    </div>
+    <Release visit={visit}/>
+    if visit.ruling.rest is some(rest) {
+      <RestBar visit={visit} name={wording.rest_name(logbook.checkpoint.rules, rest)}/>
+    }
+  </li>
+}
+
+view Release(visit: Visit) {
+  live wait = visit.wait_left(logbook.now)
+
+  <div class="release">
+    if visit.stop.has_scratched {
+      <strong>"Scratched"</strong>
+    } else if @wait > 0 {
+      <BigTime at={visit.ruling.may_leave_at}/>
+      <p>"may leave in {span(@wait)}"</p>
+    } else {
+      <strong>"Free to go"</strong>
+      <p>
+        if visit.ruling.rest is none {
+          "no rest declared"
+        } else {
+          "since {when(visit.ruling.may_leave_at, logbook.now)}"
+        }
+      </p>
+    }
+  </div>
+}
+
+// The rest and the adjustment are separate stretches of one bar, which fill in that order.
+view RestBar(visit: Visit, name: Str) {
+  live adjustment = visit.ruling.adjustment
+  live rest = visit.ruling.may_leave_at - visit.stop.arrived_at - @adjustment
+  live stayed = logbook.now - visit.stop.arrived_at
+
+  <div class="rest">
+    <div class="bar" aria-hidden="true">
+      <Stretch minutes={@rest} done={@stayed}/>
+      if @adjustment > 0 { <Stretch minutes={@adjustment} done={@stayed - @rest}/> }
+    </div>
+    <p>
+      {name}
+      if @adjustment > 0 {
+        <span class="adjustment">" + {span(@adjustment)} start adjustment"</span>
+      }
+    </p>
+  </div>
+}
+
+view Stretch(minutes: Int, done: Int) {
+  <div class="stretch" style.flex-grow={minutes}>
+    <div style.width="{done.clamp(0, minutes) * 100 / minutes}%"></div>
+  </div>
+}

@@ -1,0 +1,38 @@
+// The log that's open, and the time by which it's kept.
+import time { TimeOfDay }
+import ./practice
+import ./rules/race { Minute }
+import ./rules/visits { all_visits }
+import ./wall_clock
+
+var device_now = wall_clock.minute_of(Clock.now())
+
+// The practice night opens at two in the morning, so its clock runs this far from the device's.
+var practice_lead = two_in_the_morning(@device_now) - @device_now
+var practice_log = practice.night(two_in_the_morning(@device_now))
+
+pub live now: Minute = @device_now + @practice_lead
+pub live checkpoint = @practice_log
+pub live visits = all_visits(@checkpoint)
+
+fn two_in_the_morning(now: Minute) -> Minute {
+  two = TimeOfDay { hour: 2, minute: 0, second: 0, ms: 0 }
+
+  // One night a year has no two o'clock.
+  wall_clock.minute_at(wall_clock.day(now), two, now) else now
+}
+
+// A timer stands still while the device sleeps, so anything that records the time calls this first.
+pub fn read_clock() -> Minute {
+  @device_now = wall_clock.minute_of(Clock.now())
+  @now
+}
+
+task keep_time {
+  loop {
+    await sleep(Clock.now().round_down(1m) + 1m - Clock.now())
+    _ = read_clock()
+  }
+}
+
+pub fn skip_practice_ahead(minutes: Int) { @practice_lead += minutes }
