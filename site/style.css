@@ -14,6 +14,10 @@
   --background: #0a1120;
   --card: #111b30;
   --popover: #152139;
+  --muted: #18253f;
+  --secondary: #1f2e4d;
+  --accent: #2a3c62;
+  --muted-foreground: #a3b2cc;
   --border: #24324e;
   --go: #5fe3b0;
   --ice: #7db8ff;
@@ -39,3 +43,19 @@ h2 { display: flex; gap: 0.55rem; align-items: center }
 }
 .practice p { flex: 1 1 18rem; margin: 0 }
 .practice strong { color: var(--ice) }
+
+/* Forms. These are here because each form's fields come from several files. */
+.form-dialog { width: min(33rem, 100vw - 1rem); max-width: none }
+.form-dialog h2 { --bib-size: 1rem; margin-bottom: 0.4rem; outline: none; overflow-wrap: anywhere }
+.form-dialog footer { display: flex; gap: 0.5rem; justify-content: end }
+.form-dialog footer button { min-height: 3rem; padding-inline: 1.25rem }
+.form-fields { display: grid; grid-template-columns: repeat(auto-fit, minmax(13rem, 1fr)); gap: 1.1rem 1.5rem }
+.form-fields .whole { grid-column: 1 / -1; margin: 0 }
+
+.outlook { padding: 0.7rem 1rem; border-radius: 12px; background: color-mix(in srgb, var(--ice) 12%, transparent) }
+.outlook p { margin: 0 }
+
+.picker input { width: 100%; height: 3rem }
+.picker [role="listbox"] { height: min(24rem, 50dvh); max-height: none; margin-block: 0.5rem; overflow: auto }
+.picker [role="option"] { --bib-size: 0.95rem; display: flex; gap: 0.75rem; align-items: center; min-height: 3rem }
+.picker [role="option"] small { margin-inline-start: auto; color: var(--muted-foreground) }

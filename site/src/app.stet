@@ -1,6 +1,9 @@
 // The log of a sled dog race's village checkpoint.
 import icons { Icon }
+import widgets/toasts
 import ./board/yard { Yard }
+import ./forms/desk
+import ./forms/open_form { OpenForm }
 import ./logbook
 import ./wall_clock
 
@@ -14,6 +17,8 @@ view Page() {
       <PracticeBanner/>
       <Yard/>
     </main>
+    if desk.form is some(form) { <OpenForm form={form}/> }
+    <toasts.ToastList/>
   </div>
 }
 

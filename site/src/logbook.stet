@@ -1,6 +1,7 @@
 // The log that's open, and the time by which it's kept.
 import time { TimeOfDay }
 import ./practice
+import ./rules/change { Change }
 import ./rules/race { Minute }
 import ./rules/visits { all_visits }
 import ./wall_clock
@@ -36,3 +37,5 @@ task keep_time {
 }
 
 pub fn skip_practice_ahead(minutes: Int) { @practice_lead += minutes }
+
+pub fn record(change: Change) { change.apply(edit @practice_log) }

@@ -1,6 +1,32 @@
 // The words that more than one screen uses.
+import ./rules/change { Change }
 import ./rules/race { Rest, Rules }
+import ./rules/refusal { Refusal }
 
 pub fn rest_name(rules: Rules, rest: Rest) -> Text { "{rules.hours(rest)}-hour rest" }
 
 pub fn dogs(count: Int) -> Text { count.with_noun("dog", "dogs") }
+
+pub fn describe(change: Change) -> Text {
+  match change {
+    :arrive(bib, stop, _) => "Bib {bib} is in with {dogs(stop.dogs_in)}."
+  }
+}
+
+pub fn explain(refusal: Refusal) -> Text {
+  match refusal {
+    :already_here => "This team is already checked in."
+    :already_left => "This team has already been checked out."
+    :out_before_in => "A team can't leave before it came in."
+    :overlaps_another_stop => "That runs into another of this team's stops. Check the times."
+    :miscount(expected, counted) if counted < expected => "That leaves {dogs(expected - counted)} unaccounted for. Count again, or first record any dog left with the vets."
+    :miscount(expected, _) =>
+      "This team has only {dogs(expected)}. Count again, or correct the arrival."
+    :no_dogs_left => "A team has to keep at least one dog."
+    :no_such_entry => "That's no longer in the log."
+    :bib_taken(bib) => "Bib {bib} is already in use."
+    :past_last_bib(bib, last_bib) =>
+      "Bib {bib} can't start after the last bib, which is {last_bib}."
+    :has_stops => "This team has been here, so it stays in the log."
+  }
+}

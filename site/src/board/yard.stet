@@ -1,5 +1,6 @@
 // The teams that are here, in the order in which they may leave.
 import icons { Icon }
+import ../forms/desk
 import ../logbook
 import ../parts { BibNumber, BigTime }
 import ../rules/visits { Visit, leaving_order, scratched_here }
@@ -11,7 +12,12 @@ pub view Yard() {
   live here = @racing + scratched_here(logbook.visits)
 
   <section id="yard" aria-labelledby="yard-title">
-    <h2 id="yard-title"><Icon name={icons.tent_tree}/>"Who may leave next"</h2>
+    <header>
+      <h2 id="yard-title"><Icon name={icons.tent_tree}/>"Who may leave next"</h2>
+      <button class="primary" on.click={desk.open(:pick_arrival)}>
+        <Icon name={icons.log_in}/>"Check in a team"
+      </button>
+    </header>
     if @here.is_empty() { <p class="empty">"The dog yard is empty."</p> }
     <ol class="teams" tabindex="-1">
       for visit in @here key visit.id() { <TeamCard visit={visit}/> }

@@ -1,0 +1,104 @@
+// Checks a team in, and shows when it may leave before anything is written down.
+import ../logbook
+import ../parts { BigTime }
+import ../rules/change { Change }
+import ../rules/race { Rest, Taken }
+import ../rules/rests { Ruling, required_rest, rule_on, taken_before }
+import ../rules/stop { Stop }
+import ../rules/team { Team }
+import ../rules/trail { incoming }
+import ../wall_clock { span, when }
+import ../wording
+import ./desk
+import ./fields { DogsField, RestField, TakenEarlierField, TimeField, read_dogs }
+import ./frame { FormFrame }
+import ./pick_team { Choice, PickTeam }
+import ./time_entry { TimeEntry }
+
+// The teams on the trail come first, and those that could only be turning back come last.
+pub view PickArrival() {
+  live teams = logbook.checkpoint.teams_by_bib()
+  live on_trail = incoming(logbook.checkpoint).map(it => Choice {
+    bib: it.bib,
+    musher: it.musher,
+    detail: "due {when(it.due_at, logbook.now)}",
+  })
+
+  live unheard = @teams
+    .filter(it => it.stops.is_empty() and it.radioed is none)
+    .map(it => Choice { bib: it.bib, musher: it.musher })
+  live gone = @teams
+    .filter(it => not (it.stops.is_empty() or it.is_here() or it.has_scratched()))
+    .map(it => Choice { bib: it.bib, musher: it.musher, detail: "turning back" })
+
+  <PickTeam
+    title="Who's coming in?"
+    choices={@on_trail + @unheard + @gone}
+    on.pick={desk.open(:check_in(value))}
+  />
+}
+
+fn expected_dogs(team: Team) -> Int? {
+  if team.stops.last() is some(stop) {
+    stop.dogs_in_team()
+  } else {
+    Int(try (try team.radioed).dogs)
+  }
+}
+
+pub view CheckIn(team: Team) {
+  var time = TimeEntry(logbook.now)
+  var dogs = expected_dogs(team)
+  var declared: Rest? = none
+  var taken_earlier = team.taken_earlier
+
+  live rules = logbook.checkpoint.rules
+  live taken = if team.stops.is_empty() {
+    @taken_earlier
+  } else {
+    taken_before(@rules, team, team.stops.size)
+  }
+
+  fn read_form() -> Change {
+    stop = Stop(@time.read_past(logbook.read_clock()), read_dogs(@dogs), declared: @declared)
+    :arrive(team.bib, stop, @taken_earlier)
+  }
+
+  <FormFrame
+    title="Check in {team.musher}"
+    bib={team.bib}
+    accept="Record arrival"
+    on.submit={desk.submit(() => read_form())}
+  >
+    <TimeField label="Time in" entry={edit @time}/>
+    <DogsField label="Dogs in" count={edit @dogs}/>
+    if expected_dogs(team) is some(expected) and @dogs is some(counted) and counted != expected {
+      <p class="alert warning whole">
+        "They set out with {wording.dogs(expected)}. Ask the musher, and tell the vets."
+      </p>
+    }
+    <RestField taken={@taken} required={required_rest(@rules, @taken)} declared={edit @declared}/>
+    if team.stops.is_empty() {
+      <TakenEarlierField taken={edit @taken_earlier}/>
+    } else {
+      <p class="muted whole">"This team has been here before. Any rest starts again from zero."</p>
+    }
+    if @time.minute() is some(at) {
+      <Outlook ruling={rule_on(@rules, team.bib, @taken, Stop(at, 1, declared: @declared))}/>
+    }
+  </FormFrame>
+}
+
+view Outlook(ruling: Ruling) {
+  <div class="outlook whole" role="status">
+    if ruling.rest is some(rest) {
+      <p>"May leave " <BigTime at={ruling.may_leave_at}/></p>
+      <small>
+        {wording.rest_name(logbook.checkpoint.rules, rest)}
+        if ruling.adjustment > 0 { " + {span(ruling.adjustment)} start adjustment" }
+      </small>
+    } else {
+      <p>"Free to go at any time"</p>
+    }
+  </div>
+}

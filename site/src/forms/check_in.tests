@@ -1,0 +1,92 @@
+import test_tabs { css, open_tab }
+import ../helpers { open_check_in, pick_team, problem, release_of }
+
+with test_tabs
+
+test "a team that declares its long rest is held for that and its adjustment" {
+  tab = open_tab("/")
+  open_check_in(tab, 6)
+  expect tab.value("Time in") == "02:00" and tab.value("Dogs in") == "15"
+  tab.click("Time in: 1 min earlier")
+  tab.click("24-hour rest")
+  expect tab.texts(css(".outlook"))
+    == ["May leave Tue 02:19 24-hour rest + 20 min start adjustment"]
+  tab.click("Record arrival")
+  expect release_of(tab, "Sam Nickoli") == "Tue 02:19 may leave in 24 h 19 min"
+}
+
+test "a rest that was finished up the trail isn't offered, and drops its adjustment" {
+  tab = open_tab("/")
+  open_check_in(tab, 6)
+  tab.click("24-hour rest")
+  tab.click("Had their 24 hours")
+  expect tab.texts(css(".choices button")) == ["None", "8-hour rest"]
+  expect tab.texts(css(".outlook")) == ["Free to go at any time"]
+  tab.click("Record arrival")
+  expect release_of(tab, "Sam Nickoli") == "Free to go no rest declared"
+}
+
+test "a team that left early and turns back starts its rest over" {
+  tab = open_tab("/")
+  open_check_in(tab, 2)
+  expect tab.value("Dogs in") == "13"
+  tab.click("8-hour rest")
+  tab.click("Record arrival")
+  expect release_of(tab, "Tor Eriksen") == "10:00 may leave in 8 h"
+}
+
+test "a time before midnight means last night, and one that's still to come is refused" {
+  tab = open_tab("/")
+  open_check_in(tab, 6)
+  tab.type("Time in", "0201")
+  tab.click("Record arrival")
+  expect problem(tab) == "02:01 hasn't come yet. Check the time and the day."
+  tab.type("Time in", "2355")
+  expect problem(tab) == "" and tab.value("Time in: day") == "2027-02-28"
+  tab.click("8-hour rest")
+  tab.click("Record arrival")
+  expect release_of(tab, "Sam Nickoli") == "07:55 may leave in 5 h 55 min"
+}
+
+test "a day that was picked stays picked" {
+  tab = open_tab("/")
+  open_check_in(tab, 6)
+  tab.type("Time in: day", "2027-02-28")
+  tab.type("Time in", "0300")
+  tab.click("24-hour rest")
+  tab.click("Record arrival")
+  expect release_of(tab, "Sam Nickoli") == "03:20 may leave in 1 h 20 min"
+}
+
+test "a form with no time or no count stays open, and Cancel records nothing" {
+  tab = open_tab("/")
+  open_check_in(tab, 10)
+  tab.click("Record arrival")
+  expect problem(tab) == "Count the dogs: a team has from 1 to 30."
+  tab.click("Dogs in: one more")
+  tab.type("Time in", "2pm")
+  tab.click("Record arrival")
+  expect problem(tab) == "Write the time on the 24-hour clock, as in 02:14 or 1430."
+  expect tab.value("Dogs in") == "14"
+  tab.click("Cancel")
+  expect release_of(tab, "Cal Pitka") is none
+}
+
+test "a count that differs from the radioed one is pointed out, and still recorded" {
+  tab = open_tab("/")
+  open_check_in(tab, 6)
+  expect tab.count(css(".alert.warning")) == 0
+  tab.click("Dogs in: one fewer")
+  expect tab.is_visible("They set out with 15 dogs. Ask the musher, and tell the vets.")
+  tab.click("Record arrival")
+  expect tab.texts(css(".team .facts")).has("In 02:00 · 14 dogs")
+}
+
+test "the picker starts with who's due, omits who's here, and prefers an exact bib" {
+  tab = open_tab("/")
+  tab.click("Check in a team")
+  expect tab.texts(css("[role=option] .bib")).map(it => it.replace("Bib ", ""))
+    == ["6", "9", "8", "12", "10", "11", "13", "14", "15", "16", "1", "2"]
+  pick_team(tab, 1)
+  expect tab.has_text(css("dialog h2"), "Check in Ada Kalluk")
+}

@@ -1,0 +1,41 @@
+// Which form is open, and what was wrong with it when it was last sent.
+import widgets/toasts
+import ../logbook
+import ../rules/change { Change }
+import ../rules/race { Bib }
+import ../rules/refusal { Refusal }
+import ../wording
+import ./time_entry { Mistake }
+
+pub type Form = pick_arrival | check_in(Bib)
+
+pub var form: Form? = none
+pub var problem: Text? = none
+
+pub fn open(form: Form) {
+  _ = logbook.read_clock()
+  (@form, @problem) = (form, none)
+}
+
+pub fn close() { @form = none }
+
+pub fn clear_problem() { @problem = none }
+
+// Records what a form says, and closes it. If that's refused, the form stays as it is and says why.
+pub fn submit(read_form: fn() -> Change fails Mistake) {
+  record(read_form()) catch failure {
+    @problem = match failure {
+      Refusal(refusal) => wording.explain(refusal)
+      Mistake(mistake) => mistake.message
+    }
+
+    return
+  }
+
+  close()
+}
+
+fn record(change: Change) {
+  logbook.record(change)
+  toasts.show(wording.describe(change))
+}

@@ -1,0 +1,114 @@
+// The controls that the forms share. Each can be worked by tapping alone, or by typing.
+import icons { Icon }
+import ../logbook
+import ../rules/race { Rest, Taken }
+import ../rules/stop { DogCount, max_dogs }
+import ../wall_clock
+import ../wording
+import ./time_entry { Mistake, TimeEntry }
+
+// A blank count starts here when it's first tapped, as most teams are close to it.
+const usual_team = 14
+
+pub view TimeField(label: Str, edit entry: TimeEntry, step: Int = 1) {
+  <fieldset>
+    <legend>
+      {label}
+      if @entry.minute() is some(minute) {
+        <small>{wall_clock.from_now(minute, logbook.now)}</small>
+      }
+    </legend>
+    <div class="stepper">
+      <button type="button" aria-label="{label}: {step} min earlier" on.click={@entry.nudge(-step)}>
+        <Icon name={icons.minus}/>
+      </button>
+      <input
+        aria-label={label}
+        inputmode="numeric"
+        autocomplete="off"
+        value={@entry.text}
+        on.input={@entry.set_text(value)}
+      />
+      <button type="button" aria-label="{label}: {step} min later" on.click={@entry.nudge(step)}>
+        <Icon name={icons.plus}/>
+      </button>
+    </div>
+    <input
+      type="date"
+      aria-label="{label}: day"
+      required
+      value={@entry.day}
+      on.change={@entry.pick_day(value)}
+    />
+  </fieldset>
+}
+
+pub view DogsField(label: Str, edit count: Int?, hint: Str = "") {
+  fn nudge(change: Int) {
+    @count = if @count is some(dogs) {
+      (dogs.clamp(0, max_dogs + 1) + change).clamp(1, max_dogs)
+    } else {
+      usual_team
+    }
+  }
+
+  <fieldset>
+    <legend>{label}</legend>
+    <div class="stepper">
+      <button type="button" aria-label="{label}: one fewer" on.click={nudge(-1)}>
+        <Icon name={icons.minus}/>
+      </button>
+      <input aria-label={label} inputmode="numeric" autocomplete="off" value={edit @count}/>
+      <button type="button" aria-label="{label}: one more" on.click={nudge(1)}>
+        <Icon name={icons.plus}/>
+      </button>
+    </div>
+    if not hint.is_empty() { <small class="hint">{hint}</small> }
+  </fieldset>
+}
+
+pub fn read_dogs(count: Int?) -> DogCount {
+  DogCount.of(count else 0)
+    else fail Mistake { message: "Count the dogs: a team has from 1 to {max_dogs}." }
+}
+
+// Offers only the rests that the team still owes, and no choice if one is required here.
+pub view RestField(taken: Taken, required: Rest?, edit declared: Rest?) {
+  live rules = logbook.checkpoint.rules
+  live owed = [Rest.short, :long].filter(rest => not taken.has(rest))
+  live chosen = @owed.first_where(rest => rest == @declared)
+
+  <fieldset class="whole">
+    <legend>"Rest here"</legend>
+    if required is some(rest) {
+      <p>"The {wording.rest_name(@rules, rest)} is required at this checkpoint."</p>
+    } else {
+      <div class="choices">
+        <button type="button" aria-pressed={@chosen is none} on.click={@declared = none}>
+          "None"
+        </button>
+        for rest in @owed {
+          <button type="button" aria-pressed={@chosen == rest} on.click={@declared = rest}>
+            {wording.rest_name(@rules, rest)}
+          </button>
+        }
+      </div>
+    }
+  </fieldset>
+}
+
+pub view TakenEarlierField(edit taken: Taken) {
+  live rules = logbook.checkpoint.rules
+
+  <fieldset class="whole">
+    <legend>"Finished at an earlier checkpoint"</legend>
+    <div class="row">
+      <label>
+        <input type="checkbox" checked={edit @taken.short}/>"Had their {@rules.short_hours} hours"
+      </label>
+      <label>
+        <input type="checkbox" checked={edit @taken.long}/>"Had their {@rules.long_hours} hours"
+      </label>
+    </div>
+  </fieldset>
+}

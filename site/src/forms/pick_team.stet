@@ -1,0 +1,39 @@
+// Finds a team by tapping its row, or by typing its bib or a part of its musher's name.
+import text_search
+import widgets/combobox
+import widgets/dialog
+import ../parts { BibNumber }
+import ../rules/race { Bib }
+import ./desk
+
+pub data Choice { bib: Bib, musher: Text, detail: Text = "" }
+
+pub view PickTeam(title: Str, choices: List<Choice>, on.pick: Bib) {
+  var typed = ""
+
+  // Typing "1" and Enter has to pick bib 1, even if bib 12 is nearer the top.
+  live matches = choices
+    .filter(it => text_search.contains("{it.bib} {it.musher}", @typed.trim()))
+    .sorted_by(it => it.bib != @typed.trim().to_int())
+
+  <dialog.Dialog class="form-dialog picker" aria-label={title} on.close={desk.close()}>
+    <h2>{title}</h2>
+    <combobox.Combobox
+      aria-label="Bib or name"
+      placeholder="Bib or name"
+      mode={:always_open}
+      no_options="No such team is expected."
+      text={@typed}
+      options={@matches}
+      on.input={@typed = value}
+      on.pick={on.pick(value.bib)}
+    >
+      view row(choice) {
+        <BibNumber bib={choice.bib}/>
+        <span>{choice.musher}</span>
+        <small>{choice.detail}</small>
+      }
+    </combobox.Combobox>
+    <footer><button type="button" on.click={desk.close()}>"Cancel"</button></footer>
+  </dialog.Dialog>
+}
