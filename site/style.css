@@ -53,6 +53,8 @@ h2 { display: flex; gap: 0.55rem; align-items: center }
 .form-fields .whole { grid-column: 1 / -1; margin: 0 }
 
 .outlook { padding: 0.7rem 1rem; border-radius: 12px; background: color-mix(in srgb, var(--ice) 12%, transparent) }
+.outlook.early { background: color-mix(in srgb, var(--flag) 14%, transparent) }
+.outlook.early strong { color: var(--flag) }
 .outlook p { margin: 0 }
 
 .picker input { width: 100%; height: 3rem }

@@ -27,3 +27,7 @@ h3 { margin: 0; font-size: 1.15rem; overflow-wrap: anywhere }
 .stretch { background: color-mix(in srgb, var(--fill) 25%, transparent) }
 .stretch > div { height: 100%; background: var(--fill); transition: width 0.6s }
 .adjustment { color: var(--lantern) }
+
+.buttons { grid-column: 1 / -1; display: flex; flex-wrap: wrap; gap: 0.25rem }
+.buttons button { min-height: 2.5rem }
+.free .out { background: var(--go); color: var(--background); font-weight: 600 }

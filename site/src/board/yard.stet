@@ -42,7 +42,27 @@ view TeamCard(visit: Visit) {
     if visit.ruling.rest is some(rest) {
       <RestBar visit={visit} name={wording.rest_name(logbook.checkpoint.rules, rest)}/>
     }
+    <TeamButtons visit={visit}/>
   </li>
+}
+
+view TeamButtons(visit: Visit) {
+  <div class="buttons">
+    <button
+      class="out"
+      aria-label="Check out bib {visit.bib}"
+      on.click={desk.open_for(visit, :check_out)}
+    >
+      <Icon name={icons.log_out}/>"Check out"
+    </button>
+    <button
+      class="ghost"
+      aria-label="Drop a dog from bib {visit.bib}"
+      on.click={desk.open_for(visit, :drop_dog)}
+    >
+      <Icon name={icons.dog}/>"Drop a dog"
+    </button>
+  </div>
 }
 
 view Release(visit: Visit) {

@@ -4,10 +4,14 @@ import ../logbook
 import ../rules/change { Change }
 import ../rules/race { Bib }
 import ../rules/refusal { Refusal }
+import ../rules/visits { Visit }
 import ../wording
 import ./time_entry { Mistake }
 
-pub type Form = pick_arrival | check_in(Bib)
+// A form that's about one stop.
+pub type StopForm = check_out | drop_dog
+
+pub type Form = pick_arrival | check_in(Bib) | about_stop(kind: StopForm, visit_id: Text)
 
 pub var form: Form? = none
 pub var problem: Text? = none
@@ -16,6 +20,8 @@ pub fn open(form: Form) {
   _ = logbook.read_clock()
   (@form, @problem) = (form, none)
 }
+
+pub fn open_for(visit: Visit, kind: StopForm) { open(:about_stop(kind, visit.id())) }
 
 pub fn close() { @form = none }
 

@@ -1,7 +1,9 @@
 // Draws whichever form is open. A form goes away if another tab removes what it's about.
 import ../logbook
 import ./check_in { CheckIn, PickArrival }
+import ./check_out { CheckOut }
 import ./desk { Form }
+import ./drop_dog { DropDog }
 
 pub view OpenForm(form: Form) {
   live teams = logbook.checkpoint.teams
@@ -9,5 +11,11 @@ pub view OpenForm(form: Form) {
   match form {
     :pick_arrival => <PickArrival/>
     :check_in(bib) => if @teams.get(bib) is some(team) { <CheckIn team={team}/> }
+    :about_stop(kind, id) => if logbook.visits.first_where(it => it.id() == id) is some(visit) {
+      match kind {
+        :check_out => <CheckOut visit={visit}/>
+        :drop_dog => <DropDog visit={visit}/>
+      }
+    }
   }
 }

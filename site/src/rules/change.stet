@@ -1,9 +1,13 @@
 // Everything that can be done to a log. A form makes one of these, and changes nothing itself.
 import ./checkpoint { Checkpoint }
 import ./race { Bib, Taken }
-import ./stop { Stop }
+import ./stop { Departure, Dog, Stop }
 
-pub type Change = | arrive(bib: Bib, stop: Stop, taken_earlier: Taken)
+// `index` says which of the team's stops is meant.
+pub type Change =
+  | arrive(bib: Bib, stop: Stop, taken_earlier: Taken)
+  | drop_dog(bib: Bib, index: Size, dog: Dog)
+  | leave(bib: Bib, index: Size, departure: Departure, dropped: List<Dog>)
 
 pub fn Change.apply(self, edit log: Checkpoint) {
   claim if fails { identical(log, old log) }
@@ -12,6 +16,11 @@ pub fn Change.apply(self, edit log: Checkpoint) {
     :arrive(bib, stop, taken_earlier) => log.change_team(bib, team => {
       team.arrive(stop)
       team.taken_earlier = taken_earlier
+    })
+    :drop_dog(bib, index, dog) => log.change_stop(bib, index, stop => stop.drop_dog(dog))
+    :leave(bib, index, departure, dropped) => log.change_stop(bib, index, stop => {
+      for dog in dropped { stop.drop_dog(dog) }
+      stop.leave(departure)
     })
   }
 }

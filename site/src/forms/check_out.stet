@@ -1,0 +1,64 @@
+// Checks a team out. It warns of an early departure, and never stands in the way of one.
+import ../logbook
+import ../rules/change { Change }
+import ../rules/stop { Departure, Dog, max_dogs }
+import ../rules/visits { Visit }
+import ../wall_clock { span, when }
+import ../wording
+import ./desk
+import ./drop_dog { DogFields, read_dog }
+import ./fields { DogsField, TimeField, read_dogs }
+import ./frame { FormFrame }
+import ./time_entry { TimeEntry }
+
+pub view CheckOut(visit: Visit) {
+  var time = TimeEntry(logbook.now)
+  var dogs: Int? = visit.stop.dogs_in_team()
+
+  // The form asks about as many of these as the count is short by.
+  var staying = List.filled(max_dogs, Dog { name: "" })
+
+  live expected = visit.stop.dogs_in_team()
+  live short_by = if @dogs is some(count) and 0 < count < @expected { @expected - count } else { 0 }
+  live early_by = if @time.minute() is some(at) and at >= visit.stop.arrived_at {
+    visit.wait_left(at)
+  } else {
+    0
+  }
+
+  fn read_form() -> Change {
+    departure = Departure { at: @time.read_past(logbook.read_clock()), dogs: read_dogs(@dogs) }
+    :leave(visit.bib, visit.index, departure, @staying[..@short_by].map(dog => read_dog(dog)))
+  }
+
+  <FormFrame
+    title="Check out {visit.musher}"
+    bib={visit.bib}
+    accept={if @early_by > 0 { "Record early departure" } else { "Record departure" }}
+    on.submit={desk.submit(() => read_form())}
+  >
+    <TimeField label="Time out" entry={edit @time}/>
+    <DogsField
+      label="Dogs out"
+      count={edit @dogs}
+      hint="{visit.stop.dogs_in} came in, {visit.stop.dropped.size} dropped"
+    />
+    if @short_by > 0 {
+      <p class="alert warning whole">
+        "That's {wording.dogs(@short_by)} short. Who stays with the vets?"
+      </p>
+      for i in 0..@short_by { <DogFields label="Dog {i + 1}" dog={edit @staying[i]}/> }
+    }
+    if visit.ruling.rest is some(rest) {
+      name = wording.rest_name(logbook.checkpoint.rules, rest)
+      if @early_by > 0 {
+        <p class="outlook early whole" role="status">
+          <strong>"{span(@early_by)} early. "</strong>
+          "They may leave at {when(visit.ruling.may_leave_at, logbook.now)}. This departure will be flagged, and the whole {name} will still be owed."
+        </p>
+      } else if @time.minute() is some(at) and visit.wait_left(at) == 0 {
+        <p class="outlook whole" role="status">"The {name} is complete."</p>
+      }
+    }
+  </FormFrame>
+}

@@ -1,0 +1,66 @@
+import test_tabs { css, open_tab, wait }
+import ../helpers { open_check_in, problem, release_of }
+
+with test_tabs
+
+test "a departure in the last minute of the adjustment is early, and the rest is owed again" {
+  tab = open_tab("/")
+  wait(52m)
+  tab.click("Check out bib 3")
+  expect tab.texts(css(".outlook")) == ["The 24-hour rest is complete."]
+  tab.click("Time out: 1 min earlier")
+  expect tab.texts(css(".outlook strong")) == ["1 min early."]
+  tab.click("Record early departure")
+  expect release_of(tab, "June Ambrose") is none
+
+  open_check_in(tab, 3)
+  tab.click("24-hour rest")
+  expect tab.texts(css(".outlook"))
+    == ["May leave Tue 03:18 24-hour rest + 26 min start adjustment"]
+}
+
+test "a team that served its long rest and turns back can't be held for it again" {
+  tab = open_tab("/")
+  wait(52m)
+  tab.click("Check out bib 3")
+  tab.click("Record departure")
+  open_check_in(tab, 3)
+  expect tab.texts(css(".choices button")) == ["None", "8-hour rest"]
+}
+
+test "a team can't leave short of a dog until that dog is named" {
+  tab = open_tab("/")
+  tab.click("Check out bib 4")
+  tab.type("Dogs out", "12")
+  tab.type("Dog 1: name or tag", "Moose")
+  tab.click("Record departure")
+  expect problem(tab) == "Give a name or a tag for each dog that stays behind."
+  tab.click("Dogs out: one more")
+  tab.click("Record departure")
+  expect tab.is_visible("Bib 4 is out with 13 dogs.")
+}
+
+test "a team can't leave with more dogs than it has, or before it came" {
+  tab = open_tab("/")
+  tab.click("Check out bib 5")
+  expect tab.is_visible("16 came in, 1 dropped")
+  tab.type("Dogs out", "16")
+  tab.click("Record early departure")
+  expect problem(tab) == "This team has only 15 dogs. Count again, or correct the arrival."
+  tab.type("Time out", "2024")
+  tab.click("Record departure")
+  expect problem(tab) == "A team can't leave before it came in."
+}
+
+test "a dropped dog comes off its team's count" {
+  tab = open_tab("/")
+  tab.click("Drop a dog from bib 4")
+  tab.click("Leave with the vets")
+  expect problem(tab) == "Give a name or a tag for each dog that stays behind."
+  tab.type("Dog: name or tag", " Moose ")
+  tab.click("Sore feet")
+  expect tab.value("Dog: reason") == "Sore feet"
+  tab.click("Leave with the vets")
+  expect tab.is_visible("Moose is with the vets.")
+  expect tab.texts(css(".team .facts"))[0] == "In 01:12 · 13 dogs · 1 dropped"
+}
