@@ -44,6 +44,24 @@ h2 { display: flex; gap: 0.55rem; align-items: center }
 .practice p { flex: 1 1 18rem; margin: 0 }
 .practice strong { color: var(--ice) }
 
+/* A list of teams or of dogs. */
+.cards { display: grid; gap: 0.75rem; margin: 0; padding: 0; list-style: none; outline: none }
+.cards:empty { display: none }
+:where(.cards > li) {
+  display: grid;
+  gap: 0.6rem 0.8rem;
+  align-items: center;
+  margin: 0;
+  padding: 0.8rem 0.9rem;
+  border: 1px solid var(--border);
+  border-radius: 14px;
+  background: var(--card);
+}
+.cards h3 { margin: 0; font-size: 1.1rem; overflow-wrap: anywhere }
+.cards p { margin: 0; color: var(--muted-foreground); font-size: 0.875rem; overflow-wrap: anywhere }
+.cards .buttons { grid-column: 1 / -1; display: flex; flex-wrap: wrap; gap: 0.25rem }
+.cards .buttons button { min-height: 2.5rem }
+
 /* Forms. These are here because each form's fields come from several files. */
 .form-dialog { width: min(33rem, 100vw - 1rem); max-width: none }
 .form-dialog h2 { --bib-size: 1rem; margin-bottom: 0.4rem; outline: none; overflow-wrap: anywhere }

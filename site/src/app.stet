@@ -1,7 +1,7 @@
 // The log of a sled dog race's village checkpoint.
 import icons { Icon }
 import widgets/toasts
-import ./board/yard { Yard }
+import ./board/board { Board }
 import ./forms/desk
 import ./forms/open_form { OpenForm }
 import ./logbook
@@ -15,7 +15,7 @@ view Page() {
     </header>
     <main class="flow">
       <PracticeBanner/>
-      <Yard/>
+      <Board/>
     </main>
     if desk.form is some(form) { <OpenForm form={form}/> }
     <toasts.ToastList/>

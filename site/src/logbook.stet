@@ -3,6 +3,7 @@ import time { TimeOfDay }
 import ./practice
 import ./rules/change { Change }
 import ./rules/race { Minute }
+import ./rules/trail
 import ./rules/visits { all_visits }
 import ./wall_clock
 
@@ -15,6 +16,7 @@ var practice_log = practice.night(two_in_the_morning(@device_now))
 pub live now: Minute = @device_now + @practice_lead
 pub live checkpoint = @practice_log
 pub live visits = all_visits(@checkpoint)
+pub live incoming = trail.incoming(@checkpoint)
 
 fn two_in_the_morning(now: Minute) -> Minute {
   two = TimeOfDay { hour: 2, minute: 0, second: 0, ms: 0 }

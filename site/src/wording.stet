@@ -9,6 +9,8 @@ pub fn dogs(count: Int) -> Text { count.with_noun("dog", "dogs") }
 
 pub fn describe(change: Change) -> Text {
   match change {
+    :radio(bib, _, _) => "Bib {bib} is on the trail."
+    :take_off_trail(bib) => "Bib {bib} is no longer expected."
     :arrive(bib, stop, _) => "Bib {bib} is in with {dogs(stop.dogs_in)}."
     :drop_dog(_, _, dog) => "{dog.name} is with the vets."
     :leave(bib, _, departure, _) => "Bib {bib} is out with {dogs(departure.dogs)}."

@@ -19,7 +19,7 @@ pub view Yard() {
       </button>
     </header>
     if @here.is_empty() { <p class="empty">"The dog yard is empty."</p> }
-    <ol class="teams" tabindex="-1">
+    <ol class="cards" tabindex="-1">
       for visit in @here key visit.id() { <TeamCard visit={visit}/> }
     </ol>
   </section>

@@ -6,7 +6,6 @@ import ../rules/race { Rest, Taken }
 import ../rules/rests { Ruling, required_rest, rule_on, taken_before }
 import ../rules/stop { Stop }
 import ../rules/team { Team }
-import ../rules/trail { incoming }
 import ../wall_clock { span, when }
 import ../wording
 import ./desk
@@ -18,15 +17,14 @@ import ./time_entry { TimeEntry }
 // The teams on the trail come first, and those that could only be turning back come last.
 pub view PickArrival() {
   live teams = logbook.checkpoint.teams_by_bib()
-  live on_trail = incoming(logbook.checkpoint).map(it => Choice {
+  live on_trail = logbook.incoming.map(it => Choice {
     bib: it.bib,
     musher: it.musher,
     detail: "due {when(it.due_at, logbook.now)}",
   })
 
-  live unheard = @teams
-    .filter(it => it.stops.is_empty() and it.radioed is none)
-    .map(it => Choice { bib: it.bib, musher: it.musher })
+  live unheard =
+    @teams.filter(it => it.is_unheard_of()).map(it => Choice { bib: it.bib, musher: it.musher })
   live gone = @teams
     .filter(it => not (it.stops.is_empty() or it.is_here() or it.has_scratched()))
     .map(it => Choice { bib: it.bib, musher: it.musher, detail: "turning back" })
@@ -38,17 +36,9 @@ pub view PickArrival() {
   />
 }
 
-fn expected_dogs(team: Team) -> Int? {
-  if team.stops.last() is some(stop) {
-    stop.dogs_in_team()
-  } else {
-    Int(try (try team.radioed).dogs)
-  }
-}
-
 pub view CheckIn(team: Team) {
   var time = TimeEntry(logbook.now)
-  var dogs = expected_dogs(team)
+  var dogs = team.expected_dogs()
   var declared: Rest? = none
   var taken_earlier = team.taken_earlier
 
@@ -72,7 +62,7 @@ pub view CheckIn(team: Team) {
   >
     <TimeField label="Time in" entry={edit @time}/>
     <DogsField label="Dogs in" count={edit @dogs}/>
-    if expected_dogs(team) is some(expected) and @dogs is some(counted) and counted != expected {
+    if team.expected_dogs() is some(expected) and @dogs is some(counted) and counted != expected {
       <p class="alert warning whole">
         "They set out with {wording.dogs(expected)}. Ask the musher, and tell the vets."
       </p>

@@ -11,7 +11,12 @@ import ./time_entry { Mistake }
 // A form that's about one stop.
 pub type StopForm = check_out | drop_dog
 
-pub type Form = pick_arrival | check_in(Bib) | about_stop(kind: StopForm, visit_id: Text)
+pub type Form =
+  | pick_radioed
+  | radioed(Bib)
+  | pick_arrival
+  | check_in(Bib)
+  | about_stop(kind: StopForm, visit_id: Text)
 
 pub var form: Form? = none
 pub var problem: Text? = none

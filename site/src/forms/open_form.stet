@@ -4,11 +4,14 @@ import ./check_in { CheckIn, PickArrival }
 import ./check_out { CheckOut }
 import ./desk { Form }
 import ./drop_dog { DropDog }
+import ./radioed { PickRadioed, RadioedDeparture }
 
 pub view OpenForm(form: Form) {
   live teams = logbook.checkpoint.teams
 
   match form {
+    :pick_radioed => <PickRadioed/>
+    :radioed(bib) => if @teams.get(bib) is some(team) { <RadioedDeparture team={team}/> }
     :pick_arrival => <PickArrival/>
     :check_in(bib) => if @teams.get(bib) is some(team) { <CheckIn team={team}/> }
     :about_stop(kind, id) => if logbook.visits.first_where(it => it.id() == id) is some(visit) {

@@ -2,9 +2,12 @@
 import ./checkpoint { Checkpoint }
 import ./race { Bib, Taken }
 import ./stop { Departure, Dog, Stop }
+import ./team { Radioed }
 
 // `index` says which of the team's stops is meant.
 pub type Change =
+  | radio(bib: Bib, radioed: Radioed, taken_earlier: Taken)
+  | take_off_trail(bib: Bib)
   | arrive(bib: Bib, stop: Stop, taken_earlier: Taken)
   | drop_dog(bib: Bib, index: Size, dog: Dog)
   | leave(bib: Bib, index: Size, departure: Departure, dropped: List<Dog>)
@@ -13,6 +16,11 @@ pub fn Change.apply(self, edit log: Checkpoint) {
   claim if fails { identical(log, old log) }
 
   match self {
+    :radio(bib, radioed, taken_earlier) => log.change_team(bib, team => {
+      team.radioed = radioed
+      team.taken_earlier = taken_earlier
+    })
+    :take_off_trail(bib) => log.change_team(bib, team => team.radioed = none)
     :arrive(bib, stop, taken_earlier) => log.change_team(bib, team => {
       team.arrive(stop)
       team.taken_earlier = taken_earlier

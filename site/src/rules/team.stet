@@ -30,6 +30,15 @@ pub fn Team.is_here(self) -> Bool { @stops.last() is some(stop) and stop.is_open
 
 pub fn Team.has_scratched(self) -> Bool { @stops.last() is some(stop) and stop.has_scratched }
 
+pub fn Team.is_unheard_of(self) -> Bool { @stops.is_empty() and @radioed is none }
+
+// How many dogs the team had when it was last counted, here or up the trail.
+pub fn Team.expected_dogs(self) -> Int? {
+  if @stops.last() is some(stop) { return stop.dogs_in_team() }
+  radioed = try @radioed
+  Int(try radioed.dogs)
+}
+
 pub fn Team.arrive(edit self, stop: Stop) {
   claim if succeeds { @stops == old @stops + [stop] } else { identical(self, old self) }
   claim if old @stops.is_empty() { succeeds }

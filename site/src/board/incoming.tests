@@ -1,0 +1,58 @@
+import test_tabs { css, open_tab, wait }
+import ../helpers { pick_team, problem }
+
+with test_tabs
+
+// The five latest runs took 344, 371, 358, 380 and 366 minutes, and the middle one is 366.
+test "each team is due a typical run after it left" {
+  tab = open_tab("/")
+  expect tab.texts(css(".pace")) == ["Estimates allow 6 h 6 min, the middle of the last 5 runs."]
+  expect tab.texts(css(".incoming h3"))
+    == ["Sam Nickoli", "Noor Hadley", "Eli Sandvik", "Otto Brandt"]
+  expect tab.texts(css(".due"))
+    == ["02:18 in 18 min", "03:44 in 1 h 44 min", "05:35 in 3 h 35 min", "07:22 in 5 h 22 min"]
+}
+
+test "a team is overdue an hour after its estimate, and its slow run then moves the others" {
+  tab = open_tab("/")
+  wait(77m)
+  expect tab.texts(css(".due"))[0] == "02:18 any time now"
+  wait(1m)
+  expect tab.texts(css(".due"))[0] == "02:18 1 h overdue"
+  tab.click("Check in bib 6")
+  tab.click("Record arrival")
+
+  // Its 426 minutes replace the 344, so the middle run is now 371.
+  expect tab.texts(css(".due"))[0] == "03:49 in 31 min"
+}
+
+test "what the radio said is there when the team is checked in" {
+  tab = open_tab("/")
+  tab.click("Add a radioed departure")
+  pick_team(tab, 10)
+  tab.type("Time out", "0230")
+  tab.click("Put on the trail")
+  expect problem(tab) == "02:30 hasn't come yet. Check the time and the day."
+  tab.type("Time out", "2200")
+  tab.type("Dogs out", "12")
+  tab.click("Had their 8 hours")
+  tab.click("Put on the trail")
+  expect tab.texts(css(".due"))[2] == "04:06 in 2 h 6 min"
+
+  tab.click("Check in bib 10")
+  expect tab.value("Dogs in") == "12"
+  expect tab.texts(css(".choices button")) == ["None", "24-hour rest"]
+}
+
+test "a misheard departure can be changed or taken back" {
+  tab = open_tab("/")
+  tab.click("Change bib 6's radioed time")
+  expect tab.value("Time out") == "20:12"
+  tab.type("Time out", "2112")
+  tab.type("Dogs out", "")
+  tab.click("Put on the trail")
+  expect tab.texts(css(".due"))[0] == "03:18 in 1 h 18 min"
+  tab.click("Change bib 6's radioed time")
+  tab.click("They aren't on the trail after all")
+  expect tab.texts(css(".incoming h3")) == ["Noor Hadley", "Eli Sandvik", "Otto Brandt"]
+}
