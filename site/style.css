@@ -27,6 +27,9 @@
 
 body { font-variant-numeric: tabular-nums }
 
+main.flow { display: grid; grid-template-columns: minmax(0, 1fr); gap: 1rem; align-content: start; padding-top: 1rem }
+main.flow > * { margin-block: 0 }
+
 h2 { display: flex; gap: 0.55rem; align-items: center }
 
 #now { margin: 0 0 0 auto; font-size: 1.6rem; font-weight: 700; white-space: nowrap }
@@ -41,7 +44,7 @@ h2 { display: flex; gap: 0.55rem; align-items: center }
   border: 1px dashed color-mix(in srgb, var(--ice) 60%, transparent);
   border-radius: 12px;
 }
-.practice p { flex: 1 1 18rem; margin: 0 }
+.practice p { flex: 1 1 18rem; max-width: none; margin: 0 }
 .practice strong { color: var(--ice) }
 
 /* A list of teams or of dogs. */

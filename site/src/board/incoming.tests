@@ -56,3 +56,11 @@ test "a misheard departure can be changed or taken back" {
   tab.click("They aren't on the trail after all")
   expect tab.texts(css(".incoming h3")) == ["Noor Hadley", "Eli Sandvik", "Otto Brandt"]
 }
+
+// They left 348, 262, 151 and 44 minutes ago, on a run of 366.
+test "the picture puts each team as far along as its time says" {
+  tab = open_tab("/")
+  places = List.filled_by(4, i => tab.attribute(css(".sled:nth-child({i + 1})"), "style") else "")
+  expect places == ["left: 95%;", "left: 71%;", "left: 41%;", "left: 12%;"]
+  expect tab.texts(css(".sled")) == ["Bib 6", "Bib 9", "Bib 8", "Bib 12"]
+}
