@@ -5,9 +5,13 @@ import ./board/board { Board }
 import ./forms/desk
 import ./forms/open_form { OpenForm }
 import ./logbook
+import ./speaker { BrowserSpeaker, Speaker }
 import ./wall_clock
 
+with Speaker = BrowserSpeaker {}
+
 view Page() {
+  <Title/>
   <div class="shell dark">
     <header>
       <span class="brand"><Icon name={icons.paw_print}/>{logbook.checkpoint.place.name}</span>
@@ -20,6 +24,18 @@ view Page() {
     if desk.form is some(form) { <OpenForm form={form}/> }
     <toasts.ToastList/>
   </div>
+}
+
+// A wake-up shows in the title, which can be seen from another tab.
+view Title() {
+  live name = "{logbook.checkpoint.place.name} checkpoint"
+  live bibs = logbook.due_sleepers.map(it => "{it.visit.bib}")
+
+  match @bibs.size {
+    0 => <title>{@name}</title>
+    1 => <title>"Wake bib {@bibs[0]} · {@name}"</title>
+    else => <title>"Wake bibs {@bibs.join(", ")} · {@name}"</title>
+  }
 }
 
 view Now() {

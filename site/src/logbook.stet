@@ -4,7 +4,7 @@ import ./practice
 import ./rules/change { Change }
 import ./rules/race { Minute }
 import ./rules/trail
-import ./rules/visits { all_visits }
+import ./rules/visits { all_visits, wake_up_list }
 import ./wall_clock
 
 var device_now = wall_clock.minute_of(Clock.now())
@@ -17,6 +17,8 @@ pub live now: Minute = @device_now + @practice_lead
 pub live checkpoint = @practice_log
 pub live visits = all_visits(@checkpoint)
 pub live incoming = trail.incoming(@checkpoint)
+pub live sleepers = wake_up_list(@visits)
+pub live due_sleepers = @sleepers.filter(it => it.is_due(@now))
 
 fn two_in_the_morning(now: Minute) -> Minute {
   two = TimeOfDay { hour: 2, minute: 0, second: 0, ms: 0 }

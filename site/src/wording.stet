@@ -2,10 +2,19 @@
 import ./rules/change { Change }
 import ./rules/race { Rest, Rules }
 import ./rules/refusal { Refusal }
+import ./rules/visits { Visit }
+import ./wall_clock { clock, span }
 
 pub fn rest_name(rules: Rules, rest: Rest) -> Text { "{rules.hours(rest)}-hour rest" }
 
 pub fn dogs(count: Int) -> Text { count.with_noun("dog", "dogs") }
+
+pub fn before_release(at: Int, visit: Visit) -> Text {
+  margin = visit.ruling.may_leave_at - at
+  if margin == 0 { return "just when they may leave" }
+  side = if margin > 0 { "before" } else { "after" }
+  "{span(margin.abs())} {side} they may leave"
+}
 
 pub fn describe(change: Change) -> Text {
   match change {
@@ -13,6 +22,8 @@ pub fn describe(change: Change) -> Text {
     :take_off_trail(bib) => "Bib {bib} is no longer expected."
     :arrive(bib, stop, _) => "Bib {bib} is in with {dogs(stop.dogs_in)}."
     :drop_dog(_, _, dog) => "{dog.name} is with the vets."
+    :set_wake_up(bib, _, wake_up) => "Bib {bib} will be woken at {clock(wake_up.at)}."
+    :clear_wake_up(bib, _) => "Bib {bib} is off the wake-up list."
     :leave(bib, _, departure, _) => "Bib {bib} is out with {dogs(departure.dogs)}."
   }
 }

@@ -1,6 +1,6 @@
 .board { display: grid; grid-template-columns: minmax(0, 1fr); gap: 1.75rem 1.5rem; align-items: start }
 .board :global(section) { display: grid; gap: 0.75rem; align-content: start }
-.board :global(section > header) { display: flex; gap: 0.5rem; align-items: center; justify-content: space-between; min-height: 2.5rem }
+.board :global(section > header) { display: flex; gap: 0.5rem; align-items: center; justify-content: space-between; min-height: 2.5rem; margin: 0 }
 .board :global(section > header button) { min-height: 2.5rem }
 .board :global(h2) { margin: 0 }
 

@@ -1,6 +1,7 @@
 // The screen that stays open all night.
 import ./incoming { OnTheTrail }
 import ./trail_picture { TrailPicture }
+import ./wake_ups { WakeUps }
 import ./yard { Yard }
 
 pub view Board() {
@@ -8,5 +9,6 @@ pub view Board() {
   <div class="board">
     <OnTheTrail/>
     <Yard/>
+    <WakeUps/>
   </div>
 }

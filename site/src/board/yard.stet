@@ -62,6 +62,13 @@ view TeamButtons(visit: Visit) {
     >
       <Icon name={icons.dog}/>"Drop a dog"
     </button>
+    <button
+      class="ghost"
+      aria-label="Wake-up for bib {visit.bib}"
+      on.click={desk.open_for(visit, :wake_up)}
+    >
+      <Icon name={icons.alarm_clock}/>"Wake-up"
+    </button>
   </div>
 }
 

@@ -9,7 +9,7 @@ import ../wording
 import ./time_entry { Mistake }
 
 // A form that's about one stop.
-pub type StopForm = check_out | drop_dog
+pub type StopForm = check_out | drop_dog | wake_up
 
 pub type Form =
   | pick_radioed
@@ -44,6 +44,11 @@ pub fn submit(read_form: fn() -> Change fails Mistake) {
   }
 
   close()
+}
+
+// Records a change that takes just one tap, and so has no form to show a refusal in.
+pub fn record_at_once(change: Change) {
+  record(change) catch refusal { toasts.show(wording.explain(refusal), kind: :error) }
 }
 
 fn record(change: Change) {

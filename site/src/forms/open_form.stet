@@ -5,6 +5,7 @@ import ./check_out { CheckOut }
 import ./desk { Form }
 import ./drop_dog { DropDog }
 import ./radioed { PickRadioed, RadioedDeparture }
+import ./wake_up { AskToBeWoken }
 
 pub view OpenForm(form: Form) {
   live teams = logbook.checkpoint.teams
@@ -17,6 +18,7 @@ pub view OpenForm(form: Form) {
     :about_stop(kind, id) => if logbook.visits.first_where(it => it.id() == id) is some(visit) {
       match kind {
         :check_out => <CheckOut visit={visit}/>
+        :wake_up => <AskToBeWoken visit={visit}/>
         :drop_dog => <DropDog visit={visit}/>
       }
     }

@@ -1,7 +1,7 @@
 // Everything that can be done to a log. A form makes one of these, and changes nothing itself.
 import ./checkpoint { Checkpoint }
 import ./race { Bib, Taken }
-import ./stop { Departure, Dog, Stop }
+import ./stop { Departure, Dog, Stop, WakeUp }
 import ./team { Radioed }
 
 // `index` says which of the team's stops is meant.
@@ -10,6 +10,8 @@ pub type Change =
   | take_off_trail(bib: Bib)
   | arrive(bib: Bib, stop: Stop, taken_earlier: Taken)
   | drop_dog(bib: Bib, index: Size, dog: Dog)
+  | set_wake_up(bib: Bib, index: Size, wake_up: WakeUp)
+  | clear_wake_up(bib: Bib, index: Size)
   | leave(bib: Bib, index: Size, departure: Departure, dropped: List<Dog>)
 
 pub fn Change.apply(self, edit log: Checkpoint) {
@@ -26,6 +28,8 @@ pub fn Change.apply(self, edit log: Checkpoint) {
       team.taken_earlier = taken_earlier
     })
     :drop_dog(bib, index, dog) => log.change_stop(bib, index, stop => stop.drop_dog(dog))
+    :set_wake_up(bib, index, wake_up) => log.change_stop(bib, index, stop => stop.wake_up = wake_up)
+    :clear_wake_up(bib, index) => log.change_stop(bib, index, stop => stop.wake_up = none)
     :leave(bib, index, departure, dropped) => log.change_stop(bib, index, stop => {
       for dog in dropped { stop.drop_dog(dog) }
       stop.leave(departure)

@@ -56,6 +56,8 @@ pub fn early_departures(visits: [Visit]) -> List<Visit> {
 
 pub data Sleeper { visit: Visit, wake_up: WakeUp }
 
+pub fn Sleeper.is_due(self, now: Int) -> Bool { @wake_up.at <= now }
+
 // The mushers who are here and have asked to be woken, soonest first.
 pub fn wake_up_list(visits: [Visit]) -> List<Sleeper> {
   claim every visit in visits {

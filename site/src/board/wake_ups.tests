@@ -1,0 +1,67 @@
+import test_tabs { css, open_tab, wait }
+import ../helpers { problem }
+
+with test_tabs
+
+test "the list is in order of time, and says where each musher sleeps" {
+  tab = open_tab("/")
+  expect tab.texts(css(".sleeper .time"))
+    == ["01:58 2 min ago", "03:25 in 1 h 25 min", "12:10 in 10 h 10 min"]
+  expect tab.texts(css(".sleeper .place"))
+    == ["Community hall, by the stove", "Church, back pew", "School gym"]
+  expect tab.texts(css(".sleeper .margin"))[0] == "54 min before they may leave"
+}
+
+test "a wake-up is due until the musher is up, and can be put off for ten minutes" {
+  tab = open_tab("/")
+  expect tab.title() == "Wake bib 3 · McGrath checkpoint"
+  tab.click("Give bib 3 10 more minutes")
+  wait(9m)
+  expect tab.count(css(".ringing")) == 0 and tab.title() == "McGrath checkpoint"
+  wait(1m)
+  expect tab.texts(css(".ringing h3")) == ["June Ambrose bib 3"]
+  wait(75m)
+  expect tab.title() == "Wake bibs 3, 5 · McGrath checkpoint"
+  tab.click("Bib 3 is up")
+  expect tab.texts(css(".sleeper h3")) == ["Ingrid Moe bib 5", "Marta Reyes bib 7"]
+}
+
+test "a wake-up is suggested an hour before the release, and a typed time falls within the rest" {
+  tab = open_tab("/")
+  tab.click("Check in bib 6")
+  tab.click("24-hour rest")
+  tab.click("Record arrival")
+  tab.click("Wake-up for bib 6")
+  expect tab.texts(css(".outlook")) == ["That's 1 h before they may leave, at Tue 02:20."]
+  tab.type("Wake at", "0800")
+  tab.click("Set wake-up")
+  expect tab.texts(css(".sleeper .time"))[2] == "08:00 in 6 h"
+}
+
+test "a wake-up can't be before the arrival, and one after the release is pointed out" {
+  tab = open_tab("/")
+  tab.click("Wake-up for bib 5")
+  expect tab.value("Sleeping where") == "Church, back pew"
+  tab.type("Wake at", "0500")
+  expect tab.texts(css(".outlook.early")) == ["That's 35 min after they may leave, at 04:25."]
+  tab.type("Wake at: day", "2027-02-28")
+  tab.click("Set wake-up")
+  expect problem(tab) == "That's before the team came in."
+}
+
+test "a musher comes off the list by asking, or by leaving" {
+  tab = open_tab("/")
+  tab.click("Wake-up for bib 5")
+  tab.click("Take them off the list")
+  tab.click("Check out bib 3")
+  tab.click("Record early departure")
+  expect tab.texts(css(".sleeper h3")) == ["Marta Reyes bib 7"]
+}
+
+test "the chime can be turned on while a wake-up is due, and off again" {
+  tab = open_tab("/")
+  tab.click("Chime is off")
+  wait(1m)
+  tab.click("Chime is on")
+  expect tab.is_visible("Chime is off")
+}
