@@ -6,7 +6,7 @@
 :root {
   --radius: 10px;
   --font-size: 16px;
-  --font-heading: "Iowan Old Style", "Palatino Linotype", Palatino, Georgia, serif;
+  --font-heading: var(--font-sans);
 }
 
 /* Green means that a team may go, blue that it's resting, and amber that someone has to act. */
@@ -30,22 +30,11 @@ body { font-variant-numeric: tabular-nums }
 main.flow { display: grid; grid-template-columns: minmax(0, 1fr); gap: 1rem; align-content: start; padding-top: 1rem }
 main.flow > * { margin-block: 0 }
 
+h1 { margin: 0; padding-top: 0.5rem; font-size: 1.6rem }
 h2 { display: flex; gap: 0.55rem; align-items: center }
 
 #now { margin: 0 0 0 auto; font-size: 1.6rem; font-weight: 700; white-space: nowrap }
 #now small { color: var(--muted-foreground); font-size: 0.9rem; font-weight: 400 }
-
-.practice {
-  display: flex;
-  flex-wrap: wrap;
-  gap: 0.5rem;
-  align-items: center;
-  padding: 0.5rem 0.6rem 0.5rem 1rem;
-  border: 1px dashed color-mix(in srgb, var(--ice) 60%, transparent);
-  border-radius: 12px;
-}
-.practice p { flex: 1 1 18rem; max-width: none; margin: 0 }
-.practice strong { color: var(--ice) }
 
 /* A list of teams or of dogs. */
 .cards { display: grid; gap: 0.75rem; margin: 0; padding: 0; list-style: none; outline: none }

@@ -1,29 +1,55 @@
 // The log of a sled dog race's village checkpoint.
 import icons { Icon }
+import router
 import widgets/toasts
+import ./banners { PracticeBanner, WakeCalls }
 import ./board/board { Board }
 import ./forms/desk
 import ./forms/open_form { OpenForm }
 import ./logbook
+import ./screens/dogs { Dogs }
 import ./speaker { BrowserSpeaker, Speaker }
 import ./wall_clock
 
 with Speaker = BrowserSpeaker {}
+
+table Screen | label: Str | icon: icons.Drawing {
+  board      | "Board"    | icons.clipboard_list
+  dogs       | "Dogs"     | icons.dog
+}
+
+// The screen is in the query and not the path, so that the page works on any static host.
+live screen = Screen.from_name(router.query("screen") else "") else :board
 
 view Page() {
   <Title/>
   <div class="shell dark">
     <header>
       <span class="brand"><Icon name={icons.paw_print}/>{logbook.checkpoint.place.name}</span>
+      <Navigation/>
       <Now/>
     </header>
     <main class="flow">
       <PracticeBanner/>
-      <Board/>
+      <WakeCalls is_on_board={@screen == :board}/>
+      match @screen {
+        :board => <Board/>
+        :dogs => <Dogs/>
+      }
     </main>
     if desk.form is some(form) { <OpenForm form={form}/> }
     <toasts.ToastList/>
   </div>
+}
+
+view Navigation() {
+  <nav>
+    for it in Screen.all {
+      <a href="?screen={it.name}" aria-current={if it == @screen { "page" }}>
+        <Icon name={it.icon}/>{it.label}
+      </a>
+    }
+  </nav>
 }
 
 // A wake-up shows in the title, which can be seen from another tab.
@@ -43,12 +69,4 @@ view Now() {
     <small>"{wall_clock.weekday(wall_clock.day(logbook.now))} "</small>
     {wall_clock.clock(logbook.now)}
   </p>
-}
-
-view PracticeBanner() {
-  <aside class="practice" aria-label="Practice">
-    <p><strong>"This is a practice night. "</strong>"Try anything: nothing here is saved."</p>
-    <button class="small" on.click={logbook.skip_practice_ahead(15)}>"Skip 15 min"</button>
-    <button class="small" on.click={logbook.skip_practice_ahead(60)}>"Skip 1 h"</button>
-  </aside>
 }

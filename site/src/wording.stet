@@ -1,8 +1,9 @@
 // The words that more than one screen uses.
 import ./rules/change { Change }
-import ./rules/race { Rest, Rules }
+import ./rules/checkpoint { Checkpoint }
+import ./rules/race { Bib, Rest, Rules }
 import ./rules/refusal { Refusal }
-import ./rules/visits { Visit }
+import ./rules/visits { Visit, visits_of }
 import ./wall_clock { clock, span }
 
 pub fn rest_name(rules: Rules, rest: Rest) -> Text { "{rules.hours(rest)}-hour rest" }
@@ -16,16 +17,29 @@ pub fn before_release(at: Int, visit: Visit) -> Text {
   "{span(margin.abs())} {side} they may leave"
 }
 
-pub fn describe(change: Change) -> Text {
+// Says what a change did, given the log that it left.
+pub fn describe(change: Change, log: Checkpoint) -> Text {
   match change {
     :radio(bib, _, _) => "Bib {bib} is on the trail."
     :take_off_trail(bib) => "Bib {bib} is no longer expected."
     :arrive(bib, stop, _) => "Bib {bib} is in with {dogs(stop.dogs_in)}."
     :drop_dog(_, _, dog) => "{dog.name} is with the vets."
+    :fly_out(bib, index, number, at) => {
+      name = visit_in(log, bib, index).stop.dropped[number].name
+      if at is none { "{name} is back with the vets." } else { "{name} has flown out." }
+    }
     :set_wake_up(bib, _, wake_up) => "Bib {bib} will be woken at {clock(wake_up.at)}."
     :clear_wake_up(bib, _) => "Bib {bib} is off the wake-up list."
-    :leave(bib, _, departure, _) => "Bib {bib} is out with {dogs(departure.dogs)}."
+    :leave(bib, index, departure, _) => {
+      early = visit_in(log, bib, index).ruling.minutes_early
+      flag = if early > 0 { ", and flagged as {span(early)} early" } else { "" }
+      "Bib {bib} is out with {dogs(departure.dogs)}{flag}."
+    }
   }
+}
+
+fn visit_in(log: Checkpoint, bib: Bib, index: Size) -> Visit {
+  visits_of(log.rules, log.teams.get(bib) else panic("this team was just changed"))[index]
 }
 
 pub fn explain(refusal: Refusal) -> Text {

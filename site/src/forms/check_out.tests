@@ -11,6 +11,7 @@ test "a departure in the last minute of the adjustment is early, and the rest is
   tab.click("Time out: 1 min earlier")
   expect tab.texts(css(".outlook strong")) == ["1 min early."]
   tab.click("Record early departure")
+  expect tab.is_visible("Bib 3 is out with 15 dogs, and flagged as 1 min early.")
   expect release_of(tab, "June Ambrose") is none
 
   open_check_in(tab, 3)

@@ -47,11 +47,16 @@ pub fn submit(read_form: fn() -> Change fails Mistake) {
 }
 
 // Records a change that takes just one tap, and so has no form to show a refusal in.
-pub fn record_at_once(change: Change) {
+pub action record_at_once(change: Change) {
+  skip if running
+
   record(change) catch refusal { toasts.show(wording.explain(refusal), kind: :error) }
+
+  // The next row moves up under the finger, so the second half of a double tap is ignored.
+  await sleep(400ms)
 }
 
 fn record(change: Change) {
   logbook.record(change)
-  toasts.show(wording.describe(change))
+  toasts.show(wording.describe(change, logbook.checkpoint))
 }

@@ -1,6 +1,6 @@
 // Everything that can be done to a log. A form makes one of these, and changes nothing itself.
 import ./checkpoint { Checkpoint }
-import ./race { Bib, Taken }
+import ./race { Bib, Minute, Taken }
 import ./stop { Departure, Dog, Stop, WakeUp }
 import ./team { Radioed }
 
@@ -10,6 +10,7 @@ pub type Change =
   | take_off_trail(bib: Bib)
   | arrive(bib: Bib, stop: Stop, taken_earlier: Taken)
   | drop_dog(bib: Bib, index: Size, dog: Dog)
+  | fly_out(bib: Bib, index: Size, dog: Size, at: Minute?)
   | set_wake_up(bib: Bib, index: Size, wake_up: WakeUp)
   | clear_wake_up(bib: Bib, index: Size)
   | leave(bib: Bib, index: Size, departure: Departure, dropped: List<Dog>)
@@ -28,6 +29,8 @@ pub fn Change.apply(self, edit log: Checkpoint) {
       team.taken_earlier = taken_earlier
     })
     :drop_dog(bib, index, dog) => log.change_stop(bib, index, stop => stop.drop_dog(dog))
+    :fly_out(bib, index, dog, at) =>
+      log.change_stop(bib, index, stop => stop.set_flown_out(dog, at))
     :set_wake_up(bib, index, wake_up) => log.change_stop(bib, index, stop => stop.wake_up = wake_up)
     :clear_wake_up(bib, index) => log.change_stop(bib, index, stop => stop.wake_up = none)
     :leave(bib, index, departure, dropped) => log.change_stop(bib, index, stop => {

@@ -2,7 +2,7 @@
 import ./checkpoint { Checkpoint }
 import ./race { Bib, Rules }
 import ./rests { Ruling, rulings }
-import ./stop { Stop, WakeUp }
+import ./stop { Dog, Stop, WakeUp }
 import ./team { Team }
 
 // A stop, with whose it is and what the rules say about it. `index` is its place in the team's.
@@ -52,6 +52,18 @@ pub fn scratched_here(visits: [Visit]) -> List<Visit> {
 
 pub fn early_departures(visits: [Visit]) -> List<Visit> {
   visits.filter(it => it.ruling.minutes_early > 0)
+}
+
+// `number` is the dog's place among those that were dropped in that visit.
+pub data DroppedDog { visit: Visit, number: Size, dog: Dog }
+
+pub fn dropped_dogs(visits: [Visit]) -> List<DroppedDog> {
+  var found = List<DroppedDog>()
+  for visit in visits {
+    for number, dog in visit.stop.dropped { found.push(DroppedDog { visit, number, dog }) }
+  }
+
+  found
 }
 
 pub data Sleeper { visit: Visit, wake_up: WakeUp }

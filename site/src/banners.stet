@@ -1,0 +1,30 @@
+// The notices that go above every screen.
+import icons { Icon }
+import ./forms/desk
+import ./logbook
+
+pub view PracticeBanner() {
+  <aside class="practice" aria-label="Practice">
+    <p><strong>"This is a practice night. "</strong>"Try anything: nothing here is saved."</p>
+    <button class="small" on.click={logbook.skip_practice_ahead(15)}>"Skip 15 min"</button>
+    <button class="small" on.click={logbook.skip_practice_ahead(60)}>"Skip 1 h"</button>
+  </aside>
+}
+
+// A wide board has the wake-up list in sight, so its style sheet hides these there.
+pub view WakeCalls(is_on_board: Bool) {
+  for sleeper in logbook.due_sleepers key sleeper.visit.id() {
+    visit = sleeper.visit
+    <div class="wake-call" class.on-board={is_on_board} role="alert">
+      <Icon name={icons.alarm_clock}/>
+      <p><strong>"Wake {visit.musher}, bib {visit.bib}. "</strong>{sleeper.wake_up.place}</p>
+      <button
+        class="primary"
+        aria-label="{visit.musher} is up"
+        on.click={desk.record_at_once(:clear_wake_up(visit.bib, visit.index))}
+      >
+        "They're up"
+      </button>
+    </div>
+  }
+}
