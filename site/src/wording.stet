@@ -28,6 +28,8 @@ pub fn describe(change: Change, log: Checkpoint) -> Text {
       name = visit_in(log, bib, index).stop.dropped[number].name
       if at is none { "{name} is back with the vets." } else { "{name} has flown out." }
     }
+    :correct(bib, _, _, _) => "Bib {bib}'s stop was changed."
+    :delete_stop(bib, _, _) => "Bib {bib}'s stop was deleted."
     :set_wake_up(bib, _, wake_up) => "Bib {bib} will be woken at {clock(wake_up.at)}."
     :clear_wake_up(bib, _) => "Bib {bib} is off the wake-up list."
     :leave(bib, index, departure, _) => {
@@ -53,6 +55,7 @@ pub fn explain(refusal: Refusal) -> Text {
       "This team has only {dogs(expected)}. Count again, or correct the arrival."
     :no_dogs_left => "A team has to keep at least one dog."
     :no_such_entry => "That's no longer in the log."
+    :changed_meanwhile => "This stop was changed in another tab. Cancel, and open it again."
     :bib_taken(bib) => "Bib {bib} is already in use."
     :past_last_bib(bib, last_bib) =>
       "Bib {bib} can't start after the last bib, which is {last_bib}."

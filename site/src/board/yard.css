@@ -15,3 +15,5 @@
 .adjustment { color: var(--lantern) }
 
 .free .out { background: var(--go); color: var(--background); font-weight: 600 }
+.buttons .ghost { padding-inline: 0.5rem }
+.change { margin-inline-start: auto }

@@ -69,6 +69,13 @@ view TeamButtons(visit: Visit) {
     >
       <Icon name={icons.alarm_clock}/>"Wake-up"
     </button>
+    <button
+      class="ghost change"
+      aria-label="Change bib {visit.bib}'s stop"
+      on.click={desk.open_for(visit, :correct)}
+    >
+      <Icon name={icons.pencil}/>"Change"
+    </button>
   </div>
 }
 

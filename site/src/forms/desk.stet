@@ -9,7 +9,7 @@ import ../wording
 import ./time_entry { Mistake }
 
 // A form that's about one stop.
-pub type StopForm = check_out | drop_dog | wake_up
+pub type StopForm = check_out | drop_dog | wake_up | correct
 
 pub type Form =
   | pick_radioed
@@ -33,7 +33,7 @@ pub fn close() { @form = none }
 pub fn clear_problem() { @problem = none }
 
 // Records what a form says, and closes it. If that's refused, the form stays as it is and says why.
-pub fn submit(read_form: fn() -> Change fails Mistake) {
+pub fn submit(read_form: fn() -> Change fails Mistake | Refusal) {
   record(read_form()) catch failure {
     @problem = match failure {
       Refusal(refusal) => wording.explain(refusal)

@@ -2,6 +2,7 @@
 import ../logbook
 import ./check_in { CheckIn, PickArrival }
 import ./check_out { CheckOut }
+import ./correct { Correct }
 import ./desk { Form }
 import ./drop_dog { DropDog }
 import ./radioed { PickRadioed, RadioedDeparture }
@@ -19,6 +20,7 @@ pub view OpenForm(form: Form) {
       match kind {
         :check_out => <CheckOut visit={visit}/>
         :wake_up => <AskToBeWoken visit={visit}/>
+        :correct => if @teams.get(visit.bib) is some(team) { <Correct team={team} visit={visit}/> }
         :drop_dog => <DropDog visit={visit}/>
       }
     }

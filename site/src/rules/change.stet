@@ -1,6 +1,7 @@
 // Everything that can be done to a log. A form makes one of these, and changes nothing itself.
 import ./checkpoint { Checkpoint }
 import ./race { Bib, Minute, Taken }
+import ./refusal { Refusal }
 import ./stop { Departure, Dog, Stop, WakeUp }
 import ./team { Radioed }
 
@@ -14,6 +15,9 @@ pub type Change =
   | set_wake_up(bib: Bib, index: Size, wake_up: WakeUp)
   | clear_wake_up(bib: Bib, index: Size)
   | leave(bib: Bib, index: Size, departure: Departure, dropped: List<Dog>)
+  // These two are refused unless the stop is still as it `was` when their form was opened.
+  | correct(bib: Bib, index: Size, was: Stop, corrected: Stop)
+  | delete_stop(bib: Bib, index: Size, was: Stop)
 
 pub fn Change.apply(self, edit log: Checkpoint) {
   claim if fails { identical(log, old log) }
@@ -36,6 +40,14 @@ pub fn Change.apply(self, edit log: Checkpoint) {
     :leave(bib, index, departure, dropped) => log.change_stop(bib, index, stop => {
       for dog in dropped { stop.drop_dog(dog) }
       stop.leave(departure)
+    })
+    :correct(bib, index, was, corrected) => log.change_stop(bib, index, stop => {
+      if stop != was { fail Refusal.changed_meanwhile }
+      stop = corrected
+    })
+    :delete_stop(bib, index, was) => log.change_team(bib, team => {
+      if team.stops.get(index) != was { fail Refusal.changed_meanwhile }
+      team.delete_stop(index)
     })
   }
 }

@@ -7,6 +7,7 @@ pub type Refusal =
   | miscount(expected: Int, counted: Int)
   | no_dogs_left
   | no_such_entry
+  | changed_meanwhile
   | bib_taken(bib: Int)
   | past_last_bib(bib: Int, last_bib: Int)
   | has_stops

@@ -1,0 +1,2 @@
+.dog-row { display: grid; grid-template-columns: minmax(0, 1fr) minmax(0, 1fr) auto; gap: 0.5rem; align-items: end }
+.row { --gap: 0.25rem 1.5rem }

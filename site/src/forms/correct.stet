@@ -1,0 +1,102 @@
+// Changes anything about a stop: a slip in a time or a count, a change of plan, or a scratch.
+import icons { Icon }
+import ../logbook
+import ../rules/change { Change }
+import ../rules/rests { required_rest, taken_before }
+import ../rules/stop { Departure, Dog }
+import ../rules/team { Team }
+import ../rules/visits { Visit }
+import ./desk
+import ./drop_dog { DogFields, read_dog }
+import ./fields { DogsField, RestField, TimeField, read_dogs }
+import ./frame { FormFrame }
+import ./time_entry { TimeEntry }
+
+pub view Correct(team: Team, visit: Visit) {
+  // The form was filled from this, and mustn't be saved over a stop that has changed since.
+  var was = visit.stop
+
+  var time_in = TimeEntry(visit.stop.arrived_at)
+  var dogs_in: Int? = visit.stop.dogs_in
+  var has_left = not visit.stop.is_open()
+  var time_out = TimeEntry(visit.stop.departure?.at else logbook.now)
+  var dogs_out: Int? = visit.stop.dogs_in_team()
+  var dropped = visit.stop.dropped
+  var declared = visit.stop.declared
+  var has_scratched = visit.stop.has_scratched
+
+  live rules = logbook.checkpoint.rules
+  live taken = taken_before(@rules, team, visit.index)
+
+  fn read_form() -> Change {
+    now = logbook.read_clock()
+    departure = if @has_left {
+      some(Departure { at: @time_out.read_past(now), dogs: read_dogs(@dogs_out) })
+    } else {
+      none
+    }
+
+    var stop = @was
+    stop.correct(
+      @time_in.read_past(now),
+      read_dogs(@dogs_in),
+      @dropped.map(dog => read_dog(dog)),
+      departure,
+    )
+    stop.declared = @declared
+    stop.has_scratched = @has_scratched
+    :correct(visit.bib, visit.index, @was, stop)
+  }
+
+  <FormFrame
+    title="Change {visit.musher}'s stop"
+    bib={visit.bib}
+    accept="Save changes"
+    on.submit={desk.submit(() => read_form())}
+  >
+    <RestField taken={@taken} required={required_rest(@rules, @taken)} declared={edit @declared}/>
+    <TimeField label="Time in" entry={edit @time_in}/>
+    <DogsField label="Dogs in" count={edit @dogs_in}/>
+    if @has_left {
+      <TimeField label="Time out" entry={edit @time_out}/>
+      <DogsField label="Dogs out" count={edit @dogs_out}/>
+    }
+    <DroppedDogs dogs={edit @dropped}/>
+    <div class="row whole">
+      <label><input type="checkbox" checked={edit @has_scratched}/>"Scratched from the race"</label>
+      if not @was.is_open() {
+        <label><input type="checkbox" checked={edit @has_left}/>"Has left"</label>
+      }
+    </div>
+    <p class="whole">
+      <button
+        type="button"
+        class="link"
+        on.click={desk.submit(() => :delete_stop(visit.bib, visit.index, @was))}
+      >
+        "Wrong team? Delete this stop"
+      </button>
+    </p>
+  </FormFrame>
+}
+
+view DroppedDogs(edit dogs: List<Dog>) {
+  for i, _ in @dogs key i {
+    <div class="dog-row whole">
+      <DogFields label="Dog {i + 1}" dog={edit @dogs[i]}/>
+      <button
+        type="button"
+        class="icon"
+        aria-label="Dog {i + 1} wasn't dropped"
+        on.click={_ = @dogs.remove(i)}
+      >
+        <Icon name={icons.x}/>
+      </button>
+    </div>
+  }
+  <p class="whole">
+    <button type="button" on.click={@dogs.push(Dog { name: "" })}>
+      <Icon name={icons.plus}/>"Add a dropped dog"
+    </button>
+  </p>
+}

@@ -1,0 +1,63 @@
+import test_tabs { css, open_tab }
+import ../helpers { open_check_in, problem, release_of }
+
+with test_tabs
+
+test "a rest that's declared late still counts from the arrival, and can be given up" {
+  tab = open_tab("/")
+  tab.click("Change bib 4's stop")
+  tab.click("24-hour rest")
+  tab.click("Save changes")
+  expect release_of(tab, "Wes Tallman") == "Tue 01:36 may leave in 23 h 36 min"
+  tab.click("Change bib 4's stop")
+  tab.click("None")
+  tab.click("Save changes")
+  expect release_of(tab, "Wes Tallman") == "Free to go no rest declared"
+}
+
+test "a corrected arrival keeps its day, and moves the release once however often it's saved" {
+  tab = open_tab("/")
+  tab.click("Change bib 3's stop")
+  tab.type("Time in", "0216")
+  tab.click("Save changes")
+  tab.click("Change bib 3's stop")
+  tab.click("Save changes")
+  expect release_of(tab, "June Ambrose") == "02:42 may leave in 42 min"
+  expect tab.count(css(".sleeper")) == 3
+}
+
+test "a scratched team goes to the end of the yard, isn't held, and isn't expected back" {
+  tab = open_tab("/")
+  tab.click("Change bib 3's stop")
+  tab.click("Scratched from the race")
+  tab.click("Save changes")
+  expect tab.texts(css(".team .release")).last() == "Scratched"
+  tab.click("Check out bib 3")
+  tab.click("Record departure")
+  tab.click("Check in a team")
+  tab.type("Bib or name", "June")
+  expect tab.is_visible("No such team is expected.")
+}
+
+test "a dog that wasn't dropped after all goes back in its team" {
+  tab = open_tab("/")
+  tab.click("Change bib 5's stop")
+  tab.type("Dogs in", "1")
+  tab.click("Save changes")
+  expect problem(tab) == "A team has to keep at least one dog."
+  tab.type("Dogs in", "15")
+  tab.click("Dog 1 wasn't dropped")
+  tab.click("Save changes")
+  expect tab.texts(css(".team .facts"))[2] == "In Sun 20:25 · 15 dogs"
+}
+
+test "deleting a check-in under the wrong bib puts that team back on the trail" {
+  tab = open_tab("/")
+  open_check_in(tab, 9)
+  tab.click("Record arrival")
+  expect not tab.texts(css(".incoming h3")).has("Noor Hadley")
+  tab.click("Change bib 9's stop")
+  tab.click("Wrong team? Delete this stop")
+  expect tab.texts(css(".incoming h3")).has("Noor Hadley")
+  expect release_of(tab, "Noor Hadley") is none
+}
