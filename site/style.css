@@ -36,6 +36,8 @@ h2 { display: flex; gap: 0.55rem; align-items: center }
 #now { margin: 0 0 0 auto; font-size: 1.6rem; font-weight: 700; white-space: nowrap }
 #now small { color: var(--muted-foreground); font-size: 0.9rem; font-weight: 400 }
 
+table { font-size: 0.9375rem }
+
 /* A list of teams or of dogs. */
 .cards { display: grid; gap: 0.75rem; margin: 0; padding: 0; list-style: none; outline: none }
 .cards:empty { display: none }
@@ -50,6 +52,7 @@ h2 { display: flex; gap: 0.55rem; align-items: center }
   background: var(--card);
 }
 .cards h3 { margin: 0; font-size: 1.1rem; overflow-wrap: anywhere }
+.cards h3 small { color: var(--muted-foreground); font-weight: 400; white-space: nowrap }
 .cards p { margin: 0; color: var(--muted-foreground); font-size: 0.875rem; overflow-wrap: anywhere }
 .cards .buttons { grid-column: 1 / -1; display: flex; flex-wrap: wrap; gap: 0.25rem }
 .cards .buttons button { min-height: 2.5rem }

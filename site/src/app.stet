@@ -8,6 +8,7 @@ import ./forms/desk
 import ./forms/open_form { OpenForm }
 import ./logbook
 import ./screens/dogs { Dogs }
+import ./screens/log { LogTable }
 import ./speaker { BrowserSpeaker, Speaker }
 import ./wall_clock
 
@@ -16,6 +17,7 @@ with Speaker = BrowserSpeaker {}
 table Screen | label: Str | icon: icons.Drawing {
   board      | "Board"    | icons.clipboard_list
   dogs       | "Dogs"     | icons.dog
+  log        | "Log"      | icons.book_open
 }
 
 // The screen is in the query and not the path, so that the page works on any static host.
@@ -35,6 +37,7 @@ view Page() {
       match @screen {
         :board => <Board/>
         :dogs => <Dogs/>
+        :log => <LogTable/>
       }
     </main>
     if desk.form is some(form) { <OpenForm form={form}/> }

@@ -1,4 +1,5 @@
 // The screen that stays open all night.
+import ./flags { Flags }
 import ./incoming { OnTheTrail }
 import ./trail_picture { TrailPicture }
 import ./wake_ups { WakeUps }
@@ -9,6 +10,6 @@ pub view Board() {
   <div class="board">
     <OnTheTrail/>
     <Yard/>
-    <WakeUps/>
+    <div class="side"><WakeUps/><Flags/></div>
   </div>
 }

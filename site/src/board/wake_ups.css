@@ -1,6 +1,5 @@
 .sleeper { --time-size: 1.35rem }
 .time :global(.big-time), .sleeper .place { color: var(--foreground) }
-h3 small { color: var(--muted-foreground); font-weight: 400; white-space: nowrap }
 
 .ringing {
   border-color: var(--lantern);

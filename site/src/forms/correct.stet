@@ -63,7 +63,7 @@ pub view Correct(team: Team, visit: Visit) {
     }
     <DroppedDogs dogs={edit @dropped}/>
     <div class="row whole">
-      <label><input type="checkbox" checked={edit @has_scratched}/>"Scratched from the race"</label>
+      <label><input type="checkbox" checked={edit @has_scratched}/>"Scratched here"</label>
       if not @was.is_open() {
         <label><input type="checkbox" checked={edit @has_left}/>"Has left"</label>
       }

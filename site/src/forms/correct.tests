@@ -29,7 +29,7 @@ test "a corrected arrival keeps its day, and moves the release once however ofte
 test "a scratched team goes to the end of the yard, isn't held, and isn't expected back" {
   tab = open_tab("/")
   tab.click("Change bib 3's stop")
-  tab.click("Scratched from the race")
+  tab.click("Scratched here")
   tab.click("Save changes")
   expect tab.texts(css(".team .release")).last() == "Scratched"
   tab.click("Check out bib 3")

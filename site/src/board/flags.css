@@ -1,0 +1,2 @@
+.flag { gap: 0.1rem; border-color: color-mix(in srgb, var(--flag) 45%, transparent) }
+strong { color: var(--flag) }

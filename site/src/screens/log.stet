@@ -1,0 +1,62 @@
+// Every stop that has been made here, as a table.
+import browser
+import icons { Icon }
+import extra/data_table { DataTable, actions_column, column }
+import ../forms/desk
+import ../logbook
+import ../wall_clock { span, when }
+import ./log_rows { Row, row_of, spreadsheet }
+
+pub view LogTable() {
+  live rows = logbook.visits.map(visit => row_of(logbook.checkpoint.rules, visit))
+  live columns = [
+    column("bib", "Bib", cell_class: "card-top"),
+    column("musher", "Musher", cell_class: "card-top"),
+    column("time_in", "In", searchable: false),
+    column("time_out", "Out", searchable: false),
+    column("dogs_in", "Dogs", searchable: false),
+    column("dropped", "Dropped", cell_class: "wrap"),
+    column("stay", "Stay", searchable: false),
+    column("rest", "Rest", searchable: false),
+    column("remark", "Remark"),
+    actions_column("Change"),
+  ]
+  live table = data_table.table(@rows, row => row.id, @columns, default_sort: "-time_in")
+
+  fn download() {
+    sheet = spreadsheet(@rows.sorted_by(row => row.time_in))
+    Files.download(File([sheet], "{logbook.checkpoint.place.name} log.csv"))
+  }
+
+  <h1>"The log"</h1>
+  <DataTable table={@table} label="Stops" empty="No team has come in yet.">
+    view buttons() {
+      <button on.click={download()}><Icon name={icons.download}/>"Download as CSV"</button>
+    }
+    view cell(row, field) {
+      match field {
+        "time_in" => "{when(row.time_in, logbook.now)}"
+        "time_out" => if row.time_out is some(at) { {when(at, logbook.now)} }
+        "dogs_in" => "{row.dogs_in} in{row.dogs_out.map(dogs => ", {dogs} out") else ""}"
+        "stay" => if row.stay is some(minutes) { {span(minutes)} }
+        "remark" => <Remark row={row}/>
+        "actions" => <button
+          class="ghost icon"
+          aria-label="Change bib {row.bib}'s stop of {when(row.time_in, logbook.now)}"
+          on.click={desk.open(:about_stop(:correct, row.id))}
+        >
+          <Icon name={icons.pencil}/>
+        </button>
+        else => "{@table.cell_text(row, field)}"
+      }
+    }
+  </DataTable>
+}
+
+view Remark(row: Row) {
+  if row.minutes_early > 0 {
+    <span class="badge danger"><Icon name={icons.flag}/>{row.remark}</span>
+  } else {
+    {row.remark}
+  }
+}

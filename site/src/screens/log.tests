@@ -1,0 +1,63 @@
+import csv
+import test_tabs { css, open_tab }
+import ../helpers { problem }
+
+with test_tabs
+
+test "the log has every stop, latest first, with the early one flagged" {
+  tab = open_tab("/?screen=log")
+  expect tab.texts(css("tbody tr")) == [
+    "4 Wes Tallman 01:12 14 in Here",
+    "5 Ingrid Moe Sun 20:25 16 in Bandit 8 h Here",
+    "2 Tor Eriksen Sun 16:10 Sun 23:58 14 in, 13 out Juniper 7 h 48 min 8 h Left 12 min early",
+    "7 Marta Reyes Sun 13:20 15 in 24 h + 18 min Here",
+    "1 Ada Kalluk Sun 10:55 Sun 11:03 16 in, 16 out 8 min",
+    "3 June Ambrose Sun 02:26 16 in Pepper 24 h + 26 min Here",
+  ]
+  tab.click("Board")
+  expect tab.texts(css(".flag")) == ["Tor Eriksen bib 2 12 min early, out at Sun 23:58"]
+}
+
+test "a flag goes when the time that caused it is corrected" {
+  tab = open_tab("/?screen=log")
+  tab.click("Change bib 2's stop of Sun 16:10")
+  tab.type("Time out", "0010")
+  tab.click("Save changes")
+  expect tab.texts(css("tbody tr"))[2]
+    == "2 Tor Eriksen Sun 16:10 00:10 14 in, 13 out Juniper 8 h 8 h Rest complete"
+  tab.click("Board")
+  expect tab.count(css(".flag")) == 0
+}
+
+test "a dropped dog that was forgotten can be added, once the counts agree" {
+  tab = open_tab("/?screen=log")
+  tab.click("Change bib 1's stop of Sun 10:55")
+  tab.click("Add a dropped dog")
+  tab.type("Dog 1: name or tag", "Moose")
+  tab.click("Save changes")
+  expect problem(tab) == "This team has only 15 dogs. Count again, or correct the arrival."
+  tab.click("Dogs out: one fewer")
+  tab.click("Save changes")
+  expect tab.texts(css("tbody tr"))[4]
+    == "1 Ada Kalluk Sun 10:55 Sun 11:03 16 in, 15 out Moose 8 min"
+}
+
+test "a check-out by mistake can be taken back, and the rest goes on unbroken" {
+  tab = open_tab("/?screen=log")
+  tab.click("Change bib 2's stop of Sun 16:10")
+  tab.click("Has left")
+  tab.click("Save changes")
+  tab.click("Board")
+  expect tab.texts(css(".team .release"))[0] == "Free to go since 00:10"
+}
+
+test "the spreadsheet has whole dates, earliest first" {
+  tab = open_tab("/?screen=log")
+  tab.click("Download as CSV")
+  rows = csv.rows(tab.downloads()[0].text(), ',')
+  lines = rows.map(cells => cells.join(","))
+  expect lines.size == 7
+  expect lines[1] == "3,June Ambrose,2027-02-28 02:26,16,,,Pepper,24 h + 26 min,Here"
+  expect lines[4]
+    == "2,Tor Eriksen,2027-02-28 16:10,14,2027-02-28 23:58,13,Juniper,8 h,Left 12 min early"
+}

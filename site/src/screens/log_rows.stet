@@ -1,0 +1,85 @@
+// The log as rows, for its table and for a spreadsheet.
+import csv
+import fields { Fields }
+import ../rules/race { Rules }
+import ../rules/visits { Visit }
+import ../wall_clock { clock, day, span }
+
+pub data Row {
+  id: Text,
+  bib: Int,
+  musher: Text,
+  time_in: Int,
+  dogs_in: Int,
+  time_out: Int?,
+  dogs_out: Int?,
+  dropped: Text,
+  stay: Int?,
+  rest: Text,
+  remark: Text,
+  minutes_early: Int,
+}
+
+pub Row is Fields
+
+pub fn row_of(rules: Rules, visit: Visit) -> Row {
+  stop = visit.stop
+  Row {
+    id: visit.id(),
+    bib: visit.bib,
+    musher: visit.musher,
+    time_in: stop.arrived_at,
+    dogs_in: stop.dogs_in,
+    time_out: stop.departure.map(out => Int(out.at)),
+    dogs_out: stop.departure.map(out => Int(out.dogs)),
+    dropped: stop.dropped.map(dog => dog.name).join(", "),
+    stay: stop.departure.map(out => out.at - stop.arrived_at),
+    rest: rest_text(rules, visit),
+    remark: remark(visit),
+    minutes_early: visit.ruling.minutes_early,
+  }
+}
+
+fn rest_text(rules: Rules, visit: Visit) -> Text {
+  rest = visit.ruling.rest else return ""
+  adjustment = visit.ruling.adjustment
+  if adjustment > 0 {
+    "{rules.hours(rest)} h + {span(adjustment)}"
+  } else {
+    "{rules.hours(rest)} h"
+  }
+}
+
+fn remark(visit: Visit) -> Text {
+  if visit.stop.has_scratched { return "Scratched" }
+  if visit.stop.is_open() { return "Here" }
+  if visit.ruling.minutes_early > 0 { return "Left {span(visit.ruling.minutes_early)} early" }
+  if visit.ruling.earned is none { "" } else { "Rest complete" }
+}
+
+pub fn spreadsheet(rows: [Row]) -> Text {
+  var sheet = csv.Writer.for_people(',')
+  sheet.write_row([
+    "Bib", "Musher", "In", "Dogs in", "Out", "Dogs out", "Dropped", "Rest", "Remark",
+  ])
+  for row in rows {
+    time_out = row.time_out.map(stamp) else ""
+    dogs_out = row.dogs_out.map(dogs => "{dogs}") else ""
+    sheet.write_row([
+      "{row.bib}",
+      row.musher,
+      stamp(row.time_in),
+      "{row.dogs_in}",
+      time_out,
+      dogs_out,
+      row.dropped,
+      row.rest,
+      row.remark,
+    ])
+  }
+
+  // Without this mark, Excel garbles a name such as Sørlie.
+  "\u{feff}{sheet.take_text()}"
+}
+
+fn stamp(minute: Int) -> Text { "{day(minute)} {clock(minute)}" }
