@@ -10,7 +10,7 @@
 }
 
 /* Green means that a team may go, blue that it's resting, and amber that someone has to act. */
-:root, .dark {
+:root:has(.shell.dark), .dark {
   --background: #0a1120;
   --card: #111b30;
   --popover: #152139;

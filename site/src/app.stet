@@ -9,6 +9,7 @@ import ./forms/open_form { OpenForm }
 import ./logbook
 import ./screens/dogs { Dogs }
 import ./screens/log { LogTable }
+import ./screens/radio { Radio }
 import ./speaker { BrowserSpeaker, Speaker }
 import ./wall_clock
 
@@ -17,6 +18,7 @@ with Speaker = BrowserSpeaker {}
 table Screen | label: Str | icon: icons.Drawing {
   board      | "Board"    | icons.clipboard_list
   dogs       | "Dogs"     | icons.dog
+  radio      | "Radio"    | icons.radio_tower
   log        | "Log"      | icons.book_open
 }
 
@@ -37,6 +39,7 @@ view Page() {
       match @screen {
         :board => <Board/>
         :dogs => <Dogs/>
+        :radio => <Radio/>
         :log => <LogTable/>
       }
     </main>

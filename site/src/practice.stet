@@ -1,8 +1,10 @@
 // A made-up night at McGrath, which the page shows until a real log has been started.
 import ./rules/checkpoint { Checkpoint, Place }
 import ./rules/race { Bib, Minute, Rest, Rules, Taken }
+import ./rules/report { Heard, facts }
 import ./rules/stop { Departure, Dog, DogCount, Stop, WakeUp }
 import ./rules/team { Radioed }
+import ./rules/visits { all_visits }
 
 const mushers: List<Text> = [
   "Ada Kalluk", "Tor Eriksen", "June Ambrose", "Wes Tallman", "Ingrid Moe", "Sam Nickoli",
@@ -35,6 +37,9 @@ fn Night.play(edit self) {
 
   @arrive(2, ago: 590, run: 358, dogs: 14, declared: :short)
   @drop_dog(2, "Juniper", "Tired")
+
+  @checkpoint.heard = Heard { at: @now - 360, facts: facts(all_visits(@checkpoint)) }
+
   @leave(2, ago: 122, dogs: 13)
 
   @arrive(5, ago: 335, run: 380, dogs: 16, declared: :short)

@@ -2,6 +2,7 @@
 import ./checkpoint { Checkpoint }
 import ./race { Bib, Minute, Taken }
 import ./refusal { Refusal }
+import ./report { Heard }
 import ./stop { Departure, Dog, Stop, WakeUp }
 import ./team { Radioed }
 
@@ -15,6 +16,7 @@ pub type Change =
   | set_wake_up(bib: Bib, index: Size, wake_up: WakeUp)
   | clear_wake_up(bib: Bib, index: Size)
   | leave(bib: Bib, index: Size, departure: Departure, dropped: List<Dog>)
+  | report(heard: Heard)
   // These two are refused unless the stop is still as it `was` when their form was opened.
   | correct(bib: Bib, index: Size, was: Stop, corrected: Stop)
   | delete_stop(bib: Bib, index: Size, was: Stop)
@@ -41,6 +43,7 @@ pub fn Change.apply(self, edit log: Checkpoint) {
       for dog in dropped { stop.drop_dog(dog) }
       stop.leave(departure)
     })
+    :report(heard) => log.heard = heard
     :correct(bib, index, was, corrected) => log.change_stop(bib, index, stop => {
       if stop != was { fail Refusal.changed_meanwhile }
       stop = corrected

@@ -2,6 +2,7 @@
 import json { Json }
 import ./race { Bib, Rules }
 import ./refusal { Refusal }
+import ./report { Heard }
 import ./stop { Stop }
 import ./team { Team }
 
@@ -18,6 +19,7 @@ pub type Checkpoint {
   pub place: Place,
   pub readonly rules: Rules,
   pub readonly teams: Map<Bib, Team> = Map(),
+  pub heard: Heard? = none,
 }
   // No bib is used twice, and no team starts after the one that adjustments are counted from.
   claim every bib, team in @teams { team.bib == bib and bib <= @rules.last_bib }

@@ -1,0 +1,70 @@
+import test_tabs { BrowserTab, css, open_tab, wait }
+
+with test_tabs
+
+// The paragraphs between the greeting and the closing summary.
+fn news_in(tab: BrowserTab) -> List<Text> {
+  tab.click("Radio")
+  paragraphs = tab.texts(css(".script p"))
+  paragraphs[1..paragraphs.size - 2]
+}
+
+test "the report has what's new since the last one, and then where things stand" {
+  tab = open_tab("/?screen=radio")
+  report: List<Text> = [
+    "This is McGrath checkpoint at 02:00.",
+    "Bib 2, Tor Eriksen. Out at Sun 23:58 with 13 dogs, 12 min early.",
+    "Bib 4, Wes Tallman. In at 01:12 with 14 dogs.",
+    "Bib 5, Ingrid Moe. In at Sun 20:25 with 16 dogs. Held for the 8-hour rest until 04:25. Dropped Bandit (Sore shoulder).",
+    "We have 4 teams here with 59 dogs, and 3 dogs with the vets. Next off rest is bib 3 at 02:52. Next in should be bib 6, about 02:18.",
+    "McGrath clear.",
+  ]
+  expect tab.texts(css(".script p")) == report
+  tab.click("Copy")
+  expect tab.copied() == report.join("\n")
+  tab.click("I've read this out")
+  expect news_in(tab) == ["Nothing new to report."]
+}
+
+test "an entry that's dated before the last report is still in the next" {
+  tab = open_tab("/?screen=radio")
+  tab.click("I've read this out")
+  tab.click("Board")
+  tab.click("Check out bib 4")
+  tab.type("Time out", "0130")
+  tab.click("Record departure")
+  expect news_in(tab) == ["Bib 4, Wes Tallman. Out at 01:30 with 14 dogs."]
+}
+
+test "what was read and then corrected or deleted is taken back" {
+  tab = open_tab("/?screen=radio")
+  tab.click("I've read this out")
+  tab.click("Board")
+  tab.click("Change bib 4's stop")
+  tab.click("Wrong team? Delete this stop")
+  tab.click("Change bib 7's stop")
+  tab.click("Dogs in: one more")
+  tab.click("Save changes")
+  expect news_in(tab) == [
+    "Bib 4, Wes Tallman. Disregard “In at 01:12 with 14 dogs.”",
+    "Bib 7, Marta Reyes. Disregard “In at Sun 13:20 with 15 dogs.” In at Sun 13:20 with 16 dogs.",
+  ]
+}
+
+test "a second dog of the same name is reported too" {
+  tab = open_tab("/?screen=radio")
+  tab.click("I've read this out")
+  tab.click("Board")
+  tab.click("Drop a dog from bib 3")
+  tab.type("Dog: name or tag", "Pepper")
+  tab.click("Sore wrist")
+  tab.click("Leave with the vets")
+  expect news_in(tab) == ["Bib 3, June Ambrose. Dropped Pepper (Sore wrist)."]
+}
+
+test "an overdue team is named, and isn't called the next one in" {
+  tab = open_tab("/?screen=radio")
+  wait(80m)
+  expect tab.texts(css(".script p"))[4]
+    == "We have 4 teams here with 59 dogs, and 3 dogs with the vets. Next off rest is bib 5 at 04:25. Bib 6 is overdue, and left Nikolai at Sun 20:12. Next in should be bib 9, about 03:44."
+}
