@@ -33,7 +33,7 @@ main.flow > * { margin-block: 0 }
 h1 { margin: 0; padding-top: 0.5rem; font-size: 1.6rem }
 h2 { display: flex; gap: 0.55rem; align-items: center }
 
-#now { margin: 0 0 0 auto; font-size: 1.6rem; font-weight: 700; white-space: nowrap }
+#now { margin: 0; font-size: 1.6rem; font-weight: 700; white-space: nowrap }
 #now small { color: var(--muted-foreground); font-size: 0.9rem; font-weight: 400 }
 
 table { font-size: 0.9375rem }

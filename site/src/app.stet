@@ -31,7 +31,7 @@ view Page() {
     <header>
       <span class="brand"><Icon name={icons.paw_print}/>{logbook.checkpoint.place.name}</span>
       <Navigation/>
-      <Now/>
+      <div class="row end"><UndoButtons/><Now/></div>
     </header>
     <main class="flow">
       <PracticeBanner/>
@@ -68,6 +68,27 @@ view Title() {
     1 => <title>"Wake bib {@bibs[0]} · {@name}"</title>
     else => <title>"Wake bibs {@bibs.join(", ")} · {@name}"</title>
   }
+}
+
+view UndoButtons() {
+  fn undo() {
+    toasts.show("Undone: {logbook.last_note}")
+    logbook.undo_change()
+  }
+
+  fn redo() {
+    logbook.redo_change()
+    toasts.show(logbook.last_note)
+  }
+
+  if logbook.can_redo {
+    <button class="ghost icon" aria-label="Redo" on.click={redo()}>
+      <Icon name={icons.redo_2}/>
+    </button>
+  }
+  <button class="ghost" aria-label="Undo" disabled={not logbook.can_undo} on.click={undo()}>
+    <Icon name={icons.undo_2}/><span class="wide-only">"Undo"</span>
+  </button>
 }
 
 view Now() {

@@ -1,11 +1,14 @@
 // The log that's open, and the time by which it's kept.
 import time { TimeOfDay }
+import extra/undo
 import ./practice
 import ./rules/change { Change }
+import ./rules/checkpoint { Checkpoint }
 import ./rules/race { Minute }
 import ./rules/trail
 import ./rules/visits { all_visits, wake_up_list }
 import ./wall_clock
+import ./wording
 
 var device_now = wall_clock.minute_of(Clock.now())
 
@@ -13,6 +16,14 @@ var device_now = wall_clock.minute_of(Clock.now())
 var practice_lead = two_in_the_morning(@device_now) - @device_now
 var practice_log = practice.night(two_in_the_morning(@device_now))
 
+// The log as it stood after a change, and what that change was.
+data Version { log: Checkpoint, note: Text }
+
+var history = undo.History<Version>.new(max_steps: 100)
+pub var last_note = ""
+
+pub live can_undo = @history.can_undo()
+pub live can_redo = @history.can_redo()
 pub live now: Minute = @device_now + @practice_lead
 pub live checkpoint = @practice_log
 pub live visits = all_visits(@checkpoint)
@@ -42,4 +53,25 @@ task keep_time {
 
 pub fn skip_practice_ahead(minutes: Int) { @practice_lead += minutes }
 
-pub fn record(change: Change) { change.apply(edit @practice_log) }
+// Makes a change whole or not at all, as one step of Undo.
+pub fn record(change: Change) {
+  before = Version { log: @checkpoint, note: @last_note }
+  change.apply(edit @practice_log)
+  @history.record(before)
+  @last_note = wording.describe(change, @checkpoint)
+}
+
+pub fn undo_change() {
+  var version = Version { log: @checkpoint, note: @last_note }
+  if @history.undo(edit version) { go_to(version) }
+}
+
+pub fn redo_change() {
+  var version = Version { log: @checkpoint, note: @last_note }
+  if @history.redo(edit version) { go_to(version) }
+}
+
+fn go_to(version: Version) {
+  @practice_log = version.log
+  @last_note = version.note
+}

@@ -58,5 +58,5 @@ pub action record_at_once(change: Change) {
 
 fn record(change: Change) {
   logbook.record(change)
-  toasts.show(wording.describe(change, logbook.checkpoint))
+  toasts.show(logbook.last_note)
 }
