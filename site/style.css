@@ -64,6 +64,7 @@ table { font-size: 0.9375rem }
 .form-dialog footer button { min-height: 3rem; padding-inline: 1.25rem }
 .form-fields { display: grid; grid-template-columns: repeat(auto-fit, minmax(13rem, 1fr)); gap: 1.1rem 1.5rem }
 .form-fields label { align-content: start }
+.form-fields .roster { min-height: 6rem; max-height: 14rem }
 .form-fields .whole { grid-column: 1 / -1; margin: 0 }
 
 .outlook { padding: 0.7rem 1rem; border-radius: 12px; background: color-mix(in srgb, var(--ice) 12%, transparent) }

@@ -2,7 +2,7 @@
 import icons { Icon }
 import router
 import widgets/toasts
-import ./banners { PracticeBanner, WakeCalls }
+import ./banners { PracticeBanner, StorageWarnings, WakeCalls }
 import ./board/board { Board }
 import ./forms/desk
 import ./forms/open_form { OpenForm }
@@ -34,7 +34,8 @@ view Page() {
       <div class="row end"><UndoButtons/><Now/></div>
     </header>
     <main class="flow">
-      <PracticeBanner/>
+      <StorageWarnings/>
+      if logbook.is_practice { <PracticeBanner/> }
       <WakeCalls is_on_board={@screen == :board}/>
       match @screen {
         :board => <Board/>

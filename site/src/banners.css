@@ -2,6 +2,7 @@
 p { flex: 1 1 18rem; max-width: none; margin: 0 }
 
 .practice { flex-wrap: wrap; border: 1px dashed color-mix(in srgb, var(--ice) 60%, transparent) }
+.start { background: var(--ice); color: var(--background); font-weight: 600 }
 .practice strong { color: var(--ice) }
 
 .wake-call { border: 1px solid var(--lantern); background: color-mix(in srgb, var(--lantern) 10%, var(--card)) }

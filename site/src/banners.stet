@@ -8,7 +8,21 @@ pub view PracticeBanner() {
     <p><strong>"This is a practice night. "</strong>"Try anything: nothing here is saved."</p>
     <button class="small" on.click={logbook.skip_practice_ahead(15)}>"Skip 15 min"</button>
     <button class="small" on.click={logbook.skip_practice_ahead(60)}>"Skip 1 h"</button>
+    <button class="small start" on.click={desk.open(:start_log)}>"Start a real log"</button>
   </aside>
+}
+
+pub view StorageWarnings() {
+  if logbook.has_save_failed {
+    <p class="alert danger" role="alert">
+      "This browser couldn't save the log. Download a backup in Setup before you close the page."
+    </p>
+  }
+  if logbook.is_unreadable {
+    <p class="alert danger" role="alert">
+      "The log that was saved here can't be read. If you have a backup, open it in Setup."
+    </p>
+  }
 }
 
 // A wide board has the wake-up list in sight, so its style sheet hides these there.

@@ -18,3 +18,24 @@ pub fn release_of(tab: BrowserTab, musher: Str) -> Text? {
 }
 
 pub fn problem(tab: BrowserTab) -> Text { tab.texts(css("dialog .alert.danger")).join(" ") }
+
+// Fills in the form for a real log. Its leg takes 135 minutes, and bib 1 started 20 before bib 11.
+pub fn fill_in_takotna(tab: BrowserTab) {
+  tab.click("Start a real log")
+  tab.type("This checkpoint", "Takotna")
+  tab.type("Previous checkpoint", "McGrath")
+  tab.type("Miles between them", "18")
+  tab.paste("Teams", "1 Ada\n2 Tor\n11 Bea")
+}
+
+pub fn start_takotna(tab: BrowserTab) {
+  fill_in_takotna(tab)
+  tab.click("Start the log")
+}
+
+pub fn check_in(tab: BrowserTab, bib: Int, rest: Str = "None") {
+  open_check_in(tab, bib)
+  tab.type("Dogs in", "14")
+  tab.click(rest)
+  tab.click("Record arrival")
+}

@@ -1,14 +1,33 @@
 // The log that's open, and the time by which it's kept.
+import json { Json }
+import storage
 import time { TimeOfDay }
 import extra/undo
 import ./practice
 import ./rules/change { Change }
 import ./rules/checkpoint { Checkpoint }
 import ./rules/race { Minute }
+import ./rules/refusal { Refusal }
 import ./rules/trail
 import ./rules/visits { all_visits, wake_up_list }
 import ./wall_clock
 import ./wording
+
+data Saved { log: Checkpoint? = none }
+Saved is Json
+
+// The `:unsent` area outlasts a battery that dies in the cold.
+live store = storage.slot(
+  "checkpoint",
+  Saved {},
+  area: :unsent,
+  shows_notice: false,
+  on.outside_change: @history.clear(),
+)
+
+pub live is_practice = @store.value.log is none
+pub live has_save_failed = @store.has_failed
+pub live is_unreadable = @store.is_unreadable
 
 var device_now = wall_clock.minute_of(Clock.now())
 
@@ -24,8 +43,8 @@ pub var last_note = ""
 
 pub live can_undo = @history.can_undo()
 pub live can_redo = @history.can_redo()
-pub live now: Minute = @device_now + @practice_lead
-pub live checkpoint = @practice_log
+pub live now: Minute = if @is_practice { @device_now + @practice_lead } else { @device_now }
+pub live checkpoint = @store.value.log else @practice_log
 pub live visits = all_visits(@checkpoint)
 pub live incoming = trail.incoming(@checkpoint)
 pub live sleepers = wake_up_list(@visits)
@@ -53,10 +72,26 @@ task keep_time {
 
 pub fn skip_practice_ahead(minutes: Int) { @practice_lead += minutes }
 
+// Makes this the saved log, in place of any other.
+pub fn open(log: Checkpoint) {
+  @store.set(Saved { log })
+  @history.clear()
+}
+
 // Makes a change whole or not at all, as one step of Undo.
 pub fn record(change: Change) {
   before = Version { log: @checkpoint, note: @last_note }
-  change.apply(edit @practice_log)
+  if @is_practice {
+    change.apply(edit @practice_log)
+  } else {
+    @store.change(saved => {
+      edit log = saved.log else fail Refusal.no_such_entry
+      change.apply(edit log)
+    })
+  }
+
+  // What has gone out over the radio has to be corrected, so that the next report takes it back.
+  if change is :report(_) { @history.clear() }
   @history.record(before)
   @last_note = wording.describe(change, @checkpoint)
 }
@@ -72,6 +107,6 @@ pub fn redo_change() {
 }
 
 fn go_to(version: Version) {
-  @practice_log = version.log
+  if @is_practice { @practice_log = version.log } else { @store.set(Saved { log: version.log }) }
   @last_note = version.note
 }

@@ -1,5 +1,5 @@
-import test_tabs { css, open_tab }
-import ./helpers { release_of }
+import test_tabs { css, open_tab, wait }
+import ./helpers { check_in, open_check_in, problem, release_of, start_takotna }
 
 with test_tabs
 
@@ -28,4 +28,74 @@ test "a refused entry leaves nothing to undo" {
   tab.click("Record departure")
   tab.press("escape")
   expect tab.is_disabled("Undo")
+}
+
+test "Undo doesn't reach back past a report, which would leave headquarters misinformed" {
+  tab = open_tab("/")
+  tab.click("Check in bib 6")
+  tab.click("Record arrival")
+  tab.click("Radio")
+  tab.click("I've read this out")
+  tab.click("Undo")
+  expect tab.has_text(css(".script"), "Bib 6, Sam Nickoli.") and tab.is_disabled("Undo")
+}
+
+test "a real log outlasts a reload, and practice doesn't" {
+  tab = open_tab("/")
+  tab.click("Bib 3 is up")
+  tab.reload()
+  expect tab.count(css(".sleeper")) == 3
+
+  start_takotna(tab)
+  check_in(tab, 1, rest: "24-hour rest")
+  wait(1h)
+  tab.reload()
+  expect release_of(tab, "Ada") == "Tue 09:20 may leave in 23 h 20 min"
+}
+
+test "two tabs keep one log, and neither can undo the other's work" {
+  (one, other) = (open_tab("/"), open_tab("/"))
+
+  // This form is about a practice team, and mustn't be sent into the real log.
+  open_check_in(other, 2)
+  start_takotna(one)
+  expect other.count(css("dialog")) == 0
+
+  check_in(one, 1)
+  check_in(other, 2)
+  expect one.texts(css(".team h3")) == ["Ada", "Tor"] and one.is_disabled("Undo")
+}
+
+test "two tabs can't both check a team in, check it out, or save over each other" {
+  (one, other) = (open_tab("/"), open_tab("/"))
+  start_takotna(one)
+  open_check_in(other, 1)
+  check_in(one, 1)
+  other.click("Dogs in: one more")
+  other.click("Record arrival")
+  expect problem(other) == "This team is already checked in."
+
+  other.click("Cancel")
+  other.click("Change bib 1's stop")
+  one.click("Drop a dog from bib 1")
+  one.type("Dog: name or tag", "Moose")
+  one.click("Leave with the vets")
+  other.click("Save changes")
+  expect problem(other) == "This stop was changed in another tab. Cancel, and open it again."
+
+  other.click("Cancel")
+  for tab in [one, other] { tab.click("Check out bib 1") }
+  for tab in [one, other] { tab.click("Record departure") }
+  expect problem(other) == "This team has already been checked out."
+}
+
+test "the page says so when it can't save, and goes on working" {
+  tab = open_tab("/")
+  start_takotna(tab)
+  expect tab.count(css(".alert.danger")) == 0
+  tab.set_storage_full(true)
+  check_in(tab, 1)
+  check_in(tab, 2)
+  expect tab.has_text(css(".alert.danger"), "couldn't save")
+  expect tab.texts(css(".team h3")) == ["Ada", "Tor"]
 }

@@ -20,6 +20,7 @@ pub fn before_release(at: Int, visit: Visit) -> Text {
 // Says what a change did, given the log that it left.
 pub fn describe(change: Change, log: Checkpoint) -> Text {
   match change {
+    :add_teams(starters) => "{starters.size.with_noun("team", "teams")} added."
     :radio(bib, _, _) => "Bib {bib} is on the trail."
     :take_off_trail(bib) => "Bib {bib} is no longer expected."
     :arrive(bib, stop, _) => "Bib {bib} is in with {dogs(stop.dogs_in)}."

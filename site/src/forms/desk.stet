@@ -12,6 +12,7 @@ import ./time_entry { Mistake }
 pub type StopForm = check_out | drop_dog | wake_up | correct
 
 pub type Form =
+  | start_log
   | pick_radioed
   | radioed(Bib)
   | pick_arrival
@@ -32,9 +33,20 @@ pub fn close() { @form = none }
 
 pub fn clear_problem() { @problem = none }
 
-// Records what a form says, and closes it. If that's refused, the form stays as it is and says why.
+// If another tab starts or erases the log, an open form would be about the wrong one.
+task close_with_the_log {
+  restart on logbook.is_practice
+
+  close()
+}
+
 pub fn submit(read_form: fn() -> Change fails Mistake | Refusal) {
-  record(read_form()) catch failure {
+  attempt(() => record(read_form()))
+}
+
+// Closes the form if its steps work. Otherwise the form stays as it is, and says why.
+pub fn attempt(steps: fn() fails Mistake | Refusal) {
+  steps() catch failure {
     @problem = match failure {
       Refusal(refusal) => wording.explain(refusal)
       Mistake(mistake) => mistake.message

@@ -6,12 +6,14 @@ import ./correct { Correct }
 import ./desk { Form }
 import ./drop_dog { DropDog }
 import ./radioed { PickRadioed, RadioedDeparture }
+import ./start_log { StartLog }
 import ./wake_up { AskToBeWoken }
 
 pub view OpenForm(form: Form) {
   live teams = logbook.checkpoint.teams
 
   match form {
+    :start_log => <StartLog/>
     :pick_radioed => <PickRadioed/>
     :radioed(bib) => if @teams.get(bib) is some(team) { <RadioedDeparture team={team}/> }
     :pick_arrival => <PickArrival/>

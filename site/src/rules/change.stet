@@ -3,11 +3,13 @@ import ./checkpoint { Checkpoint }
 import ./race { Bib, Minute, Taken }
 import ./refusal { Refusal }
 import ./report { Heard }
+import ./roster { Starter }
 import ./stop { Departure, Dog, Stop, WakeUp }
 import ./team { Radioed }
 
 // `index` says which of the team's stops is meant.
 pub type Change =
+  | add_teams(starters: List<Starter>)
   | radio(bib: Bib, radioed: Radioed, taken_earlier: Taken)
   | take_off_trail(bib: Bib)
   | arrive(bib: Bib, stop: Stop, taken_earlier: Taken)
@@ -25,6 +27,11 @@ pub fn Change.apply(self, edit log: Checkpoint) {
   claim if fails { identical(log, old log) }
 
   match self {
+    :add_teams(starters) => {
+      var grown = copy log
+      for starter in starters { grown.add_team(starter.bib, starter.musher) }
+      log = grown
+    }
     :radio(bib, radioed, taken_earlier) => log.change_team(bib, team => {
       team.radioed = radioed
       team.taken_earlier = taken_earlier
