@@ -10,6 +10,7 @@ import ./logbook
 import ./screens/dogs { Dogs }
 import ./screens/log { LogTable }
 import ./screens/radio { Radio }
+import ./screens/setup { Setup }
 import ./speaker { BrowserSpeaker, Speaker }
 import ./wall_clock
 
@@ -20,6 +21,7 @@ table Screen | label: Str | icon: icons.Drawing {
   dogs       | "Dogs"     | icons.dog
   radio      | "Radio"    | icons.radio_tower
   log        | "Log"      | icons.book_open
+  setup      | "Setup"    | icons.settings
 }
 
 // The screen is in the query and not the path, so that the page works on any static host.
@@ -42,6 +44,7 @@ view Page() {
         :dogs => <Dogs/>
         :radio => <Radio/>
         :log => <LogTable/>
+        :setup => <Setup/>
       }
     </main>
     if desk.form is some(form) { <OpenForm form={form}/> }

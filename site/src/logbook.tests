@@ -18,7 +18,7 @@ test "Undo takes back one change at a time, says which, and can be redone" {
   tab.click("Undo")
   expect release_of(tab, "Sam Nickoli") is none and tab.is_disabled("Undo")
   tab.click("Redo")
-  expect release_of(tab, "Sam Nickoli") == "Free to go no rest declared"
+  expect release_of(tab, "Sam Nickoli") == "Free to go no rest due"
 }
 
 test "a refused entry leaves nothing to undo" {

@@ -20,7 +20,10 @@ pub fn before_release(at: Int, visit: Visit) -> Text {
 // Says what a change did, given the log that it left.
 pub fn describe(change: Change, log: Checkpoint) -> Text {
   match change {
+    :set_up(_, _) => "The setup was changed."
     :add_teams(starters) => "{starters.size.with_noun("team", "teams")} added."
+    :edit_team(bib, _, _) => "Bib {bib}'s details were changed."
+    :remove_team(bib) => "Bib {bib} is off the roster."
     :radio(bib, _, _) => "Bib {bib} is on the trail."
     :take_off_trail(bib) => "Bib {bib} is no longer expected."
     :arrive(bib, stop, _) => "Bib {bib} is in with {dogs(stop.dogs_in)}."

@@ -92,7 +92,7 @@ view Release(visit: Visit) {
       <strong>"Free to go"</strong>
       <p>
         if visit.ruling.rest is none {
-          "no rest declared"
+          "no rest due"
         } else {
           "since {when(visit.ruling.may_leave_at, logbook.now)}"
         }

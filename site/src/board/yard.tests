@@ -10,7 +10,7 @@ test "the practice night lists its teams in the order in which they may leave" {
   // Bib 3 came in at 02:26 on Sunday, and started 26 minutes ahead of bib 16.
   expect tab.texts(css(".team .facts"))[1] == "In Sun 02:26 · 15 dogs · 1 dropped"
   expect tab.texts(css(".team .release")) == [
-    "Free to go no rest declared",
+    "Free to go no rest due",
     "02:52 may leave in 52 min",
     "04:25 may leave in 2 h 25 min",
     "13:38 may leave in 11 h 38 min",

@@ -23,7 +23,7 @@ test "a rest that was finished up the trail isn't offered, and drops its adjustm
   expect tab.texts(css(".choices button")) == ["None", "8-hour rest"]
   expect tab.texts(css(".outlook")) == ["Free to go at any time"]
   tab.click("Record arrival")
-  expect release_of(tab, "Sam Nickoli") == "Free to go no rest declared"
+  expect release_of(tab, "Sam Nickoli") == "Free to go no rest due"
 }
 
 test "a team that left early and turns back starts its rest over" {

@@ -12,7 +12,7 @@ test "a rest that's declared late still counts from the arrival, and can be give
   tab.click("Change bib 4's stop")
   tab.click("None")
   tab.click("Save changes")
-  expect release_of(tab, "Wes Tallman") == "Free to go no rest declared"
+  expect release_of(tab, "Wes Tallman") == "Free to go no rest due"
 }
 
 test "a corrected arrival keeps its day, and moves the release once however often it's saved" {

@@ -13,6 +13,9 @@ pub type StopForm = check_out | drop_dog | wake_up | correct
 
 pub type Form =
   | start_log
+  | change_settings
+  | add_teams
+  | change_team(Bib)
   | pick_radioed
   | radioed(Bib)
   | pick_arrival

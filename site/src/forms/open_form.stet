@@ -1,5 +1,6 @@
 // Draws whichever form is open. A form goes away if another tab removes what it's about.
 import ../logbook
+import ./change_settings { ChangeSettings }
 import ./check_in { CheckIn, PickArrival }
 import ./check_out { CheckOut }
 import ./correct { Correct }
@@ -7,6 +8,7 @@ import ./desk { Form }
 import ./drop_dog { DropDog }
 import ./radioed { PickRadioed, RadioedDeparture }
 import ./start_log { StartLog }
+import ./teams { AddTeams, ChangeTeam }
 import ./wake_up { AskToBeWoken }
 
 pub view OpenForm(form: Form) {
@@ -14,6 +16,9 @@ pub view OpenForm(form: Form) {
 
   match form {
     :start_log => <StartLog/>
+    :change_settings => <ChangeSettings/>
+    :add_teams => <AddTeams/>
+    :change_team(bib) => if @teams.get(bib) is some(team) { <ChangeTeam team={team}/> }
     :pick_radioed => <PickRadioed/>
     :radioed(bib) => if @teams.get(bib) is some(team) { <RadioedDeparture team={team}/> }
     :pick_arrival => <PickArrival/>

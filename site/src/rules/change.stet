@@ -1,6 +1,6 @@
 // Everything that can be done to a log. A form makes one of these, and changes nothing itself.
-import ./checkpoint { Checkpoint }
-import ./race { Bib, Minute, Taken }
+import ./checkpoint { Checkpoint, Place }
+import ./race { Bib, Minute, Rules, Taken }
 import ./refusal { Refusal }
 import ./report { Heard }
 import ./roster { Starter }
@@ -9,7 +9,10 @@ import ./team { Radioed }
 
 // `index` says which of the team's stops is meant.
 pub type Change =
+  | set_up(place: Place, rules: Rules)
   | add_teams(starters: List<Starter>)
+  | edit_team(bib: Bib, musher: Text, taken_earlier: Taken)
+  | remove_team(bib: Bib)
   | radio(bib: Bib, radioed: Radioed, taken_earlier: Taken)
   | take_off_trail(bib: Bib)
   | arrive(bib: Bib, stop: Stop, taken_earlier: Taken)
@@ -27,11 +30,20 @@ pub fn Change.apply(self, edit log: Checkpoint) {
   claim if fails { identical(log, old log) }
 
   match self {
+    :set_up(place, rules) => {
+      log.set_rules(rules)
+      log.place = place
+    }
     :add_teams(starters) => {
       var grown = copy log
       for starter in starters { grown.add_team(starter.bib, starter.musher) }
       log = grown
     }
+    :edit_team(bib, musher, taken_earlier) => log.change_team(bib, team => {
+      team.musher = musher
+      team.taken_earlier = taken_earlier
+    })
+    :remove_team(bib) => log.remove_team(bib)
     :radio(bib, radioed, taken_earlier) => log.change_team(bib, team => {
       team.radioed = radioed
       team.taken_earlier = taken_earlier

@@ -31,6 +31,14 @@ pub fn all_visits(checkpoint: Checkpoint) -> List<Visit> {
   checkpoint.teams_by_bib().flat_map(team => visits_of(checkpoint.rules, team))
 }
 
+// How many stops would be ruled on differently under other rules.
+pub fn stops_affected(checkpoint: Checkpoint, other: Rules) -> Int {
+  checkpoint.teams.values().sum(team => {
+    (now, then) = (rulings(checkpoint.rules, team), rulings(other, team))
+    List.filled_by(now.size, i => now[i] != then[i]).count(differs => differs)
+  })
+}
+
 // The teams that are here and still racing, in the order in which they may leave.
 pub fn leaving_order(visits: [Visit]) -> List<Visit> {
   claim is_permutation(

@@ -1,0 +1,72 @@
+import test_tabs { css, open_tab, wait }
+import ../helpers { open_check_in, problem, release_of, start_takotna }
+
+with test_tabs
+
+test "the roster shows each adjustment, and that it's served once the long rest is done" {
+  tab = open_tab("/")
+  start_takotna(tab)
+  for bib in [1, 2] {
+    open_check_in(tab, bib)
+    tab.type("Time in: day", "2027-02-28")
+    tab.type("Dogs in", "14")
+    tab.click("24-hour rest")
+    tab.click("Record arrival")
+  }
+
+  wait(19m)
+  tab.click("Check out bib 1")
+  tab.click("Record early departure")
+  tab.click("Check out bib 2")
+  tab.click("Record departure")
+  tab.click("Setup")
+  expect tab.texts(css("tbody tr"))
+    == ["1 Ada 20 min 24 h and 8 h", "2 Tor 18 min, served 8 h", "11 Bea 0 min 24 h and 8 h"]
+}
+
+test "a change of rules says how many stops it touches, and then applies to them" {
+  tab = open_tab("/?screen=setup")
+  tab.click("Change the rules")
+  expect tab.count(css(".alert.warning")) == 0
+  tab.type("Last bib to start", "15")
+  tab.click("Save changes")
+  expect problem(tab) == "Bib 16 can't start after the last bib, which is 15."
+  tab.type("Last bib to start", "20")
+  expect tab.has_text(css(".alert.warning"), "the wait for 2 stops")
+  tab.type("Previous checkpoint", "Rohn")
+  tab.click("Save changes")
+  expect tab.is_visible("McGrath, 48 miles from Rohn")
+  tab.click("Board")
+  expect release_of(tab, "June Ambrose") == "03:00 may leave in 1 h"
+}
+
+test "teams are added all together or not at all" {
+  tab = open_tab("/?screen=setup")
+  start_takotna(tab)
+  tab.click("Add teams")
+  tab.paste(css("textarea"), "5 Ingrid\n12 Otto")
+  tab.click("Add to the roster")
+  expect problem(tab) == "Bib 12 can't start after the last bib, which is 11."
+  tab.type(css("textarea"), "5 Ingrid")
+  tab.click("Add to the roster")
+  expect tab.texts(css("tbody tr"))[2] == "5 Ingrid 12 min 24 h and 8 h"
+}
+
+test "removing the last starter changes nobody's adjustment" {
+  tab = open_tab("/?screen=setup")
+  start_takotna(tab)
+  tab.click("Change team 11")
+  tab.click("Out of the race? Remove this team")
+  expect tab.texts(css("tbody tr")) == ["1 Ada 20 min 24 h and 8 h", "2 Tor 18 min 24 h and 8 h"]
+}
+
+test "late word that a team had its long rest up the trail frees it" {
+  tab = open_tab("/?screen=setup")
+  tab.click("Change team 7")
+  expect tab.count(css("dialog .link")) == 0
+  tab.type("Musher", "Marta Reyes-Holm")
+  tab.click("Had their 24 hours")
+  tab.click("Save changes")
+  tab.click("Board")
+  expect release_of(tab, "Marta Reyes-Holm") == "Free to go no rest due"
+}
