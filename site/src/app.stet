@@ -1,6 +1,7 @@
 // The log of a sled dog race's village checkpoint.
 import icons { Icon }
 import router
+import widgets/dialog
 import widgets/toasts
 import ./banners { PracticeBanner, StorageWarnings, WakeCalls }
 import ./board/board { Board }
@@ -15,6 +16,9 @@ import ./speaker { BrowserSpeaker, Speaker }
 import ./wall_clock
 
 with Speaker = BrowserSpeaker {}
+
+// No handler erases the log without asking.
+claim before logbook.erase() { dialog.confirm returned true }
 
 table Screen | label: Str | icon: icons.Drawing {
   board      | "Board"    | icons.clipboard_list
@@ -48,6 +52,7 @@ view Page() {
       }
     </main>
     if desk.form is some(form) { <OpenForm form={form}/> }
+    <dialog.ConfirmDialog/>
     <toasts.ToastList/>
   </div>
 }

@@ -78,6 +78,11 @@ pub fn open(log: Checkpoint) {
   @history.clear()
 }
 
+pub fn erase() {
+  @store.set(Saved {})
+  @history.clear()
+}
+
 // Makes a change whole or not at all, as one step of Undo.
 pub fn record(change: Change) {
   before = Version { log: @checkpoint, note: @last_note }

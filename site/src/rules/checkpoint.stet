@@ -24,7 +24,7 @@ pub type Checkpoint {
   // No bib is used twice, and no team starts after the one that adjustments are counted from.
   claim every bib, team in @teams { team.bib == bib and bib <= @rules.last_bib }
 
-pub Checkpoint is Json
+pub Checkpoint is Json { is_saved = true }
 
 pub fn Checkpoint.new(place: Place, rules: Rules) -> Checkpoint { Checkpoint { place, rules } }
 

@@ -4,12 +4,13 @@ import ../forms/desk
 import ../logbook
 import ../wall_clock { span }
 import ../wording { rest_name }
+import ./backup { Backup }
 import ./roster_table { RosterTable }
 
 pub view Setup() {
   <h1>"Setup"</h1>
   <div class="setup">
-    <div class="panels"><RulesInWords/></div>
+    <div class="panels"><RulesInWords/><Backup/></div>
     <section aria-label="Roster">
       <header>
         <h2>"Teams"</h2>
