@@ -24,6 +24,16 @@
   --lantern: #f8c567;
   --flag: #ff8e96;
 }
+:root:has(.shell.light), .light {
+  --background: #eef3f9;
+  --secondary: #e1e9f4;
+  --accent: #d3deee;
+  --border: #cfd9e8;
+  --go: #08754f;
+  --ice: #1f5cb0;
+  --lantern: #8a5300;
+  --flag: #bb2234;
+}
 
 body { font-variant-numeric: tabular-nums }
 
@@ -33,8 +43,11 @@ main.flow > * { margin-block: 0 }
 h1 { margin: 0; padding-top: 0.5rem; font-size: 1.6rem }
 h2 { display: flex; gap: 0.55rem; align-items: center }
 
+.brand { min-width: 0 }
+.brand .place { overflow: hidden; text-overflow: ellipsis; white-space: nowrap }
+
 #now { margin: 0; font-size: 1.6rem; font-weight: 700; white-space: nowrap }
-#now small { color: var(--muted-foreground); font-size: 0.9rem; font-weight: 400 }
+#now small { display: inline; color: var(--muted-foreground); font-size: 0.9rem; font-weight: 400 }
 
 table { font-size: 0.9375rem }
 

@@ -1,10 +1,12 @@
 // The log of a sled dog race's village checkpoint.
 import icons { Icon }
 import router
+import site
 import widgets/dialog
 import widgets/toasts
 import ./banners { PracticeBanner, StorageWarnings, WakeCalls }
 import ./board/board { Board }
+import ./daylight
 import ./forms/desk
 import ./forms/open_form { OpenForm }
 import ./logbook
@@ -14,6 +16,9 @@ import ./screens/radio { Radio }
 import ./screens/setup { Setup }
 import ./speaker { BrowserSpeaker, Speaker }
 import ./wall_clock
+
+// A village may have no connection, so the page opens without one once it has been loaded.
+const config = site.Config { base: "./", offline: site.Offline { files: ["icon.svg"] } }
 
 with Speaker = BrowserSpeaker {}
 
@@ -33,9 +38,11 @@ live screen = Screen.from_name(router.query("screen") else "") else :board
 
 view Page() {
   <Title/>
-  <div class="shell dark">
+  <div class="shell" class.dark={not daylight.is_on} class.light={daylight.is_on}>
     <header>
-      <span class="brand"><Icon name={icons.paw_print}/>{logbook.checkpoint.place.name}</span>
+      <span class="brand">
+        <Icon name={icons.paw_print}/><span class="place">{logbook.checkpoint.place.name}</span>
+      </span>
       <Navigation/>
       <div class="row end"><UndoButtons/><Now/></div>
     </header>

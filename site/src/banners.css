@@ -9,6 +9,6 @@ p { flex: 1 1 18rem; max-width: none; margin: 0 }
 .wake-call strong, .wake-call > :global(svg) { flex: none; color: var(--lantern) }
 .wake-call button { flex: none; min-height: 2.5rem }
 
-@media (min-width: 70rem) {
+@media (min-width: 75rem) {
   .on-board { display: none }
 }

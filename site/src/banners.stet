@@ -5,7 +5,10 @@ import ./logbook
 
 pub view PracticeBanner() {
   <aside class="practice" aria-label="Practice">
-    <p><strong>"This is a practice night. "</strong>"Try anything: nothing here is saved."</p>
+    <p>
+      <strong>"A practice night at a sled dog checkpoint. "</strong>
+      "Try anything: nothing is saved."
+    </p>
     <button class="small" on.click={logbook.skip_practice_ahead(15)}>"Skip 15 min"</button>
     <button class="small" on.click={logbook.skip_practice_ahead(60)}>"Skip 1 h"</button>
     <button class="small start" on.click={desk.open(:start_log)}>"Start a real log"</button>

@@ -70,6 +70,13 @@ task keep_time {
   }
 }
 
+task catch_up_after_sleep {
+  loop {
+    await Window.wait_for(["visibilitychange", "focus"])
+    _ = read_clock()
+  }
+}
+
 pub fn skip_practice_ahead(minutes: Int) { @practice_lead += minutes }
 
 // Makes this the saved log, in place of any other.

@@ -5,10 +5,20 @@
 .side { display: grid; gap: 1.75rem }
 .board :global(h2) { margin: 0 }
 
-/* The yard comes first where there's only room for one column. */
-.board :global(#yard) { order: -1 }
+.board :global(section) { scroll-margin-top: 4.5rem }
 
-@media (min-width: 70rem) {
-  .board { grid-template-columns: minmax(0, 1fr) minmax(0, 1.6fr) minmax(0, 1fr) }
-  .board :global(#yard) { order: 0 }
+/* With room for only one column, the yard comes first, and buttons jump past it. */
+.board :global(#yard) { order: -1 }
+.jumps { display: grid; grid-template-columns: 1fr 1fr; gap: 0.5rem }
+.jumps button { min-height: 2.5rem }
+
+@media (min-width: 52rem) {
+  .jumps { display: none }
+  .board { grid-template-columns: minmax(0, 1.7fr) minmax(0, 1fr); grid-template-rows: auto 1fr }
+  .board :global(#yard) { grid-row: span 2 }
+}
+
+@media (min-width: 75rem) {
+  .board { grid-template-columns: minmax(0, 1fr) minmax(0, 1.7fr) minmax(0, 1fr); grid-template-rows: none }
+  .board :global(#yard) { order: 0; grid-row: auto }
 }

@@ -5,6 +5,8 @@
 .release strong { font-size: 1.25rem }
 .free .release strong { color: var(--go) }
 
+.unbroken { white-space: nowrap }
+
 .rest { grid-column: 1 / -1; display: grid; gap: 0.35rem }
 .bar { display: flex; gap: 3px; height: 8px }
 .stretch { flex-basis: 0; min-width: 8px; overflow: hidden; border-radius: 4px; --fill: var(--ice) }
@@ -15,5 +17,14 @@
 .adjustment { color: var(--lantern) }
 
 .free .out { background: var(--go); color: var(--background); font-weight: 600 }
-.buttons .ghost { padding-inline: 0.5rem }
+.buttons button { font-size: 0.9375rem }
+.buttons .ghost { padding-inline: 0.45rem }
 .change { margin-inline-start: auto }
+
+@media (max-width: 32rem) {
+  header .primary { flex: 1 0 100%; min-height: 3rem }
+  .release p { max-width: 6.5rem }
+  .team .buttons { display: grid; grid-template-columns: repeat(4, 1fr) }
+  .team .buttons button { flex-direction: column; gap: 0.1rem; height: auto; margin: 0; padding: 0.45rem 0; font-size: 0.8rem }
+  .team .buttons :global(svg) { width: 1.2rem; height: 1.2rem }
+}

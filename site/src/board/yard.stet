@@ -87,7 +87,7 @@ view Release(visit: Visit) {
       <strong>"Scratched"</strong>
     } else if @wait > 0 {
       <BigTime at={visit.ruling.may_leave_at}/>
-      <p>"may leave in {span(@wait)}"</p>
+      <p>"may leave " <span class="unbroken">"in {span(@wait)}"</span></p>
     } else {
       <strong>"Free to go"</strong>
       <p>

@@ -11,6 +11,7 @@
 .figure { margin: 0 }
 .figure strong, .sign { display: block; font-size: clamp(2rem, 7vw, 3.5rem); line-height: 1.15 }
 .figure small { display: block; color: var(--muted-foreground) }
+.figure small span { white-space: nowrap }
 .here strong { color: var(--ice) }
 .sign { color: var(--muted-foreground) }
 

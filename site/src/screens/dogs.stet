@@ -33,12 +33,14 @@ view DogCount() {
     <span class="sign">"="</span>
     <p class="figure">
       <strong>"{@count.departed()}"</strong>" departed "
-      <small>"{@count.left_in_teams} in teams, {@count.flown_out} flown out"</small>
+      <small>"{@count.left_in_teams} in teams, " <span>"{@count.flown_out} flown out"</span></small>
     </p>
     <span class="sign">"+"</span>
     <p class="figure here">
       <strong>"{@count.still_here()}"</strong>" still here "
-      <small>"{@count.here_in_teams} in teams, {@count.with_vets} with the vets"</small>
+      <small>
+        "{@count.here_in_teams} in teams, " <span>"{@count.with_vets} with the vets"</span>
+      </small>
     </p>
   </div>
 }

@@ -11,7 +11,7 @@ pub view LogTable() {
   live rows = logbook.visits.map(visit => row_of(logbook.checkpoint.rules, visit))
   live columns = [
     column("bib", "Bib", cell_class: "card-top"),
-    column("musher", "Musher", cell_class: "card-top"),
+    column("musher", "Musher", cell_class: "card-top wrap"),
     column("time_in", "In", searchable: false),
     column("time_out", "Out", searchable: false),
     column("dogs_in", "Dogs", searchable: false),

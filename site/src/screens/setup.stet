@@ -1,5 +1,6 @@
 // The rules in plain words, and the roster.
 import icons { Icon }
+import ../daylight { DaylightSwitch }
 import ../forms/desk
 import ../logbook
 import ../wall_clock { span }
@@ -10,7 +11,9 @@ import ./roster_table { RosterTable }
 pub view Setup() {
   <h1>"Setup"</h1>
   <div class="setup">
-    <div class="panels"><RulesInWords/><Backup/></div>
+    <div class="panels">
+      <RulesInWords/><Backup/><section aria-label="Screen"><DaylightSwitch/></section>
+    </div>
     <section aria-label="Roster">
       <header>
         <h2>"Teams"</h2>

@@ -1,0 +1,73 @@
+import clock { FakeClock }
+import test_tabs { BrowserTab, css, open_blank_tab, open_tab, wait }
+import time
+import ./helpers { check_in, open_check_in, problem, release_of, start_takotna }
+
+with test_tabs
+
+fn clock_at(utc: Str) -> FakeClock {
+  FakeClock { ms: (time.parse(utc) else panic("not a time")).ms() }
+}
+
+fn real_log_in_alaska() -> BrowserTab {
+  tab = open_blank_tab()
+  tab.set_time_zone("America/Anchorage")
+  tab.visit("/")
+  start_takotna(tab)
+  tab
+}
+
+// The Iditarod is usually under way on this night, when 02:00 becomes 03:00.
+test "a rest keeps its length when the clocks go forward"
+    with Clock = clock_at("2027-03-14T10:00:00Z") {
+  tab = real_log_in_alaska()
+  expect tab.texts(css("#now")) == ["Sun 01:00"]
+  check_in(tab, 1, rest: "8-hour rest")
+  expect release_of(tab, "Ada") == "10:00 may leave in 8 h"
+
+  wait(2h)
+  open_check_in(tab, 2)
+  tab.type("Time in", "0230")
+  tab.click("Record arrival")
+  expect problem(tab) == "The clocks never showed 0230 on that day."
+}
+
+test "an arrival in the hour that's repeated in the fall isn't taken for the first one"
+    with Clock = clock_at("2027-11-07T10:30:00Z") {
+  tab = real_log_in_alaska()
+  expect tab.texts(css("#now")) == ["Sun 01:30"]
+  check_in(tab, 1, rest: "8-hour rest")
+  expect release_of(tab, "Ada") == "09:30 may leave in 8 h"
+}
+
+test "every screen fits a small phone" {
+  tab = open_tab("/")
+  tab.resize(360, 700)
+  for it in Screen.all {
+    tab.click(it.label)
+    expect not tab.overflows_horizontally(css("html"))
+  }
+}
+
+test "the light screen is remembered" {
+  tab = open_tab("/?screen=setup")
+  expect tab.count(css(".shell.dark")) == 1
+  tab.click("Light screen, for daytime")
+  tab.reload()
+  expect tab.count(css(".shell.light")) == 1
+}
+
+test "nothing that a tired volunteer taps makes the page panic" {
+  set_time_limit(120s)
+  tab = open_tab(each("/", "/?screen=log", "/?screen=setup"))
+  tab.run_random_steps(40)
+}
+
+test "on a phone, a button jumps past the yard to the teams that are coming in" {
+  tab = open_tab("/")
+  tab.resize(390, 800)
+  expect tab.texts(css(".jumps button")) == ["4 coming in", "3 to wake"]
+  tab.click("4 coming in")
+  wait(1s)
+  expect 0.0 < tab.bounding_box(css("#incoming")).y < 200.0
+}
