@@ -53,6 +53,7 @@ table { font-size: 0.9375rem }
 
 /* A list of teams or of dogs. */
 .cards { display: grid; gap: 0.75rem; margin: 0; padding: 0; list-style: none; outline: none }
+p.empty { max-width: none; min-height: 7rem; margin: 0; padding: 1.25rem; border: 1px dashed var(--border); border-radius: 14px; place-content: center }
 .cards:empty { display: none }
 :where(.cards > li) {
   display: grid;

@@ -1,3 +1,7 @@
+.gates { display: flex; gap: 0.4rem }
+.summary { margin: 0; color: var(--muted-foreground) }
+.summary strong { color: var(--foreground) }
+
 .team { grid-template-columns: auto minmax(0, 1fr) auto }
 .team.free { border-color: color-mix(in srgb, var(--go) 55%, transparent) }
 
@@ -22,7 +26,8 @@
 .change { margin-inline-start: auto }
 
 @media (max-width: 32rem) {
-  header .primary { flex: 1 0 100%; min-height: 3rem }
+  .gates { flex: 1 0 100% }
+  .gates button { flex: 1; height: 3rem }
   .release p { max-width: 6.5rem }
   .team .buttons { display: grid; grid-template-columns: repeat(4, 1fr) }
   .team .buttons button { flex-direction: column; gap: 0.1rem; height: auto; margin: 0; padding: 0.45rem 0; font-size: 0.8rem }

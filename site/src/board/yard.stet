@@ -14,15 +14,38 @@ pub view Yard() {
   <section id="yard" aria-labelledby="yard-title">
     <header>
       <h2 id="yard-title"><Icon name={icons.tent_tree}/>"Who may leave next"</h2>
-      <button class="primary" on.click={desk.open(:pick_arrival)}>
-        <Icon name={icons.log_in}/>"Check in a team"
-      </button>
+      <div class="gates">
+        <button class="primary" aria-label="Check in a team" on.click={desk.open(:pick_arrival)}>
+          <Icon name={icons.log_in}/>"Check in"
+        </button>
+        <button
+          aria-label="Check out a team"
+          disabled={@here.is_empty()}
+          on.click={desk.open(:pick_departure)}
+        >
+          <Icon name={icons.log_out}/>"Check out"
+        </button>
+      </div>
     </header>
+    if not @racing.is_empty() { <Summary racing={@racing}/> }
     if @here.is_empty() { <p class="empty">"The dog yard is empty."</p> }
     <ol class="cards" tabindex="-1">
       for visit in @here key visit.id() { <TeamCard visit={visit}/> }
     </ol>
   </section>
+}
+
+// In a crowded yard, the teams that are free to go push the next one to finish out of sight.
+view Summary(racing: List<Visit>) {
+  live resting = racing.filter(it => it.wait_left(logbook.now) > 0)
+
+  <p class="summary">
+    "{racing.size - @resting.size} free to go, {@resting.size} resting. "
+    if @resting.first() is some(next) {
+      "Next off rest: "
+      <strong>"bib {next.bib} at {when(next.ruling.may_leave_at, logbook.now)}"</strong>
+    }
+  </p>
 }
 
 view TeamCard(visit: Visit) {

@@ -26,7 +26,9 @@ test "a team is free to go in the very minute that its wait ends" {
   tab = open_tab("/")
   wait(51m)
   expect tab.texts(css(".team .release"))[1] == "02:52 may leave in 1 min"
+  expect tab.texts(css(".summary")) == ["1 free to go, 3 resting. Next off rest: bib 3 at 02:52"]
   wait(1m)
+  expect tab.texts(css(".summary")) == ["2 free to go, 2 resting. Next off rest: bib 5 at 04:25"]
   expect tab.texts(css(".team .release"))[1] == "Free to go since 02:52"
 }
 

@@ -1,15 +1,41 @@
 // Checks a team out. It warns of an early departure, and never stands in the way of one.
 import ../logbook
 import ../rules/change { Change }
+import ../rules/race { Bib }
 import ../rules/stop { Departure, Dog, max_dogs }
-import ../rules/visits { Visit }
+import ../rules/visits { Visit, leaving_order, scratched_here }
 import ../wall_clock { span, when }
 import ../wording
 import ./desk
 import ./drop_dog { DogFields, read_dog }
 import ./fields { DogsField, TimeField, read_dogs }
 import ./frame { FormFrame }
+import ./pick_team { Choice, PickTeam }
 import ./time_entry { TimeEntry }
+
+pub view PickDeparture() {
+  live here = leaving_order(logbook.visits) + scratched_here(logbook.visits)
+
+  fn pick(bib: Bib) {
+    if @here.first_where(it => it.bib == bib) is some(visit) { desk.open_for(visit, :check_out) }
+  }
+
+  <PickTeam
+    title="Who's going out?"
+    choices={@here.map(it => choice_for(it, logbook.now))}
+    on.pick={pick(value)}
+  />
+}
+
+fn choice_for(visit: Visit, now: Int) -> Choice {
+  detail = if visit.wait_left(now) > 0 {
+    "held until {when(visit.ruling.may_leave_at, now)}"
+  } else {
+    ""
+  }
+
+  Choice { bib: visit.bib, musher: visit.musher, detail }
+}
 
 pub view CheckOut(visit: Visit) {
   var time = TimeEntry(logbook.now)

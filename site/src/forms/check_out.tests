@@ -1,5 +1,5 @@
 import test_tabs { css, open_tab, wait }
-import ../helpers { open_check_in, problem, release_of }
+import ../helpers { open_check_in, pick_team, problem, release_of }
 
 with test_tabs
 
@@ -64,4 +64,13 @@ test "a dropped dog comes off its team's count" {
   tab.click("Leave with the vets")
   expect tab.is_visible("Moose is with the vets.")
   expect tab.texts(css(".team .facts"))[0] == "In 01:12 · 13 dogs · 1 dropped"
+}
+
+test "a team that's going out can be found by its bib" {
+  tab = open_tab("/")
+  tab.click("Check out a team")
+  expect tab.texts(css("[role=option] small"))
+    == ["", "held until 02:52", "held until 04:25", "held until 13:38"]
+  pick_team(tab, 5)
+  expect tab.has_text(css("dialog h2"), "Check out Ingrid Moe")
 }

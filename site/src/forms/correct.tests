@@ -36,7 +36,7 @@ test "a scratched team goes to the end of the yard, isn't held, and isn't expect
   tab.click("Record departure")
   tab.click("Check in a team")
   tab.type("Bib or name", "June")
-  expect tab.is_visible("No such team is expected.")
+  expect tab.is_visible("No team on this list matches.")
 }
 
 test "a dog that wasn't dropped after all goes back in its team" {

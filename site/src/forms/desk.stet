@@ -20,6 +20,7 @@ pub type Form =
   | radioed(Bib)
   | pick_arrival
   | check_in(Bib)
+  | pick_departure
   | about_stop(kind: StopForm, visit_id: Text)
 
 pub var form: Form? = none

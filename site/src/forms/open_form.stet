@@ -2,7 +2,7 @@
 import ../logbook
 import ./change_settings { ChangeSettings }
 import ./check_in { CheckIn, PickArrival }
-import ./check_out { CheckOut }
+import ./check_out { CheckOut, PickDeparture }
 import ./correct { Correct }
 import ./desk { Form }
 import ./drop_dog { DropDog }
@@ -23,6 +23,7 @@ pub view OpenForm(form: Form) {
     :radioed(bib) => if @teams.get(bib) is some(team) { <RadioedDeparture team={team}/> }
     :pick_arrival => <PickArrival/>
     :check_in(bib) => if @teams.get(bib) is some(team) { <CheckIn team={team}/> }
+    :pick_departure => <PickDeparture/>
     :about_stop(kind, id) => if logbook.visits.first_where(it => it.id() == id) is some(visit) {
       match kind {
         :check_out => <CheckOut visit={visit}/>

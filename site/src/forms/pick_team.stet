@@ -22,7 +22,7 @@ pub view PickTeam(title: Str, choices: List<Choice>, on.pick: Bib) {
       aria-label="Bib or name"
       placeholder="Bib or name"
       mode={:always_open}
-      no_options="No such team is expected."
+      no_options="No team on this list matches."
       text={@typed}
       options={@matches}
       on.input={@typed = value}
