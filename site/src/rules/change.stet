@@ -29,6 +29,13 @@ pub type Change =
 pub fn Change.apply(self, edit log: Checkpoint) {
   claim if fails { identical(log, old log) }
 
+  // Whatever rest a team still owes, a departure whose time and count are sound is recorded.
+  claim if self is :leave(bib, index, departure, []) and old log.teams.get(bib) is some(team) {
+    if index + 1 == team.stops.size and team.stops[index].accepts(departure) {
+      succeeds and log.teams.get(bib) is some(after) and after.stops[index].departure == departure
+    }
+  }
+
   match self {
     :set_up(place, rules) => {
       log.set_rules(rules)

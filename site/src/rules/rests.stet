@@ -107,9 +107,14 @@ pub fn rulings(rules: Rules, team: Team) -> List<Ruling> {
 
 // The rests that a team has behind it as its stop with this index begins.
 pub fn taken_before(rules: Rules, team: Team, index: Size) -> Taken {
+  require index <= team.stops.size
+  claim every rest: Rest {
+    result.has(rest) == is_behind(team, rulings(rules, team)[..index], rest)
+  }
+
   var taken = team.taken_earlier
-  for i, ruling in rulings(rules, team) {
-    if i < index and ruling.earned is some(rest) { taken.add(rest) }
+  for ruling in rulings(rules, team)[..index] {
+    if ruling.earned is some(rest) { taken.add(rest) }
   }
 
   taken

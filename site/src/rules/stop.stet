@@ -57,10 +57,13 @@ pub fn Stop.set_flown_out(edit self, dog: Size, at: Minute?) {
   @dropped[dog].flown_out_at = at
 }
 
+pub spec fn Stop.accepts(self, departure: Departure) -> Bool {
+  @departure is none and departure.at >= @arrived_at and departure.dogs + @dropped.size == @dogs_in
+}
+
 // No rest comes into this, because a team that leaves early has still left.
 pub fn Stop.leave(edit self, departure: Departure) {
-  spec adds_up = departure.dogs + old @dropped.size == old @dogs_in
-  claim succeeds == (old @departure is none and departure.at >= old @arrived_at and adds_up)
+  claim succeeds == (old self).accepts(departure)
   claim if succeeds { identical(self, Stop { ..old self, departure }) }
   claim if fails { identical(self, old self) }
 

@@ -16,6 +16,7 @@ pub fn Visit.wait_left(self, now: Int) -> Int { max(@ruling.may_leave_at - now, 
 pub fn visits_of(rules: Rules, team: Team) -> List<Visit> {
   claim result.size == team.stops.size
   claim every i, visit in result { visit.bib == team.bib and visit.stop == team.stops[i] }
+  claim every i, visit in result { visit.index == i and visit.ruling == rulings(rules, team)[i] }
 
   ruled = rulings(rules, team)
   List.filled_by(team.stops.size, index => Visit {
