@@ -33,6 +33,8 @@ test "a wake-up is suggested an hour before the release, and a typed time falls 
   tab.click("Record arrival")
   tab.click("Wake-up for bib 6")
   expect tab.texts(css(".outlook")) == ["That's 1 h before they may leave, at Tue 02:20."]
+  tab.click("Wake at: 15 min earlier")
+  expect tab.value("Wake at") == "01:05"
   tab.type("Wake at", "0800")
   tab.click("Set wake-up")
   expect tab.texts(css(".sleeper .time"))[2] == "08:00 in 6 h"
