@@ -6,7 +6,7 @@ import ./visits { Visit }
 
 pub type Happening =
   | came_in(at: Minute, dogs: Int)
-  | held(rest: Rest, until: Int)
+  | held(rest: Rest, until: u32)
   | dropped(name: Text, reason: Text)
   | flown_out(name: Text)
   | scratched
@@ -28,7 +28,7 @@ pub fn facts(visits: [Visit]) -> List<Fact> {
 fn happenings(visit: Visit) -> List<Happening> {
   stop = visit.stop
   var found: List<Happening> = [:came_in(stop.arrived_at, stop.dogs_in)]
-  if visit.ruling.rest is some(rest) { found.push(:held(rest, visit.ruling.may_leave_at)) }
+  if visit.ruling.rest is some(rest) { found.push(:held(rest, u32(visit.ruling.may_leave_at))) }
   for dog in stop.dropped { found.push(:dropped(dog.name, dog.reason)) }
   if stop.has_scratched { found.push(:scratched) }
   if stop.departure is some(out) {
