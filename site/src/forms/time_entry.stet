@@ -36,7 +36,11 @@ pub fn TimeEntry.pick_day(edit self, day: Date) {
 
 pub fn TimeEntry.nudge(edit self, minutes: Int) {
   if @minute() is some(minute) {
-    self = TimeEntry { ..TimeEntry(minute + minutes), is_day_picked: @is_day_picked, anchor: @anchor }
+    self = TimeEntry {
+      ..TimeEntry(minute + minutes),
+      is_day_picked: @is_day_picked,
+      anchor: @anchor,
+    }
   }
 }
 

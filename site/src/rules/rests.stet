@@ -139,7 +139,8 @@ spec fn has_earned(rulings: [Ruling], rest: Rest) -> Bool {
 }
 
 spec fn is_behind(team: Team, earlier: [Ruling], rest: Rest) -> Bool {
-  team.taken_earlier.has(rest) or has_earned(earlier, rest)
+  up_the_trail = if rest == :long { team.taken_earlier.long } else { team.taken_earlier.short }
+  up_the_trail or has_earned(earlier, rest)
 }
 
 spec fn is_rest_due(rules: Rules, team: Team, earlier: [Ruling], stop: Stop, rest: Rest?) -> Bool {
