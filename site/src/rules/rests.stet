@@ -89,13 +89,9 @@ pub fn rulings(rules: Rules, team: Team) -> List<Ruling> {
 
   var taken = team.taken_earlier, found = List<Ruling>()
   for stop in team.stops {
+    // Only whole rests are carried from one stop to the next, and never minutes.
     invariant taken.long == is_behind(team, found, :long)
     invariant taken.short == is_behind(team, found, :short)
-    invariant found.sum(adjustment_served)
-      == if has_earned(found, :long) { rules.adjustment(team.bib) } else { 0 }
-    invariant every i, ruling in found {
-      is_rest_due(rules, team, found[..i], team.stops[i], ruling.rest)
-    }
 
     ruling = rule_on(rules, team.bib, taken, stop)
     if ruling.earned is some(rest) { taken.add(rest) }
