@@ -99,3 +99,13 @@ test "the page says so when it can't save, and goes on working" {
   expect tab.has_text(css(".alert.danger"), "couldn't save")
   expect tab.texts(css(".team h3")) == ["Ada", "Tor"]
 }
+
+test "an Undo in a real log is saved too" {
+  tab = open_tab("/")
+  start_takotna(tab)
+  check_in(tab, 1)
+  check_in(tab, 2)
+  tab.click("Undo")
+  tab.reload()
+  expect tab.texts(css(".team h3")) == ["Ada"]
+}

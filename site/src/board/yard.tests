@@ -27,7 +27,9 @@ test "a team is free to go in the very minute that its wait ends" {
   wait(51m)
   expect tab.texts(css(".team .release"))[1] == "02:52 may leave in 1 min"
   expect tab.texts(css(".summary")) == ["1 free to go, 3 resting. Next off rest: bib 3 at 02:52"]
+  expect tab.texts(css(".team.free h3")) == ["Wes Tallman"]
   wait(1m)
+  expect tab.texts(css(".team.free h3")) == ["Wes Tallman", "June Ambrose"]
   expect tab.texts(css(".summary")) == ["2 free to go, 2 resting. Next off rest: bib 5 at 04:25"]
   expect tab.texts(css(".team .release"))[1] == "Free to go since 02:52"
 }
@@ -42,4 +44,11 @@ test "a bar fills its rest first, and then its adjustment" {
   tab.click("Skip 15 min")
   expect tab.attribute(filled, "style") == "width: 100%;"
   expect tab.attribute(adjustment, "style") == "width: 15%;"
+}
+
+test "a bar's two stretches are as long as the rest and the adjustment" {
+  tab = open_tab("/")
+  expect tab.attribute(css(".team:nth-child(2) .stretch:first-child"), "style")
+    == "flex-grow: 1440;"
+  expect tab.attribute(css(".team:nth-child(2) .stretch:last-child"), "style") == "flex-grow: 26;"
 }

@@ -25,6 +25,9 @@ test "a flag goes when the time that caused it is corrected" {
   tab.click("Save changes")
   expect tab.texts(css("tbody tr"))[2]
     == "2 Tor Eriksen Sun 16:10 00:10 14 in, 13 out Juniper 8 h 8 h Rest complete"
+  tab.click("Change bib 2's stop of Sun 16:10")
+  expect tab.texts(css(".choices [aria-pressed=true]")) == ["8-hour rest"]
+  tab.click("Cancel")
   tab.click("Board")
   expect tab.count(css(".flag")) == 0
 }

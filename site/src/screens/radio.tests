@@ -68,3 +68,19 @@ test "an overdue team is named, and isn't called the next one in" {
   expect tab.texts(css(".script p"))[4]
     == "We have 4 teams here with 59 dogs, and 3 dogs with the vets. Next off rest is bib 5 at 04:25. Bib 6 is overdue, and left Nikolai at Sun 20:12. Next in should be bib 9, about 03:44."
 }
+
+test "a scratch and a dog that has flown out are reported, and the scratch is in the log" {
+  tab = open_tab("/?screen=radio")
+  tab.click("I've read this out")
+  tab.click("Board")
+  tab.click("Change bib 4's stop")
+  tab.click("Scratched here")
+  tab.click("Save changes")
+  wait(1s)
+  tab.click("Dogs")
+  tab.click("Fly out Juniper")
+  expect news_in(tab)
+    == ["Bib 2, Tor Eriksen. Juniper has flown out.", "Bib 4, Wes Tallman. Scratched."]
+  tab.click("Log")
+  expect tab.texts(css("tbody tr"))[0] == "4 Wes Tallman 01:12 14 in Scratched"
+}

@@ -70,3 +70,15 @@ test "late word that a team had its long rest up the trail frees it" {
   tab.click("Board")
   expect release_of(tab, "Marta Reyes-Holm") == "Free to go no rest due"
 }
+
+test "the rules are given in words" {
+  tab = open_tab("/?screen=setup")
+  tab.click("Change the rules")
+  tab.type("Required here", "The short rest")
+  tab.click("Save changes")
+  expect tab.texts(css("[aria-label=Rules] li")) == [
+    "Each team owes one 24-hour rest and one 8-hour rest, each in a single unbroken stop.",
+    "A team that still owes the 8-hour rest has to take it here.",
+    "Teams started 2 min apart, and bib 16 went last. A team's head start is added, once, to its 24-hour rest.",
+  ]
+}
