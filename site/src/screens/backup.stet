@@ -2,6 +2,7 @@
 import browser
 import icons { Icon }
 import json
+import uploads
 import widgets/dialog
 import widgets/toasts
 import ../logbook
@@ -9,32 +10,26 @@ import ../rules/checkpoint { Checkpoint }
 import ../wall_clock
 
 pub view Backup() {
-  // A new key replaces the field, so that the same file can be chosen again.
-  var files_chosen = 0
-
   <section aria-label="Backup">
     <h2>"Backup"</h2>
     <p class="muted">
       "A real log is saved in this browser only. A backup carries it to the next shift's device."
     </p>
-    if not logbook.is_practice {
-      <div class="row">
+    <div class="row">
+      if not logbook.is_practice {
         <button on.click={download()}><Icon name={icons.download}/>"Download a backup"</button>
-        <button class="ghost danger" on.click={ask_to_erase()}>"Erase this log"</button>
-      </div>
-    }
-    <label>
-      "Open a backup"
-      <input
-        type="file"
+      }
+      <uploads.FileButton
         accept=".json"
-        key={@files_chosen}
-        on.change={
-          for file in event.files { restore(file) }
-          @files_chosen += 1
-        }
-      />
-    </label>
+        multiple={false}
+        on.files={for file in value { restore(file) }}
+      >
+        <Icon name={icons.folder_open}/>"Open a backup"
+      </uploads.FileButton>
+      if not logbook.is_practice {
+        <button class="ghost danger" on.click={ask_to_erase()}>"Erase this log"</button>
+      }
+    </div>
   </section>
 }
 
