@@ -74,3 +74,15 @@ test "a team that's going out can be found by its bib" {
   pick_team(tab, 5)
   expect tab.has_text(css("dialog h2"), "Check out Ingrid Moe")
 }
+
+test "an early departure that also leaves a dog with the vets is recorded and flagged" {
+  tab = open_tab("/")
+  tab.click("Check out bib 5")
+  tab.click("Dogs out: one fewer")
+  tab.type("Dog 1: name or tag", "Moose")
+  tab.click("Record early departure")
+  expect tab.texts(css(".flag"))[1] == "Ingrid Moe bib 5 2 h 25 min early, out at 02:00"
+  tab.click("Dogs")
+  expect tab.texts(css("[aria-label='With the vets'] h3"))
+    == ["Juniper", "Pepper", "Bandit", "Moose"]
+}

@@ -29,11 +29,14 @@ pub type Change =
 pub fn Change.apply(self, edit log: Checkpoint) {
   claim if fails { identical(log, old log) }
 
-  // Whatever rest a team still owes, a departure whose time and count are sound is recorded.
-  claim if self is :leave(bib, index, departure, []) and old log.teams.get(bib) is some(team) {
-    if index + 1 == team.stops.size and team.stops[index].accepts(departure) {
-      succeeds and log.teams.get(bib) is some(after) and after.stops[index].departure == departure
-    }
+  // A departure is accepted just when its time and its count are sound, whatever rest the team
+  // still owes and however many dogs it leaves with the vets.
+  claim if self is :leave(bib, index, departure, dropped) {
+    succeeds == (stop_in(old log, bib, index) is some(stop) and can_leave(stop, departure, dropped))
+  }
+
+  claim if succeeds and self is :leave(bib, index, departure, _) {
+    stop_in(log, bib, index) is some(stop) and stop.departure == departure
   }
 
   match self {
@@ -79,4 +82,14 @@ pub fn Change.apply(self, edit log: Checkpoint) {
       team.delete_stop(index)
     })
   }
+}
+
+spec fn stop_in(log: Checkpoint, bib: Bib, index: Size) -> Stop? {
+  (try log.teams.get(bib)).stops.get(index)
+}
+
+spec fn can_leave(stop: Stop, departure: Departure, dropped: [Dog]) -> Bool {
+  stop.departure is none
+    and departure.at >= stop.arrived_at
+    and departure.dogs + stop.dropped.size + dropped.size == stop.dogs_in
 }
