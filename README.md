@@ -33,6 +33,8 @@ your own race's. A race that lets rest be banked in pieces doesn't fit.
   it's the only choice for a team that still owes it. A stop counts as one rest at most.
 - Teams start in bib order. A team's **adjustment** is its head start on the last bib, and is added
   to its long rest. If that was finished at an earlier checkpoint, so was the adjustment.
+- Rests from earlier checkpoints are noted with a radioed time or at the first check-in. Once a team
+  has a stop here, they can only be changed on the roster in Setup.
 - A team that leaves before its wait is over is flagged, and still owes the whole rest and the whole
   adjustment. A musher who withdraws a declared rest before leaving, or scratches, isn't flagged.
 - Flags are worked out from the log, so correcting a time or a rule can add or clear one.

@@ -1,5 +1,5 @@
 import test_tabs { css, open_tab, wait }
-import ./helpers { check_in, open_check_in, problem, release_of, start_takotna }
+import ./helpers { check_in, open_check_in, pick_team, problem, release_of, start_takotna }
 
 with test_tabs
 
@@ -108,4 +108,36 @@ test "an Undo in a real log is saved too" {
   tab.click("Undo")
   tab.reload()
   expect tab.texts(css(".team h3")) == ["Ada"]
+}
+
+test "a radioed time from a form that was left open doesn't undo the rests given at check-in" {
+  (one, other) = (open_tab("/"), open_tab("/"))
+  start_takotna(one)
+  other.click("Add a radioed departure")
+  pick_team(other, 1)
+  expect other.is_visible("Had their 24 hours")
+
+  open_check_in(one, 1)
+  one.type("Dogs in", "14")
+  one.click("Had their 24 hours")
+  one.click("Record arrival")
+  expect not other.is_visible("Had their 24 hours")
+  other.click("Put on the trail")
+  one.click("Setup")
+  expect one.texts(css("tbody tr"))[0] == "1 Ada 20 min, served 8 h"
+}
+
+test "a check-in from a form that was left open doesn't clear the flag on an earlier stop" {
+  (one, other) = (open_tab("/"), open_tab("/"))
+  start_takotna(one)
+  open_check_in(other, 1)
+  other.type("Dogs in", "14")
+  other.click("Had their 8 hours")
+
+  check_in(one, 1, rest: "8-hour rest")
+  one.click("Check out bib 1")
+  one.click("Record early departure")
+  other.click("Record arrival")
+  expect one.texts(css(".team h3")) == ["Ada"]
+  expect one.texts(css(".flag")) == ["Ada bib 1 8 h early, out at 09:00"]
 }

@@ -37,7 +37,7 @@ pub view RadioedDeparture(team: Team) {
   >
     <TimeField label="Time out" entry={edit @time}/>
     <DogsField label="Dogs out" count={edit @dogs} hint="Leave it blank if they didn't say."/>
-    <TakenEarlierField taken={edit @taken_earlier}/>
+    if team.stops.is_empty() { <TakenEarlierField taken={edit @taken_earlier}/> }
     if team.radioed is not none {
       <p class="whole">
         <button type="button" class="link" on.click={desk.submit(() => :take_off_trail(team.bib))}>

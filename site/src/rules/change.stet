@@ -5,7 +5,7 @@ import ./refusal { Refusal }
 import ./report { Heard }
 import ./roster { Starter }
 import ./stop { Departure, Dog, Stop, WakeUp }
-import ./team { Radioed }
+import ./team { Radioed, Team }
 
 // `index` says which of the team's stops is meant.
 pub type Change =
@@ -56,12 +56,12 @@ pub fn Change.apply(self, edit log: Checkpoint) {
     :remove_team(bib) => log.remove_team(bib)
     :radio(bib, radioed, taken_earlier) => log.change_team(bib, team => {
       team.radioed = radioed
-      team.taken_earlier = taken_earlier
+      note_earlier_rests(edit team, taken_earlier)
     })
     :take_off_trail(bib) => log.change_team(bib, team => team.radioed = none)
     :arrive(bib, stop, taken_earlier) => log.change_team(bib, team => {
+      note_earlier_rests(edit team, taken_earlier)
       team.arrive(stop)
-      team.taken_earlier = taken_earlier
     })
     :drop_dog(bib, index, dog) => log.change_stop(bib, index, stop => stop.drop_dog(dog))
     :fly_out(bib, index, dog, at) =>
@@ -82,6 +82,12 @@ pub fn Change.apply(self, edit log: Checkpoint) {
       team.delete_stop(index)
     })
   }
+}
+
+// Once a team has been here its rulings rest on these, and a form that was left open in another tab
+// mustn't replace them in passing. From then on, only `edit_team` can.
+fn note_earlier_rests(edit team: Team, taken_earlier: Taken) {
+  if team.stops.is_empty() { team.taken_earlier = taken_earlier }
 }
 
 spec fn stop_in(log: Checkpoint, bib: Bib, index: Size) -> Stop? {
