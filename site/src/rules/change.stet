@@ -1,5 +1,6 @@
 // Everything that can be done to a log. A form makes one of these, and changes nothing itself.
 import ./checkpoint { Checkpoint, Place }
+import ./outcome { are_settings_after, is_new_starter, is_team_kept }
 import ./race { Bib, Minute, Rules, Taken }
 import ./refusal { Refusal }
 import ./report { Heard }
@@ -28,6 +29,19 @@ pub type Change =
 
 pub fn Change.apply(self, edit log: Checkpoint) {
   claim if fails { identical(log, old log) }
+
+  // An accepted change is recorded as it was given, and alters nothing else.
+  claim if succeeds { are_settings_after(self, old log, log) }
+  claim if succeeds {
+    every _, team in old log.teams { is_team_kept(self, team, log) }
+  } by {
+    cases self
+  }
+
+  claim every bib, team in log.teams { (old log).teams.has(bib) or is_new_starter(self, team) }
+  claim if succeeds and self is :add_teams(starters) {
+    every starter in starters { log.teams.has(starter.bib) }
+  }
 
   // A departure is accepted just when its time and its count are sound, whatever rest the team
   // still owes and however many dogs it leaves with the vets.
@@ -69,7 +83,7 @@ pub fn Change.apply(self, edit log: Checkpoint) {
     :set_wake_up(bib, index, wake_up) => log.change_stop(bib, index, stop => stop.wake_up = wake_up)
     :clear_wake_up(bib, index) => log.change_stop(bib, index, stop => stop.wake_up = none)
     :leave(bib, index, departure, dropped) => log.change_stop(bib, index, stop => {
-      for dog in dropped { stop.drop_dog(dog) }
+      stop.drop_dogs(dropped)
       stop.leave(departure)
     })
     :report(heard) => log.heard = heard

@@ -51,6 +51,15 @@ pub fn Stop.drop_dog(edit self, dog: Dog) {
   @dropped.push(dog)
 }
 
+pub fn Stop.drop_dogs(edit self, dogs: [Dog]) {
+  claim succeeds
+    == (dogs.is_empty() or (old @departure is none and old @dropped.size + dogs.size < @dogs_in))
+  claim identical(self, Stop { ..old self, dropped: @dropped })
+  claim if succeeds { @dropped == old @dropped + dogs }
+
+  for dog in dogs { @drop_dog(dog) }
+}
+
 // Records when a dropped dog left the village, or with none that it's still here after all.
 pub fn Stop.set_flown_out(edit self, dog: Size, at: Minute?) {
   if dog >= @dropped.size { fail Refusal.no_such_entry }

@@ -1,0 +1,112 @@
+// What an accepted change does to the log, and what it leaves alone. Only claims use this file.
+// Every field stays as it was unless an arm here says otherwise, so a new kind of change can alter
+// nothing until it's given one.
+import ./change { Change }
+import ./checkpoint { Checkpoint }
+import ./race { Bib }
+import ./stop { Dog, Stop }
+import ./team { Team }
+
+pub spec fn are_settings_after(change: Change, before: Checkpoint, after: Checkpoint) -> Bool {
+  (place, rules) = match change {
+    :set_up(new_place, new_rules) => (new_place, new_rules)
+    else => (before.place, before.rules)
+  }
+
+  after.place == place
+    and after.rules == rules
+    and after.heard == if change is :report(heard) { some(heard) } else { before.heard }
+}
+
+// A team stays in the log unless it's removed before it has been here.
+pub spec fn is_team_kept(change: Change, before: Team, log: Checkpoint) -> Bool {
+  if change is :remove_team(bib) and bib == before.bib {
+    return before.stops.is_empty() and not log.teams.has(bib)
+  }
+
+  after = log.teams.get(before.bib) else return false
+  if team_named(change) != before.bib { return after == before }
+  are_details_after(change, before, after) and are_stops_after(change, before.stops, after.stops)
+}
+
+// A team only joins the log from a start list, and with nothing recorded about it.
+pub spec fn is_new_starter(change: Change, team: Team) -> Bool {
+  change is :add_teams(starters)
+    and starters.any(it => it.bib == team.bib and it.musher == team.musher)
+    and team.stops.is_empty()
+    and team.radioed is none
+    and not (team.taken_earlier.long or team.taken_earlier.short)
+}
+
+spec fn team_named(change: Change) -> Bib? {
+  match change {
+    :edit_team(bib, _, _) | :radio(bib, _, _) | :take_off_trail(bib) | :arrive(bib, _, _) => bib
+    :drop_dog(bib, _, _) | :fly_out(bib, _, _, _) | :leave(bib, _, _, _) => bib
+    :set_wake_up(bib, _, _) | :clear_wake_up(bib, _) => bib
+    :correct(bib, _, _, _) | :delete_stop(bib, _, _) => bib
+    else => none
+  }
+}
+
+spec fn are_details_after(change: Change, before: Team, after: Team) -> Bool {
+  musher = if change is :edit_team(_, name, _) { name } else { before.musher }
+  radioed = match change {
+    :radio(_, heard, _) => some(heard)
+    :take_off_trail(_) => none
+    else => before.radioed
+  }
+
+  taken_earlier = match change {
+    :edit_team(_, _, taken) => taken
+    :radio(_, _, taken) | :arrive(_, _, taken) if before.stops.is_empty() => taken
+    else => before.taken_earlier
+  }
+
+  after.musher == musher and after.radioed == radioed and after.taken_earlier == taken_earlier
+}
+
+spec fn are_stops_after(change: Change, before: [Stop], after: [Stop]) -> Bool {
+  match change {
+    :arrive(_, stop, _) => after == before + [stop]
+    :delete_stop(_, index, _) => index < before.size and after == before.without(index)
+    :correct(_, index, _, corrected) =>
+      index < before.size and after == before.with_item_at(index, corrected)
+    :drop_dog(_, index, _)
+      | :fly_out(_, index, _, _)
+      | :set_wake_up(_, index, _)
+      | :clear_wake_up(_, index)
+      | :leave(_, index, _, _) => index < before.size
+        and after.size == before.size
+        and is_stop_after(change, before[index], after[index])
+        and every i, stop in before { i == index or after[i] == stop }
+    else => after == before
+  }
+}
+
+// Only a correction alters a stop's arrival, its count in, its declared rest or its scratch.
+spec fn is_stop_after(change: Change, before: Stop, after: Stop) -> Bool {
+  departure = if change is :leave(_, _, out, _) { some(out) } else { before.departure }
+  wake_up = match change {
+    :set_wake_up(_, _, asked) => some(asked)
+    :clear_wake_up(_, _) => none
+    else => before.wake_up
+  }
+
+  after.arrived_at == before.arrived_at
+    and after.dogs_in == before.dogs_in
+    and after.declared == before.declared
+    and after.has_scratched == before.has_scratched
+    and after.departure == departure
+    and after.wake_up == wake_up
+    and are_dropped_after(change, before.dropped, after.dropped)
+}
+
+spec fn are_dropped_after(change: Change, before: [Dog], after: [Dog]) -> Bool {
+  match change {
+    :drop_dog(_, _, dog) => after == before + [dog]
+    :leave(_, _, _, dogs) => after == before + dogs
+    :fly_out(_, _, number, at) => number < before.size
+      and after == before.with_item_at(number, Dog { ..before[number], flown_out_at: at })
+    else => after == before
+  }
+}
