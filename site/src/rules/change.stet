@@ -1,5 +1,6 @@
 // Everything that can be done to a log. A form makes one of these, and changes nothing itself.
 import ./checkpoint { Checkpoint, Place }
+import ./fit { fits, stop_in }
 import ./outcome { are_settings_after, is_new_starter, is_team_kept }
 import ./race { Bib, Minute, Rules, Taken }
 import ./refusal { Refusal }
@@ -28,6 +29,10 @@ pub type Change =
   | delete_stop(bib: Bib, index: Size, was: Stop)
 
 pub fn Change.apply(self, edit log: Checkpoint) {
+  // Only a change that doesn't fit the log is refused. No rest comes into that, so a departure
+  // whose time and count are sound is recorded however early it is, and whichever dogs it leaves
+  // behind.
+  claim succeeds == fits(self, old log) by { cases self }
   claim if fails { identical(log, old log) }
 
   // An accepted change is recorded as it was given, and alters nothing else.
@@ -41,12 +46,6 @@ pub fn Change.apply(self, edit log: Checkpoint) {
   claim every bib, team in log.teams { (old log).teams.has(bib) or is_new_starter(self, team) }
   claim if succeeds and self is :add_teams(starters) {
     every starter in starters { log.teams.has(starter.bib) }
-  }
-
-  // A departure is accepted just when its time and its count are sound, whatever rest the team
-  // still owes and however many dogs it leaves with the vets.
-  claim if self is :leave(bib, index, departure, dropped) {
-    succeeds == (stop_in(old log, bib, index) is some(stop) and can_leave(stop, departure, dropped))
   }
 
   claim if succeeds and self is :leave(bib, index, departure, _) {
@@ -102,14 +101,4 @@ pub fn Change.apply(self, edit log: Checkpoint) {
 // mustn't replace them in passing. From then on, only `edit_team` can.
 fn note_earlier_rests(edit team: Team, taken_earlier: Taken) {
   if team.stops.is_empty() { team.taken_earlier = taken_earlier }
-}
-
-spec fn stop_in(log: Checkpoint, bib: Bib, index: Size) -> Stop? {
-  (try log.teams.get(bib)).stops.get(index)
-}
-
-spec fn can_leave(stop: Stop, departure: Departure, dropped: [Dog]) -> Bool {
-  stop.departure is none
-    and departure.at >= stop.arrived_at
-    and departure.dogs + stop.dropped.size + dropped.size == stop.dogs_in
 }
