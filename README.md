@@ -36,8 +36,15 @@ your own race's. A race that lets rest be banked in pieces doesn't fit.
 - Rests from earlier checkpoints are noted with a radioed time or at the first check-in. Once a team
   has a stop here, they can only be changed on the roster in Setup.
 - A team that leaves before its wait is over is flagged, and still owes the whole rest and the whole
-  adjustment. A musher who withdraws a declared rest before leaving, or scratches, isn't flagged.
-- Flags are worked out from the log, so correcting a time or a rule can add or clear one.
+  adjustment. A musher who withdraws a declared rest, or scratches, isn't flagged.
+- Flags are worked out from the log, so these changes can add, alter or clear one after the team has
+  left, and no others can:
+  - correcting the time in, the time out, the declared rest, **Scratched here** or **Has left**, of
+    that stop or an earlier one of the team's
+  - deleting that stop or an earlier one of the team's
+  - changing, on the roster, which rests the team had at earlier checkpoints
+  - changing the race's rules
+  - putting another log in this one's place, by Undo, Redo, a backup or erasing it
 - A dropped dog is still at the checkpoint until it's flown out. A team that turns back makes a new
   stop, and its dogs are counted in again.
 - An incoming team is due one typical run after its radioed departure. That's the median of the last

@@ -1,6 +1,7 @@
 // Everything that can be done to a log. A form makes one of these, and changes nothing itself.
 import ./checkpoint { Checkpoint, Place }
 import ./fit { fits, stop_in }
+import ./flag_changes { are_flags_kept, flags_are_kept }
 import ./outcome { are_settings_after, is_new_starter, is_team_kept }
 import ./race { Bib, Minute, Rules, Taken }
 import ./refusal { Refusal }
@@ -50,6 +51,13 @@ pub fn Change.apply(self, edit log: Checkpoint) {
 
   claim if succeeds and self is :leave(bib, index, departure, _) {
     stop_in(log, bib, index) is some(stop) and stop.departure == departure
+  }
+
+  // No change but those that `can_alter_flag` lists can add, alter or clear a departure's flag.
+  claim if succeeds {
+    every _, team in old log.teams { are_flags_kept(self, old log.rules, team, log) }
+  } by {
+    flags_are_kept(self, old log, team, log)
   }
 
   match self {

@@ -60,6 +60,16 @@ pub fn rulings(rules: Rules, team: Team) -> List<Ruling> {
     ruling.may_leave_at == team.stops[i].arrived_at + full_wait(rules, team.bib, ruling.rest)
   }
 
+  // The adjustment that's shown is the part of that wait which isn't the rest itself.
+  claim every ruling in result {
+    ruling.adjustment
+      == if ruling.rest == :long {
+        full_wait(rules, team.bib, :long) - rules.long_hours * 60
+      } else {
+        0
+      }
+  }
+
   // A rest is earned by one unbroken stay of the full length, and in no other way.
   claim every i, ruling in result {
     ruling.earned

@@ -1,0 +1,82 @@
+// Which changes can add, alter or clear the flag on a departure that's already in the log. Only
+// claims use this file.
+import ./change { Change }
+import ./checkpoint { Checkpoint }
+import ./fit { fits }
+import ./outcome { are_settings_after, is_team_kept }
+import ./race { Rules }
+import ./rests { rulings }
+import ./stop { Stop }
+import ./team { Team }
+
+// README.md lists these in a volunteer's words. `index` is the departed stop's.
+spec fn can_alter_flag(change: Change, rules: Rules, team: Team, index: Int) -> Bool {
+  match change {
+    :correct(bib, changed, _, corrected) =>
+      bib == team.bib and changed <= index and not is_same_stay(team.stops.get(changed), corrected)
+    :delete_stop(bib, deleted, _) => bib == team.bib and deleted <= index
+    :edit_team(bib, _, taken_earlier) => bib == team.bib and taken_earlier != team.taken_earlier
+    :set_up(_, new_rules) => new_rules != rules
+    else => false
+  }
+}
+
+// Dogs and wake-ups don't come into it.
+spec fn is_same_stay(one: Stop?, other: Stop) -> Bool {
+  one is some(stop)
+    and stop.arrived_at == other.arrived_at
+    and stop.departure?.at == other.departure?.at
+    and stop.declared == other.declared
+    and stop.has_scratched == other.has_scratched
+}
+
+// Each of the team's departures is still in the log, and is as many minutes early as it was.
+pub spec fn are_flags_kept(change: Change, rules: Rules, team: Team, log: Checkpoint) -> Bool {
+  every index, stop in team.stops {
+    if stop.departure is some(out) and not can_alter_flag(change, rules, team, index) {
+      log.teams.get(team.bib) is some(after)
+        and index < after.stops.size
+        and after.stops[index].departure?.at == out.at
+        and rulings(log.rules, after)[index].minutes_early
+          == rulings(rules, team)[index].minutes_early
+    }
+  }
+}
+
+pub proof fn flags_are_kept(change: Change, before: Checkpoint, team: Team, log: Checkpoint) {
+  require before.teams.get(team.bib) == team and fits(change, before)
+  require are_settings_after(change, before, log) and is_team_kept(change, team, log)
+  claim are_flags_kept(change, before.rules, team, log)
+
+  if log.teams.get(team.bib) is some(after) {
+    prove every index, stop in team.stops {
+      if stop.departure is not none and not can_alter_flag(change, before.rules, team, index) {
+        log.rules == before.rules and are_alike_up_to(team, after, index + 1)
+      }
+    } by {
+      cases change
+    }
+
+    prove every index, _ in team.stops {
+      if are_alike_up_to(team, after, index + 1) {
+        rulings(before.rules, after)[index] == rulings(before.rules, team)[index]
+      }
+    } by {
+      rulings_go_by_stays(before.rules, team, after, index + 1)
+    }
+  }
+}
+
+spec fn are_alike_up_to(one: Team, other: Team, count: Int) -> Bool {
+  one.bib == other.bib
+    and one.taken_earlier == other.taken_earlier
+    and 0 <= count <= min(one.stops.size, other.stops.size)
+    and every i in 0..count { is_same_stay(one.stops[i], other.stops[i]) }
+}
+
+proof fn rulings_go_by_stays(rules: Rules, one: Team, other: Team, count: Int) {
+  require are_alike_up_to(one, other, count)
+  claim rulings(rules, one)[..count] == rulings(rules, other)[..count]
+
+  if count > 0 { rulings_go_by_stays(rules, one, other, count - 1) }
+}
