@@ -30,6 +30,9 @@ pub fn Checkpoint.new(place: Place, rules: Rules) -> Checkpoint { Checkpoint { p
 
 pub fn Checkpoint.teams_by_bib(self) -> List<Team> {
   claim is_permutation(result, @teams.values())
+  claim every later in 0..result.size {
+    every earlier in 0..later { result[earlier].bib < result[later].bib }
+  }
 
   @teams.values().sorted_by(team => team.bib)
 }

@@ -13,9 +13,21 @@ pub fn Visit.id(self) -> Text { "{@bib}-{@index}" }
 // The minutes until the team may leave, which is 0 once it may.
 pub fn Visit.wait_left(self, now: Int) -> Int { max(@ruling.may_leave_at - now, 0) }
 
+pub spec fn is_in_log(visit: Visit, checkpoint: Checkpoint) -> Bool {
+  checkpoint.teams.get(visit.bib) is some(team)
+    and visit.musher == team.musher
+    and team.stops.get(visit.index) == visit.stop
+    and visit.ruling == rulings(checkpoint.rules, team)[visit.index]
+}
+
+spec fn is_listed_before(one: Visit, other: Visit) -> Bool {
+  one.bib < other.bib or (one.bib == other.bib and one.index < other.index)
+}
+
 pub fn visits_of(rules: Rules, team: Team) -> List<Visit> {
   claim result.size == team.stops.size
   claim every i, visit in result { visit.bib == team.bib and visit.stop == team.stops[i] }
+  claim every visit in result { visit.musher == team.musher }
   claim every i, visit in result { visit.index == i and visit.ruling == rulings(rules, team)[i] }
 
   ruled = rulings(rules, team)
@@ -28,8 +40,34 @@ pub fn visits_of(rules: Rules, team: Team) -> List<Visit> {
   })
 }
 
+// Every stop in the log, once, with its own ruling.
 pub fn all_visits(checkpoint: Checkpoint) -> List<Visit> {
-  checkpoint.teams_by_bib().flat_map(team => visits_of(checkpoint.rules, team))
+  claim every visit in result { is_in_log(visit, checkpoint) }
+  claim every bib, team in checkpoint.teams {
+    every index in 0..team.stops.size { result.any(it => it.bib == bib and it.index == index) }
+  }
+
+  claim every later in 0..result.size {
+    every earlier in 0..later { is_listed_before(result[earlier], result[later]) }
+  }
+
+  teams = checkpoint.teams_by_bib()
+  var visits = List<Visit>()
+  for done, team in teams {
+    invariant every listed in teams[..done] {
+      every index in 0..listed.stops.size {
+        visits.any(it => it.bib == listed.bib and it.index == index)
+      }
+    }
+
+    invariant every visit in visits {
+      every next in teams[done..] { visit.bib < next.bib }
+    }
+
+    visits.append(visits_of(checkpoint.rules, team))
+  }
+
+  visits
 }
 
 // How many stops would be ruled on differently under other rules.
@@ -60,7 +98,40 @@ pub fn scratched_here(visits: [Visit]) -> List<Visit> {
 }
 
 pub fn early_departures(visits: [Visit]) -> List<Visit> {
+  claim every visit: Visit {
+    result.count_of(visit)
+      == if visit.ruling.minutes_early > 0 { visits.count_of(visit) } else { 0 }
+  }
+
   visits.filter(it => it.ruling.minutes_early > 0)
+}
+
+// The board flags each stop in the log that ended before its wait did, to the minute, and no other.
+pub proof fn early_departures_reach_the_board(log: Checkpoint) {
+  spec flagged = early_departures(all_visits(log))
+  claim every bib, team in log.teams {
+    every index, ruling in rulings(log.rules, team) {
+      if team.stops[index].departure is some(out) and out.at < ruling.may_leave_at {
+        flagged.any(it => it.bib == bib and it.index == index)
+      }
+    }
+  }
+
+  claim every visit in flagged {
+    is_in_log(visit, log)
+      and visit.stop.departure is some(out)
+      and out.at < visit.ruling.may_leave_at
+      and visit.ruling.minutes_early == visit.ruling.may_leave_at - out.at
+  }
+}
+
+// A musher who's told that they're free to go is never flagged for going, and the warning that any
+// other gets at check-out is for as many minutes as their flag.
+pub proof fn nobody_is_flagged_unwarned(log: Checkpoint, visit: Visit) {
+  require is_in_log(visit, log)
+  claim if visit.stop.departure is some(out) {
+    visit.wait_left(out.at) == visit.ruling.minutes_early
+  }
 }
 
 // `number` is the dog's place among those that were dropped in that visit.
