@@ -1,8 +1,11 @@
 // Works out what headquarters hasn't heard yet. That goes by what was read and not by when, so an
 // entry that's made late or corrected afterward still gets into the next report.
 import json { Json }
+import ./checkpoint { Checkpoint }
 import ./race { Bib, Minute, Rest }
-import ./visits { Visit }
+import ./rests { rulings }
+import ./stop { Dog }
+import ./visits { Visit, all_visits }
 
 pub type Happening =
   | came_in(at: Minute, dogs: Int)
@@ -21,28 +24,69 @@ pub Heard is Json
 // `withdrawn` has the facts that were read, and have since turned out to be wrong.
 pub data News { withdrawn: List<Fact>, added: List<Fact> }
 
+// Everything that happened in these stops, under the right bib, and nothing else.
 pub fn facts(visits: [Visit]) -> List<Fact> {
+  claim every fact: Fact { times(result, fact) == times_among(visits, fact) }
+
   visits.flat_map(visit => happenings(visit).map(what => Fact { bib: visit.bib, what }))
 }
 
 fn happenings(visit: Visit) -> List<Happening> {
+  claim every what: Happening { times(result, what) == times_in(visit, what) }
+
   stop = visit.stop
   var found: List<Happening> = [:came_in(stop.arrived_at, stop.dogs_in)]
   if visit.ruling.rest is some(rest) { found.push(:held(rest, u32(visit.ruling.may_leave_at))) }
-  for dog in stop.dropped { found.push(:dropped(dog.name, dog.reason)) }
+  spec on_arrival = found
+  for done, dog in stop.dropped {
+    invariant every what: Happening {
+      times(found, what) == times(on_arrival, what) + times_dropped(stop.dropped[..done], what)
+    }
+
+    found.push(:dropped(dog.name, dog.reason))
+  }
+
   if stop.has_scratched { found.push(:scratched) }
   if stop.departure is some(out) {
     found.push(:went_out(out.at, out.dogs, visit.ruling.minutes_early))
   }
 
-  for dog in stop.dropped {
+  spec on_leaving = found
+  for done, dog in stop.dropped {
+    invariant every what: Happening {
+      times(found, what) == times(on_leaving, what) + times_flown(stop.dropped[..done], what)
+    }
+
     if dog.flown_out_at is not none { found.push(:flown_out(dog.name)) }
   }
 
   found
 }
 
-pub fn news(heard: [Fact], current: [Fact]) -> News {
+// What the next report has to say.
+pub fn unheard(log: Checkpoint) -> News {
+  // Headquarters is told of each departure with its flag, unless it has heard just that already.
+  claim every bib, team in log.teams {
+    every index, ruling in rulings(log.rules, team) {
+      if team.stops[index].departure is some(out) {
+        has_been_told(log, result, Fact {
+          bib,
+          what: :went_out(out.at, out.dogs, ruling.minutes_early),
+        })
+      }
+    }
+  }
+
+  // Whoever writes down every report ends up with just what happened.
+  claim every fact: Fact {
+    times(read_out(log), fact) - times(result.withdrawn, fact) + times(result.added, fact)
+      == times_among(all_visits(log), fact)
+  }
+
+  news(log.heard?.facts else [], facts(all_visits(log)))
+}
+
+fn news(heard: [Fact], current: [Fact]) -> News {
   // Whoever writes down every report ends up with just what's in the log.
   claim every fact: Fact {
     times(heard, fact) - times(result.withdrawn, fact) + times(result.added, fact)
@@ -67,4 +111,46 @@ pub fn news(heard: [Fact], current: [Fact]) -> News {
   News { withdrawn, added }
 }
 
-spec fn times(facts: [Fact], fact: Fact) -> Int { facts.count(it => it == fact) }
+spec fn times<T: Equal>(items: [T], item: T) -> Int { items.count(it => it == item) }
+
+spec fn read_out(log: Checkpoint) -> [Fact] {
+  if log.heard is some(heard) { heard.facts } else { [] }
+}
+
+spec fn has_been_told(log: Checkpoint, report: News, fact: Fact) -> Bool {
+  times(report.added, fact) > 0 or times(read_out(log), fact) > times(report.withdrawn, fact)
+}
+
+spec fn times_among(visits: [Visit], fact: Fact) -> Int {
+  visits.sum(visit => if visit.bib == fact.bib { times_in(visit, fact.what) } else { 0 })
+}
+
+// How many times this happened in a stop.
+spec fn times_in(visit: Visit, what: Happening) -> Int {
+  (stop, ruling) = (visit.stop, visit.ruling)
+  match what {
+    :came_in(at, dogs) => once_if(at == stop.arrived_at and dogs == stop.dogs_in)
+    :held(rest, until) => once_if(rest == ruling.rest and until == ruling.may_leave_at)
+    :dropped(_, _) => times_dropped(stop.dropped, what)
+    :flown_out(_) => times_flown(stop.dropped, what)
+    :scratched => once_if(stop.has_scratched)
+    :went_out(at, dogs, minutes_early) => once_if(
+      stop.departure is some(out)
+        and at == out.at
+        and dogs == out.dogs
+        and minutes_early == ruling.minutes_early
+    )
+  }
+}
+
+spec fn times_dropped(dogs: [Dog], what: Happening) -> Int {
+  dogs.count(dog => what == :dropped(dog.name, dog.reason))
+}
+
+spec fn times_flown(dogs: [Dog], what: Happening) -> Int {
+  dogs.count(dog => dog.flown_out_at is not none and what == :flown_out(dog.name))
+}
+
+spec fn once_if(is_so: Bool) -> Int {
+  if is_so { 1 } else { 0 }
+}

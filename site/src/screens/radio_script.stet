@@ -1,7 +1,7 @@
 // The words of the radio report, a paragraph at a time.
 import ../rules/checkpoint { Checkpoint }
 import ../rules/race { Bib, Rules }
-import ../rules/report { Happening, News, facts, news }
+import ../rules/report { Happening, News, unheard }
 import ../rules/tally { tally }
 import ../rules/trail { incoming }
 import ../rules/visits { all_visits, leaving_order }
@@ -9,22 +9,21 @@ import ../wall_clock { clock, span, when }
 import ../wording { dogs, rest_name }
 
 pub fn script(log: Checkpoint, now: Int) -> List<Text> {
-  unheard = news(log.heard?.facts else [], facts(all_visits(log)))
-  var paragraphs = team_paragraphs(log, unheard, now)
+  var paragraphs = team_paragraphs(log, unheard(log), now)
   if paragraphs.is_empty() { paragraphs.push("Nothing new to report.") }
   name = log.place.name
   paragraphs.insert(0, "This is {name} checkpoint at {clock(now)}.")
   paragraphs + ["{who_is_here(log, now)}{who_is_coming(log, now)}", "{name} clear."]
 }
 
-fn team_paragraphs(log: Checkpoint, unheard: News, now: Int) -> List<Text> {
+fn team_paragraphs(log: Checkpoint, news: News, now: Int) -> List<Text> {
   var paragraphs = Map<Bib, Text>()
-  for fact in unheard.withdrawn {
+  for fact in news.withdrawn {
     words = " Disregard “{sentence(log.rules, fact.what, now)}.”"
     paragraphs.get_or_insert(fact.bib, "").add(words)
   }
 
-  for fact in unheard.added {
+  for fact in news.added {
     words = " {sentence(log.rules, fact.what, now)}."
     paragraphs.get_or_insert(fact.bib, "").add(words)
   }
