@@ -20,6 +20,17 @@ pub fn tally(checkpoint: Checkpoint) -> Tally {
   claim result.arrived == result.departed() + result.still_here()
   claim result.arrived == checkpoint.teams.values().sum(team => team.stops.sum(it => it.dogs_in))
 
+  // Each dog is counted where it is.
+  spec teams = checkpoint.teams.values()
+  claim result.left_in_teams == teams.sum(team => team.stops.sum(gone_in_team))
+  claim result.flown_out == teams.sum(team => team.stops.sum(gone_by_air))
+  claim result.here_in_teams == teams.sum(team => team.stops.sum(in_the_yard))
+  claim result.with_vets == teams.sum(team => team.stops.sum(in_care))
+
+  // A dog that still needs feeding is never counted as departed.
+  claim result.still_here()
+    == teams.sum(team => team.stops.sum(in_the_yard)) + teams.sum(team => team.stops.sum(in_care))
+
   var total = Tally {}
   for team in checkpoint.teams.values() {
     for stop in team.stops { total.add(stop) }
@@ -38,3 +49,17 @@ fn Tally.add(edit self, stop: Stop) {
   @flown_out += stop.dropped.count(dog => dog.flown_out_at is not none)
   @with_vets += stop.dropped.count(dog => dog.flown_out_at is none)
 }
+
+// The rest of this file says what the claims mean, without the code that they check.
+
+spec fn gone_in_team(stop: Stop) -> Int {
+  if stop.departure is some(out) { out.dogs } else { 0 }
+}
+
+spec fn gone_by_air(stop: Stop) -> Int { stop.dropped.count(dog => dog.flown_out_at is not none) }
+
+spec fn in_the_yard(stop: Stop) -> Int {
+  if stop.departure is none { stop.dogs_in - stop.dropped.size } else { 0 }
+}
+
+spec fn in_care(stop: Stop) -> Int { stop.dropped.count(dog => dog.flown_out_at is none) }

@@ -2,7 +2,7 @@
 import ./checkpoint { Checkpoint }
 import ./race { Bib, Rules }
 import ./rests { Ruling, rulings }
-import ./stop { Dog, Stop, WakeUp }
+import ./stop { Stop, WakeUp }
 import ./team { Team }
 
 // A stop, with whose it is and what the rules say about it. `index` is its place in the team's.
@@ -20,7 +20,7 @@ pub spec fn is_in_log(visit: Visit, checkpoint: Checkpoint) -> Bool {
     and visit.ruling == rulings(checkpoint.rules, team)[visit.index]
 }
 
-spec fn is_listed_before(one: Visit, other: Visit) -> Bool {
+pub spec fn is_listed_before(one: Visit, other: Visit) -> Bool {
   one.bib < other.bib or (one.bib == other.bib and one.index < other.index)
 }
 
@@ -132,18 +132,6 @@ pub proof fn nobody_is_flagged_unwarned(log: Checkpoint, visit: Visit) {
   claim if visit.stop.departure is some(out) {
     visit.wait_left(out.at) == visit.ruling.minutes_early
   }
-}
-
-// `number` is the dog's place among those that were dropped in that visit.
-pub data DroppedDog { visit: Visit, number: Size, dog: Dog }
-
-pub fn dropped_dogs(visits: [Visit]) -> List<DroppedDog> {
-  var found = List<DroppedDog>()
-  for visit in visits {
-    for number, dog in visit.stop.dropped { found.push(DroppedDog { visit, number, dog }) }
-  }
-
-  found
 }
 
 pub data Sleeper { visit: Visit, wake_up: WakeUp }

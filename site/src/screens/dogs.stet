@@ -2,12 +2,12 @@
 import icons { Icon }
 import ../forms/desk
 import ../logbook
+import ../rules/dropped { DroppedDog, dropped_dogs }
 import ../rules/tally { tally }
-import ../rules/visits { DroppedDog, dropped_dogs }
 import ../wall_clock { when }
 
 pub view Dogs() {
-  live dropped = dropped_dogs(logbook.visits)
+  live dropped = dropped_dogs(logbook.checkpoint)
 
   <h1>"Every dog accounted for"</h1>
   <DogCount/>
@@ -15,13 +15,9 @@ pub view Dogs() {
     <DogList
       title="With the vets"
       empty="The vets have no dogs in their care."
-      dogs={@dropped.filter(it => it.dog.flown_out_at is none)}
+      dogs={@dropped.with_vets}
     />
-    <DogList
-      title="Flown out"
-      empty="No dog has been flown out."
-      dogs={@dropped.filter(it => it.dog.flown_out_at is not none)}
-    />
+    <DogList title="Flown out" empty="No dog has been flown out." dogs={@dropped.flown_out}/>
   </div>
 }
 

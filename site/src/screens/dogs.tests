@@ -1,4 +1,5 @@
 import test_tabs { css, open_tab, wait }
+import ../helpers { open_check_in }
 
 with test_tabs
 
@@ -54,4 +55,21 @@ test "a due wake-up shows on the other screens too, and Back returns to the boar
   expect tab.count(css(".wake-call")) == 0
   tab.back()
   expect tab.count(css(".sleeper")) == 2
+}
+
+test "flying out a dog from a team's second stop leaves its other dogs with the vets" {
+  tab = open_tab("/")
+  open_check_in(tab, 2)
+  tab.click("Record arrival")
+  tab.click("Check out bib 2")
+  tab.type("Dogs out", "11")
+  tab.type("Dog 1: name or tag", "Moose")
+  tab.type("Dog 2: name or tag", "Willow")
+  tab.click("Record departure")
+  tab.click("Dogs")
+  tab.click("Fly out Willow")
+  expect tab.texts(css("[aria-label='With the vets'] h3"))
+    == ["Juniper", "Moose", "Pepper", "Bandit"]
+  expect tab.texts(css("[aria-label='Flown out'] h3")) == ["Willow"]
+  expect tab.texts(css(".figure"))[2] == "63 still here 59 in teams, 4 with the vets"
 }
