@@ -48,11 +48,28 @@ pub fn pace(checkpoint: Checkpoint) -> Pace {
 
 // The teams that have left the previous checkpoint and haven't reached this one, soonest first.
 pub fn incoming(checkpoint: Checkpoint) -> List<Incoming> {
+  claim every bib, team in checkpoint.teams {
+    if team.stops.is_empty() and team.radioed is not none { result.any(it => it.bib == bib) }
+  }
+
+  claim every later in 0..result.size {
+    every earlier in 0..later { result[earlier].bib != result[later].bib }
+  }
+
+  // Each has yet to come in, and is due one typical run after its own radioed departure.
+  claim every it in result { is_on_the_trail(it, checkpoint) }
+  claim every it in result { it.due_at == it.radioed.left_at + pace(checkpoint).minutes }
   claim every i in 1..result.size { result[i - 1].due_at <= result[i].due_at }
 
   run_time = pace(checkpoint).minutes
   var found = List<Incoming>()
-  for team in checkpoint.teams_by_bib() {
+  teams = checkpoint.teams_by_bib()
+  for done, team in teams {
+    invariant every it in found { is_on_the_trail(it, checkpoint) }
+    invariant every it in found {
+      every next in teams[done..] { it.bib < next.bib }
+    }
+
     if team.stops.is_empty() and team.radioed is some(radioed) {
       found.push(Incoming {
         bib: team.bib,
@@ -64,6 +81,13 @@ pub fn incoming(checkpoint: Checkpoint) -> List<Incoming> {
   }
 
   found.sorted_by(it => it.due_at)
+}
+
+spec fn is_on_the_trail(listed: Incoming, checkpoint: Checkpoint) -> Bool {
+  checkpoint.teams.get(listed.bib) is some(team)
+    and team.stops.is_empty()
+    and listed.musher == team.musher
+    and listed.radioed == team.radioed
 }
 
 pub fn Incoming.is_overdue(self, now: Int) -> Bool { now - @due_at >= overdue_after }

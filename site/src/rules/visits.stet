@@ -94,6 +94,12 @@ pub fn leaving_order(visits: [Visit]) -> List<Visit> {
 }
 
 pub fn scratched_here(visits: [Visit]) -> List<Visit> {
+  // With the leaving order, this puts each team that's here in the yard once.
+  claim is_permutation(
+    leaving_order(visits) + result,
+    visits.filter(it => it.stop.departure is none),
+  )
+
   visits.filter(it => it.stop.is_open() and it.stop.has_scratched)
 }
 
@@ -146,6 +152,12 @@ pub fn wake_up_list(visits: [Visit]) -> List<Sleeper> {
     }
   }
 
+  // Nobody is on it twice, or without asking, or for another time than they asked for.
+  claim is_permutation(
+    result.map(it => it.visit),
+    visits.filter(it => it.stop.departure is none and it.stop.wake_up is not none),
+  )
+  claim every sleeper in result { sleeper.visit.stop.wake_up == sleeper.wake_up }
   claim every sleeper in result { sleeper.visit.stop.departure is none }
   claim every i in 1..result.size { result[i - 1].wake_up.at <= result[i].wake_up.at }
 
