@@ -76,8 +76,10 @@ estimates, the report's words, saving, backups, Undo, two tabs at once, and when
 The page tests read back the figures and compare them with answers worked out by hand, and the rules
 are also run against a plain model with a stopwatch.
 
-Opening offline was tried once by hand, in Chromium. Nobody has listened to the chime, checked that
-it keeps a phone's screen on, or tried another browser.
+test/offline.mjs loads the built site once in Chromium, and then restarts the browser with the
+server gone, and with one that never answers. It starts a log, checks a team in and reads every
+screen. Nobody has listened to the chime, checked that it keeps a phone's screen on, or tried
+another browser.
 
     stet prove --thorough && stet test --thorough --scripts    # some tests need Chromium
 
