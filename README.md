@@ -52,29 +52,54 @@ your own race's. A race that lets rest be banked in pieces doesn't fit.
 
 ## What's proved
 
-These hold for every input. The claims are in site/src/rules/.
+These hold for every log. The claims are in site/src/rules/.
 
-- **Dogs arriving equal dogs departing plus dogs still here,** in every stop and in the total. A
-  departure whose count doesn't add up is refused. (stop.stet, tally.stet)
+- **Dogs arriving equal dogs departing plus dogs still here,** in every stop and in the total. Each
+  is counted where it is: gone in a team, flown out, here in a team or with the vets. Every dropped
+  dog is on the right one of the Dogs screen's lists, once. (stop.stet, tally.stet, dropped.stet)
 - **Short stops never add up to a rest.** One is earned only by a single stay of the full length.
   (rests.stet)
 - **The adjustment is served exactly once,** by the stop that earns the long rest. Nobody is held
   again for a rest that they've finished, and two teams that have served theirs have gained nothing
   from the order of the start. (rests.stet, race.stet)
-- **An early departure is recorded and flagged.** No rest can get a departure refused. Every early
-  one is marked, to the minute, and no other is. (change.stet, stop.stet, rests.stet)
-- A change that's refused leaves the log as it was. (change.stet)
-- Given the stops, the leaving order and the wake-up list are in order of time, and miss nobody who
-  belongs on them. (visits.stet)
-- Given the facts in the log and those already read, a report has just the difference. (report.stet)
+- **An early departure is recorded.** A team that's here can be checked out just when it leaves no
+  earlier than it came and its dogs add up, counting any that it leaves with the vets. No rest comes
+  into it. (change.stet, fit.stet)
+- **It's flagged,** to the minute, and no other departure is. The board's list of flags has just
+  those stops, and the next report has each departure with its flag, unless headquarters has heard
+  exactly that. A musher whose wait has run out isn't flagged. (rests.stet, visits.stet, report.stet)
+- **No entry can add, alter or clear the flag on a past departure,** except the first four kinds
+  that are listed above. (change.stet, flag_changes.stet)
+- An entry is refused just when it doesn't fit the log, and then changes nothing. One that's
+  accepted is recorded as it was given, and alters nothing else. So a wake-up, a radioed time or a
+  dog flown out never alters a stop's times, its counts in and out, or its rest. (change.stet,
+  fit.stet, outcome.stet)
+- The yard has each team that's here, the wake-up list each musher here who asked, and the incoming
+  list each radioed team that has yet to come in. None has anybody else, or anybody twice, and each
+  is in order of time, with scratched teams apart. (visits.stet, trail.stet)
+- Whoever writes down every report ends up with just what's in the log. (report.stet)
+- Erasing the log takes a yes. That rests on Stet's experimental model of a page. (app.stet)
+
+The proofs begin with a `Change` and end with lists and numbers, and they say nothing about a call
+that panics. They take the times, counts and earlier rests that were entered as true.
+
+## What's only checked as it runs
+
+A saved log or a backup is refused as it's read if its dogs don't add up, its stops overlap or its
+bibs don't fit. A file that was edited by hand and still adds up is believed.
 
 ## What's only tested
 
-Everything that's drawn, and everything between a form and those rules: reading a typed time,
-midnight and the nights when the clocks change, gathering the stops and facts for the lists, arrival
-estimates, the report's words, saving, backups, Undo, two tabs at once, and when the chime rings.
-The page tests read back the figures and compare them with answers worked out by hand, and the rules
-are also run against a plain model with a stopwatch.
+- **From a form to a `Change`:** reading a typed time, midnight and the nights when the clocks
+  change, the roster, and that a form sends what was typed and no more.
+- **Keeping the log:** saving, backups, Undo and Redo, two tabs at once, and noting that a report
+  has been read.
+- **From the lists to the screen:** all that's drawn, the log's rows and CSV, the report's words,
+  the outlook at check-in, the rules form's warning, and when the chime rings.
+- **The length of a typical run,** and so each arrival estimate, and when a team is overdue.
+
+The page tests read back the figures and compare them with answers worked out by hand. The rules
+are also run against a plain model with a stopwatch, and generated logs are saved and read back.
 
 test/offline.mjs loads the built site once in Chromium, and then restarts the browser with the
 server gone, and with one that never answers. It starts a log, checks a team in and reads every
@@ -87,6 +112,7 @@ another browser.
 
 In site/src/, rules/ has no vars or views. logbook.stet holds the log and the clock. A form in
 forms/ makes a `Change`, which is how an entry gets into the log, and board/ and screens/ draw it.
+A new kind of `Change` needs an arm in fit.stet, and one in outcome.stet for whatever it alters.
 
 It uses Stet's look, data table, dialogs, toasts, combobox, file button, icons and undo. It leaves
 out tabs, because the screens are links that Back returns to, and menus and tooltips, because a
