@@ -53,8 +53,6 @@ pub proof fn flags_are_kept(change: Change, before: Checkpoint, team: Team, log:
       if stop.departure is not none and not can_alter_flag(change, before.rules, team, index) {
         log.rules == before.rules and are_alike_up_to(team, after, index + 1)
       }
-    } by {
-      cases change
     }
 
     prove every index, _ in team.stops {

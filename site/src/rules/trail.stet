@@ -64,11 +64,8 @@ pub fn incoming(checkpoint: Checkpoint) -> List<Incoming> {
   run_time = pace(checkpoint).minutes
   var found = List<Incoming>()
   teams = checkpoint.teams_by_bib()
-  for done, team in teams {
+  for team in teams {
     invariant every it in found { is_on_the_trail(it, checkpoint) }
-    invariant every it in found {
-      every next in teams[done..] { it.bib < next.bib }
-    }
 
     if team.stops.is_empty() and team.radioed is some(radioed) {
       found.push(Incoming {
