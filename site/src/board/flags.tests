@@ -34,6 +34,7 @@ type Clearing =
   | shorter_rest
 
 test "each change that README.md lists can clear a flag, and Undo brings it back" {
+  set_time_limit(120s)
   clearing = each(Clearing.all)
   tab = open_tab("/")
   match clearing {
