@@ -57,6 +57,18 @@ test "a misheard departure can be changed or taken back" {
   expect tab.texts(css(".incoming h3")) == ["Noor Hadley", "Eli Sandvik", "Otto Brandt"]
 }
 
+test "a departure radioed under the wrong bib takes its rests with it when it's taken back" {
+  tab = open_tab("/")
+  tab.click("Add a radioed departure")
+  pick_team(tab, 10)
+  tab.click("Had their 24 hours")
+  tab.click("Put on the trail")
+  tab.click("Change bib 10's radioed time")
+  tab.click("They aren't on the trail after all")
+  tab.click("Setup")
+  expect tab.texts(css("tbody tr"))[9] == "10 Cal Pitka 12 min 24 h and 8 h"
+}
+
 // They left 348, 262, 151 and 44 minutes ago, on a run of 366.
 test "the picture puts each team as far along as its time says" {
   tab = open_tab("/")

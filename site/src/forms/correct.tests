@@ -1,5 +1,5 @@
 import test_tabs { css, open_tab }
-import ../helpers { open_check_in, problem, release_of }
+import ../helpers { fill_in_takotna, open_check_in, problem, release_of }
 
 with test_tabs
 
@@ -60,4 +60,22 @@ test "deleting a check-in under the wrong bib puts that team back on the trail" 
   tab.click("Wrong team? Delete this stop")
   expect tab.texts(css(".incoming h3")).has("Noor Hadley")
   expect release_of(tab, "Noor Hadley") is none
+}
+
+test "a check-in under the wrong bib doesn't let that team off its rest and its adjustment" {
+  tab = open_tab("/")
+  fill_in_takotna(tab)
+  tab.type("Required here", "The long rest")
+  tab.click("Start the log")
+  open_check_in(tab, 1)
+  tab.type("Dogs in", "14")
+  tab.click("Had their 24 hours")
+  tab.click("Record arrival")
+  tab.click("Change bib 1's stop")
+  tab.click("Wrong team? Delete this stop")
+
+  open_check_in(tab, 1)
+  tab.type("Dogs in", "14")
+  tab.click("Record arrival")
+  expect release_of(tab, "Ada") == "Tue 09:20 may leave in 24 h 20 min"
 }
