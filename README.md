@@ -34,7 +34,8 @@ your own race's. A race that lets rest be banked in pieces doesn't fit.
 - Teams start in bib order. A team's **adjustment** is its head start on the last bib, and is added
   to its long rest. If that was finished at an earlier checkpoint, so was the adjustment.
 - Rests from earlier checkpoints are noted with a radioed time or at the first check-in. Once a team
-  has a stop here, they can only be changed on the roster in Setup.
+  has a stop here, they can only be changed on the roster in Setup. Deleting that check-in, or taking
+  the team off the trail, also takes back the rests that it noted. A change on the roster stays.
 - A team that leaves before its wait is over is flagged, and still owes the whole rest and the whole
   adjustment. A musher who withdraws a declared rest, or scratches, isn't flagged.
 - Flags are worked out from the log, so these changes can add, alter or clear one after the team has

@@ -72,18 +72,14 @@ pub fn Change.apply(self, edit log: Checkpoint) {
     }
     :edit_team(bib, musher, taken_earlier) => log.change_team(bib, team => {
       team.musher = musher
-      team.taken_earlier = taken_earlier
+      correct_earlier_rests(edit team, taken_earlier)
     })
     :remove_team(bib) => log.remove_team(bib)
-    :radio(bib, radioed, taken_earlier) => log.change_team(bib, team => {
-      team.radioed = radioed
-      note_earlier_rests(edit team, taken_earlier)
-    })
-    :take_off_trail(bib) => log.change_team(bib, team => team.radioed = none)
-    :arrive(bib, stop, taken_earlier) => log.change_team(bib, team => {
-      note_earlier_rests(edit team, taken_earlier)
-      team.arrive(stop)
-    })
+    :radio(bib, radioed, taken_earlier) =>
+      log.change_team(bib, team => put_on_trail(edit team, radioed, taken_earlier))
+    :take_off_trail(bib) => log.change_team(bib, team => take_off_trail(edit team))
+    :arrive(bib, stop, taken_earlier) =>
+      log.change_team(bib, team => check_in(edit team, stop, taken_earlier))
     :drop_dog(bib, index, dog) => log.change_stop(bib, index, stop => stop.drop_dog(dog))
     :fly_out(bib, index, dog, at) =>
       log.change_stop(bib, index, stop => stop.set_flown_out(dog, at))
@@ -100,13 +96,50 @@ pub fn Change.apply(self, edit log: Checkpoint) {
     })
     :delete_stop(bib, index, was) => log.change_team(bib, team => {
       if team.stops.get(index) != was { fail Refusal.changed_meanwhile }
-      team.delete_stop(index)
+      take_back_check_in(edit team, index)
     })
   }
 }
 
-// Once a team has been here its rulings rest on these, and a form that was left open in another tab
-// mustn't replace them in passing. From then on, only `edit_team` can.
-fn note_earlier_rests(edit team: Team, taken_earlier: Taken) {
-  if team.stops.is_empty() { team.taken_earlier = taken_earlier }
+// Once a team has been here its rulings depend on its earlier rests, and a form that was left open
+// in another tab mustn't replace them in passing. So the next three only alter them until then.
+
+fn put_on_trail(edit team: Team, radioed: Radioed, taken_earlier: Taken) {
+  if team.stops.is_empty() {
+    if team.radioed is none or team.taken_without_radio is none {
+      team.taken_without_radio = team.taken_earlier
+    }
+
+    team.taken_earlier = taken_earlier
+  }
+
+  team.radioed = radioed
+}
+
+fn take_off_trail(edit team: Team) {
+  team.radioed = none
+  if team.taken_without_radio.take() is some(taken) and team.stops.is_empty() {
+    team.taken_earlier = taken
+  }
+}
+
+fn check_in(edit team: Team, stop: Stop, taken_earlier: Taken) {
+  if team.stops.is_empty() {
+    team.taken_without_check_in = team.taken_earlier
+    team.taken_earlier = taken_earlier
+  }
+
+  team.arrive(stop)
+}
+
+fn take_back_check_in(edit team: Team, index: Size) {
+  team.delete_stop(index)
+  if index == 0 and team.taken_without_check_in.take() is some(taken) { team.taken_earlier = taken }
+}
+
+// A rest that's changed on the roster stays so, whatever is taken back afterward.
+fn correct_earlier_rests(edit team: Team, corrected: Taken) {
+  was = replace(edit team.taken_earlier, corrected)
+  team.taken_without_radio = team.taken_without_radio.map(it => it.following(was, corrected))
+  team.taken_without_check_in = team.taken_without_check_in.map(it => it.following(was, corrected))
 }

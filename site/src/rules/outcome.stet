@@ -56,13 +56,37 @@ spec fn are_details_after(change: Change, before: Team, after: Team) -> Bool {
     else => before.radioed
   }
 
+  after.musher == musher and after.radioed == radioed and are_rests_after(change, before, after)
+}
+
+spec fn are_rests_after(change: Change, before: Team, after: Team) -> Bool {
+  (had, is_new) = (before.taken_earlier, before.stops.is_empty())
   taken_earlier = match change {
     :edit_team(_, _, taken) => taken
-    :radio(_, _, taken) | :arrive(_, _, taken) if before.stops.is_empty() => taken
-    else => before.taken_earlier
+    :radio(_, _, taken) | :arrive(_, _, taken) if is_new => taken
+    :take_off_trail(_) if is_new => before.taken_without_radio else had
+    :delete_stop(_, 0, _) => before.taken_without_check_in else had
+    else => had
   }
 
-  after.musher == musher and after.radioed == radioed and after.taken_earlier == taken_earlier
+  without_radio = match change {
+    :edit_team(_, _, taken) => before.taken_without_radio.map(it => it.following(had, taken))
+    :radio(_, _, _) if is_new and before.radioed is none => some(had)
+    :radio(_, _, _) if is_new => some(before.taken_without_radio else had)
+    :take_off_trail(_) => none
+    else => before.taken_without_radio
+  }
+
+  without_check_in = match change {
+    :edit_team(_, _, taken) => before.taken_without_check_in.map(it => it.following(had, taken))
+    :arrive(_, _, _) if is_new => some(had)
+    :delete_stop(_, 0, _) => none
+    else => before.taken_without_check_in
+  }
+
+  after.taken_earlier == taken_earlier
+    and after.taken_without_radio == without_radio
+    and after.taken_without_check_in == without_check_in
 }
 
 spec fn are_stops_after(change: Change, before: [Stop], after: [Stop]) -> Bool {

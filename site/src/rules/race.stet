@@ -69,6 +69,14 @@ pub fn Taken.add(edit self, rest: Rest) {
   }
 }
 
+// These rests, but with each one that changed from `before` to `after` as it is in `after`.
+pub fn Taken.following(self, before: Taken, after: Taken) -> Taken {
+  Taken {
+    long: if before.long == after.long { @long } else { after.long },
+    short: if before.short == after.short { @short } else { after.short },
+  }
+}
+
 test "the first team out waits longest, and the last not at all" {
   rules = Rules { last_bib: 33, start_gap: 2 }
   expect rules.adjustment(1) == 64

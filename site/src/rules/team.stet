@@ -12,6 +12,10 @@ pub type Team {
   pub musher: Text,
   // The rests that the team finished at earlier checkpoints.
   pub taken_earlier: Taken = Taken {},
+  // What those would be without the radioed departure, and without the first check-in. They're
+  // put back if that entry is taken back, as it was most likely about another team.
+  pub taken_without_radio: Taken? = none,
+  pub taken_without_check_in: Taken? = none,
   pub radioed: Radioed? = none,
   pub readonly stops: List<Stop> = [],
 }
