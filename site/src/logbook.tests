@@ -141,3 +141,30 @@ test "a check-in from a form that was left open doesn't clear the flag on an ear
   expect one.texts(css(".team h3")) == ["Ada"]
   expect one.texts(css(".flag")) == ["Ada bib 1 8 h early, out at 09:00"]
 }
+
+test "a name that's mended in a form that was left open doesn't undo the rests given at check-in" {
+  (one, other) = (open_tab("/"), open_tab("/?screen=setup"))
+  start_takotna(one)
+  other.click("Change team 1")
+  open_check_in(one, 1)
+  one.type("Dogs in", "14")
+  one.click("Had their 24 hours")
+  one.click("Record arrival")
+
+  other.type("Musher", "Ada Kalluk")
+  other.click("Save changes")
+  one.click("Setup")
+  expect one.texts(css("tbody tr"))[0].ends_with(" 20 min, served 8 h")
+}
+
+test "a distance that's mended in a form that was left open doesn't undo a change of the rules" {
+  (one, other) = (open_tab("/?screen=setup"), open_tab("/?screen=setup"))
+  start_takotna(one)
+  for tab in [one, other] { tab.click("Change the rules") }
+  one.type("Last bib to start", "20")
+  one.click("Save changes")
+
+  other.type("Miles between them", "19")
+  other.click("Save changes")
+  expect one.texts(css("tbody tr"))[0] == "1 Ada 38 min 24 h and 8 h"
+}
