@@ -1,0 +1,56 @@
+// A form can be left open in one tab while the work goes on in another.
+import test_tabs { BrowserTab, css, open_tab }
+import ../helpers { check_in, pick_team, start_takotna }
+
+with test_tabs
+
+table LeftOpen | screen: Str | opener: Str                   | accept: Str {
+  rules        | "setup"     | "Change the rules"            | "Save changes"
+  team         | "setup"     | "Change team 2"               | "Save changes"
+  radioed      | "board"     | "Change bib 2's radioed time" | "Put on the trail"
+  arrival      | "board"     | "Check in bib 2"              | "Record arrival"
+  wake_up      | "board"     | "Wake-up for bib 1"           | "Set wake-up"
+  stop         | "board"     | "Change bib 1's stop"         | "Save changes"
+  departure    | "board"     | "Check out bib 1"             | "Record departure"
+}
+
+// Bib 1 is here, and bib 2 is on the trail.
+fn begin_night() -> BrowserTab {
+  tab = open_tab("/")
+  start_takotna(tab)
+  check_in(tab, 1)
+  tab.click("Add a radioed departure")
+  pick_team(tab, 2)
+  tab.type("Dogs out", "12")
+  tab.click("Put on the trail")
+  tab
+}
+
+fn tab_with(kind: LeftOpen) -> BrowserTab {
+  tab = open_tab("/?screen={kind.screen}")
+  tab.click(kind.opener)
+  tab
+}
+
+test "no form that was left open undoes what has been entered since" {
+  set_time_limit(120s)
+  (used, field, typed, screen, shown) = each(
+    (LeftOpen.rules, "Miles between them", "19", "Setup", "19 miles"),
+    (:rules, "Last bib to start", "20", "Setup", "bib 20 went last"),
+    (:team, "Musher", "Tora", "Setup", "Tora"),
+    (:team, "Had their 24 hours", "", "Setup", "18 min, served"),
+    (:radioed, "Time out", "0800", "Board", "Estimates allow 1 h,"),
+    (:wake_up, "Sleeping where", "Church", "Board", "Church"),
+    (:stop, "Time in", "0830", "Log", "08:30"),
+  )
+  watcher = begin_night()
+  left_open = LeftOpen.all.map(kind => tab_with(kind))
+
+  busy = tab_with(used)
+  if typed.is_empty() { busy.click(field) } else { busy.type(field, typed) }
+  busy.click(used.accept)
+
+  for i, kind in LeftOpen.all { left_open[i].click(kind.accept) }
+  watcher.click(screen)
+  expect watcher.has_text(css("main"), shown)
+}
