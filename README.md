@@ -46,6 +46,7 @@ your own race's. A race that lets rest be banked in pieces doesn't fit.
   - changing, on the roster, which rests the team had at earlier checkpoints
   - changing the race's rules
   - putting another log in this one's place, by Undo, Redo, a backup or erasing it
+- A form is refused if it would replace something that another tab has changed since it was opened.
 - A dropped dog is still at the checkpoint until it's flown out. A team that turns back makes a new
   stop, and its dogs are counted in again.
 - An incoming team is due one typical run after its radioed departure. That's the median of the last

@@ -81,7 +81,7 @@ test "two tabs can't both check a team in, check it out, or save over each other
   one.type("Dog: name or tag", "Moose")
   one.click("Leave with the vets")
   other.click("Save changes")
-  expect problem(other) == "This stop was changed in another tab. Cancel, and open it again."
+  expect problem(other) == "This was changed in another tab. Cancel, and open it again."
 
   other.click("Cancel")
   for tab in [one, other] { tab.click("Check out bib 1") }
@@ -167,4 +167,11 @@ test "a distance that's mended in a form that was left open doesn't undo a chang
   other.type("Miles between them", "19")
   other.click("Save changes")
   expect one.texts(css("tbody tr"))[0] == "1 Ada 38 min 24 h and 8 h"
+  expect problem(other) == "This was changed in another tab. Cancel, and open it again."
+
+  other.click("Cancel")
+  other.click("Change the rules")
+  other.type("Miles between them", "19")
+  other.click("Save changes")
+  expect one.is_visible("Takotna, 19 miles from McGrath")
 }

@@ -60,7 +60,7 @@ pub fn explain(refusal: Refusal) -> Text {
       "This team has only {dogs(expected)}. Count again, or correct the arrival."
     :no_dogs_left => "A team has to keep at least one dog."
     :no_such_entry => "That's no longer in the log."
-    :changed_meanwhile => "This stop was changed in another tab. Cancel, and open it again."
+    :changed_meanwhile => "This was changed in another tab. Cancel, and open it again."
     :bib_taken(bib) => "Bib {bib} is already in use."
     :past_last_bib(bib, last_bib) =>
       "Bib {bib} can't start after the last bib, which is {last_bib}."

@@ -2,8 +2,10 @@
 import widgets/toasts
 import ../logbook
 import ../rules/change { Change }
+import ../rules/checkpoint { Checkpoint }
 import ../rules/race { Bib }
 import ../rules/refusal { Refusal }
+import ../rules/stale_forms { is_stale }
 import ../rules/visits { Visit }
 import ../wording
 import ./time_entry { Mistake }
@@ -26,9 +28,12 @@ pub type Form =
 pub var form: Form? = none
 pub var problem: Text? = none
 
+// The log that the open form was filled in from.
+var seen: Checkpoint? = none
+
 pub fn open(form: Form) {
   _ = logbook.read_clock()
-  (@form, @problem) = (form, none)
+  (@form, @problem, @seen) = (form, none, logbook.checkpoint)
 }
 
 pub fn open_for(visit: Visit, kind: StopForm) { open(:about_stop(kind, visit.id())) }
@@ -45,7 +50,12 @@ task close_with_the_log {
 }
 
 pub fn submit(read_form: fn() -> Change fails Mistake | Refusal) {
-  attempt(() => record(read_form()))
+  attempt(() => {
+    change = read_form()
+    filled_from = @seen else panic("a form is opened before it's sent")
+    if is_stale(change, filled_from, logbook.checkpoint) { fail Refusal.changed_meanwhile }
+    record(change)
+  })
 }
 
 // Closes the form if its steps work. Otherwise the form stays as it is, and says why.

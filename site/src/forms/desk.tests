@@ -35,22 +35,28 @@ fn tab_with(kind: LeftOpen) -> BrowserTab {
 test "no form that was left open undoes what has been entered since" {
   set_time_limit(120s)
   (used, field, typed, screen, shown) = each(
-    (LeftOpen.rules, "Miles between them", "19", "Setup", "19 miles"),
-    (:rules, "Last bib to start", "20", "Setup", "bib 20 went last"),
-    (:team, "Musher", "Tora", "Setup", "Tora"),
-    (:team, "Had their 24 hours", "", "Setup", "18 min, served"),
-    (:radioed, "Time out", "0800", "Board", "Estimates allow 1 h,"),
-    (:wake_up, "Sleeping where", "Church", "Board", "Church"),
-    (:stop, "Time in", "0830", "Log", "08:30"),
+    (LeftOpen.rules, "Miles between them", "19", "setup", "19 miles"),
+    (:rules, "Last bib to start", "20", "setup", "bib 20 went last"),
+    (:team, "Musher", "Tora", "setup", "Tora"),
+    (:team, "Had their 24 hours", "", "setup", "18 min, served"),
+    (:radioed, "Time out", "0800", "board", "Estimates allow 1 h,"),
+    (:wake_up, "Sleeping where", "Church", "board", "Church"),
+    (:stop, "Time in", "0830", "log", "08:30"),
   )
-  watcher = begin_night()
+  busy = begin_night()
   left_open = LeftOpen.all.map(kind => tab_with(kind))
 
-  busy = tab_with(used)
+  busy.visit("/?screen={used.screen}")
+  busy.click(used.opener)
   if typed.is_empty() { busy.click(field) } else { busy.type(field, typed) }
   busy.click(used.accept)
+  busy.close()
 
-  for i, kind in LeftOpen.all { left_open[i].click(kind.accept) }
-  watcher.click(screen)
-  expect watcher.has_text(css("main"), shown)
+  for i, kind in LeftOpen.all {
+    // Leaving is meant to take a musher off the wake-up list.
+    if (used, kind) != (:wake_up, :departure) { left_open[i].click(kind.accept) }
+    left_open[i].close()
+  }
+
+  expect open_tab("/?screen={screen}").has_text(css("main"), shown)
 }
