@@ -60,3 +60,12 @@ test "no form that was left open undoes what has been entered since" {
 
   expect open_tab("/?screen={screen}").has_text(css("main"), shown)
 }
+
+test "a form about a deleted stop doesn't come back when the team does" {
+  busy = begin_night()
+  idle = tab_with(:departure)
+  busy.click("Change bib 1's stop")
+  busy.click("Wrong team? Delete this stop")
+  check_in(busy, 1)
+  expect idle.count(css("dialog")) == 0
+}
