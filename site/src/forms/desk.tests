@@ -69,3 +69,19 @@ test "a form about a deleted stop doesn't come back when the team does" {
   check_in(busy, 1)
   expect idle.count(css("dialog")) == 0
 }
+
+test "a form closes for good when what it's about goes, and only then" {
+  set_time_limit(120s)
+  busy = begin_night()
+  left_open = LeftOpen.all.map(kind => tab_with(kind))
+  busy.click("Change bib 1's stop")
+  busy.click("Wrong team? Delete this stop")
+  busy.click("Undo")
+  expect left_open.map(tab => tab.count(css("dialog"))) == [1, 1, 1, 1, 0, 0, 0]
+
+  busy.click("Setup")
+  busy.click("Change team 2")
+  busy.click("Out of the race? Remove this team")
+  busy.click("Undo")
+  expect left_open.map(tab => tab.count(css("dialog"))) == [1, 0, 0, 0, 0, 0, 0]
+}
