@@ -49,6 +49,22 @@ task close_with_the_log {
   close()
 }
 
+// Otherwise the form would open again by itself, if that team or a new stop of theirs appeared.
+task close_with_its_subject {
+  run while @form is some(form) and is_subject_gone(form, logbook.checkpoint, logbook.visits)
+
+  close()
+}
+
+fn is_subject_gone(form: Form, log: Checkpoint, visits: [Visit]) -> Bool {
+  match form {
+    :change_team(bib) | :radioed(bib) | :check_in(bib) => not log.teams.has(bib)
+    :about_stop(_, id) => not visits.any(it => it.id() == id)
+    :start_log | :change_settings | :add_teams => false
+    :pick_radioed | :pick_arrival | :pick_departure => false
+  }
+}
+
 pub fn submit(read_form: fn() -> Change fails Mistake | Refusal) {
   attempt(() => {
     change = read_form()
