@@ -84,3 +84,14 @@ test "a scratch and a dog that has flown out are reported, and the scratch is in
   tab.click("Log")
   expect tab.texts(css("tbody tr"))[0] == "4 Wes Tallman 01:12 14 in Scratched"
 }
+
+test "a hold that's taken back after the rules change isn't quoted with the new hours" {
+  tab = open_tab("/?screen=radio")
+  tab.click("I've read this out")
+  tab.click("Setup")
+  tab.click("Change the rules")
+  tab.type("Short rest, in hours", "6")
+  tab.click("Save changes")
+  expect news_in(tab)[1]
+    == "Bib 5, Ingrid Moe. Disregard “Held until 04:25.” Held until 02:25 for the 6-hour rest."
+}
