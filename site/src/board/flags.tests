@@ -104,7 +104,7 @@ test "a flag that headquarters has heard of is taken back over the radio when it
   tab.click("Save changes")
   tab.click("Radio")
   expect tab.texts(css(".script p"))[1]
-    == "Bib 2, Tor Eriksen. Disregard “Held for the 8-hour rest until 00:10.” Disregard “Out at Sun 23:58 with 13 dogs, 12 min early.” Out at Sun 23:58 with 13 dogs."
+    == "Bib 2, Tor Eriksen. Disregard “Held until 00:10.” Disregard “Out at Sun 23:58 with 13 dogs, 12 min early.” Out at Sun 23:58 with 13 dogs."
 }
 
 test "correcting or deleting an earlier stop can clear or add the flag on a later one" {

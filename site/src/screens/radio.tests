@@ -15,7 +15,7 @@ test "the report has what's new since the last one, and then where things stand"
     "This is McGrath checkpoint at 02:00.",
     "Bib 2, Tor Eriksen. Out at Sun 23:58 with 13 dogs, 12 min early.",
     "Bib 4, Wes Tallman. In at 01:12 with 14 dogs.",
-    "Bib 5, Ingrid Moe. In at Sun 20:25 with 16 dogs. Held for the 8-hour rest until 04:25. Dropped Bandit (Sore shoulder).",
+    "Bib 5, Ingrid Moe. In at Sun 20:25 with 16 dogs. Held until 04:25 for the 8-hour rest. Dropped Bandit (Sore shoulder).",
     "We have 4 teams here with 59 dogs, and 3 dogs with the vets. Next off rest is bib 3 at 02:52. Next in should be bib 6, about 02:18.",
     "McGrath clear.",
   ]

@@ -1,6 +1,6 @@
 // The words of the radio report, a paragraph at a time.
 import ../rules/checkpoint { Checkpoint }
-import ../rules/race { Bib, Rules }
+import ../rules/race { Bib }
 import ../rules/report { Happening, News, unheard }
 import ../rules/tally { tally }
 import ../rules/trail { incoming }
@@ -19,12 +19,13 @@ pub fn script(log: Checkpoint, now: Int) -> List<Text> {
 fn team_paragraphs(log: Checkpoint, news: News, now: Int) -> List<Text> {
   var paragraphs = Map<Bib, Text>()
   for fact in news.withdrawn {
-    words = " Disregard “{sentence(log.rules, fact.what, now)}.”"
+    words = " Disregard “{sentence(fact.what, now)}.”"
     paragraphs.get_or_insert(fact.bib, "").add(words)
   }
 
   for fact in news.added {
-    words = " {sentence(log.rules, fact.what, now)}."
+    reason = if fact.what is :held(rest, _) { " for the {rest_name(log.rules, rest)}" } else { "" }
+    words = " {sentence(fact.what, now)}{reason}."
     paragraphs.get_or_insert(fact.bib, "").add(words)
   }
 
@@ -36,10 +37,11 @@ fn call_sign(log: Checkpoint, bib: Bib) -> Text {
   if log.teams.get(bib) is some(team) { "Bib {bib}, {team.musher}" } else { "Bib {bib}" }
 }
 
-fn sentence(rules: Rules, what: Happening, now: Int) -> Text {
+// A Disregard quotes this, so it can't depend on the rules, which may have changed by then.
+fn sentence(what: Happening, now: Int) -> Text {
   match what {
     :came_in(at, count) => "In at {when(at, now)} with {dogs(count)}"
-    :held(rest, until) => "Held for the {rest_name(rules, rest)} until {when(until, now)}"
+    :held(_, until) => "Held until {when(until, now)}"
     :dropped(name, "") => "Dropped {name}"
     :dropped(name, reason) => "Dropped {name} ({reason})"
     :flown_out(name) => "{name} has flown out"

@@ -1,5 +1,6 @@
 import messages
 import ../practice
+import ../rules/race { Rules }
 import ../rules/report { Heard, facts }
 
 with Intl = messages.English {}
