@@ -40,6 +40,26 @@ test "an arrival in the hour that's repeated in the fall isn't taken for the fir
   expect release_of(tab, "Ada") == "09:30 may leave in 8 h"
 }
 
+test "a wake-up is an hour before the release, though the clock shows one time for both"
+    with Clock = clock_at("2027-11-07T02:30:00Z") {
+  tab = real_log_in_alaska()
+  check_in(tab, 1, rest: "8-hour rest")
+  tab.click("Wake-up for bib 1")
+  tab.click("Set wake-up")
+  expect tab.texts(css(".sleeper .margin")) == ["1 h before they may leave"]
+}
+
+test "an arrival just before the clocks went back can be entered just after"
+    with Clock = clock_at("2027-11-07T10:25:00Z") {
+  tab = real_log_in_alaska()
+  open_check_in(tab, 1)
+  tab.type("Time in", "0150")
+  tab.type("Dogs in", "14")
+  tab.click("8-hour rest")
+  tab.click("Record arrival")
+  expect release_of(tab, "Ada") == "08:50 may leave in 7 h 25 min"
+}
+
 test "every screen fits a small phone" {
   tab = open_tab("/")
   tab.resize(360, 700)
