@@ -60,6 +60,48 @@ test "an arrival just before the clocks went back can be entered just after"
   expect release_of(tab, "Ada") == "08:50 may leave in 7 h 25 min"
 }
 
+// `shown` is what the clock says every 20 minutes, starting now.
+fn enter_times_through(shown: [Str]) {
+  tab = real_log_in_alaska()
+  check_in(tab, 1)
+  for step in 0..shown.size {
+    if step >= 2 {
+      open_check_in(tab, 2)
+      tab.type("Time in", shown[step - 2])
+      expect tab.texts(css("legend small")) == ["40 min ago"]
+      tab.click("Time in: 1 min earlier")
+      expect tab.texts(css("legend small")) == ["41 min ago"]
+      tab.click("Cancel")
+    }
+
+    if shown.get(step + 2) is some(later) {
+      tab.click("Wake-up for bib 1")
+      expect tab.texts(css("legend small")) == ["in 2 h"]
+      tab.type("Wake at", later)
+      expect tab.texts(css("legend small")) == ["in 40 min"]
+      for _ in 0..2 { tab.click("Wake at: 15 min later") }
+      expect tab.texts(css("legend small")) == ["in 1 h 10 min"]
+      tab.click("Cancel")
+    }
+
+    wait(20m)
+  }
+}
+
+test "times are typed and stepped rightly all through the night when the clocks go forward"
+    with Clock = clock_at("2027-03-14T10:00:00Z") {
+  set_time_limit(120s)
+  enter_times_through(["0100", "0120", "0140", "0300", "0320", "0340"])
+}
+
+test "times are typed and stepped rightly all through the night when the clocks go back"
+    with Clock = clock_at("2027-11-07T08:20:00Z") {
+  set_time_limit(120s)
+  enter_times_through([
+    "0020", "0040", "0100", "0120", "0140", "0100", "0120", "0140", "0200", "0220",
+  ])
+}
+
 test "every screen fits a small phone" {
   tab = open_tab("/")
   tab.resize(360, 700)
