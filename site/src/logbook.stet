@@ -54,7 +54,7 @@ fn two_in_the_morning(now: Minute) -> Minute {
   two = TimeOfDay { hour: 2, minute: 0, second: 0, ms: 0 }
 
   // One night a year has no two o'clock.
-  wall_clock.minute_at(wall_clock.day(now), two, now) else now
+  wall_clock.minutes_at(wall_clock.day(now), two).first() else now
 }
 
 // A timer stands still while the device sleeps, so anything that records the time calls this first.

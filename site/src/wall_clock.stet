@@ -81,11 +81,10 @@ pub fn nearest_day(shown: TimeOfDay, anchor: Int) -> Date {
   day(anchor).plus_days(shift) else day(anchor)
 }
 
-// The minute at which the clock showed this day and time. There's none in the hour that's skipped
-// in spring. In the hour that's repeated in the fall, it's the one nearer to `anchor`.
-pub fn minute_at(date: Date, shown: TimeOfDay, anchor: Int) -> Minute? {
+// The minutes at which the clock shows this day and time. There are none in the hour that's skipped
+// in spring, and two in the hour that's repeated in the fall.
+pub fn minutes_at(date: Date, shown: TimeOfDay) -> List<Minute> {
   moment = locale.moment_at(date, shown) else date.at(shown)
-  first = try Minute.of(moment.seconds().floor_div(60))
-  matches = [first, first + 60].filter(it => time_of_day(it) == shown)
-  Minute.of(try matches.min_by(it => (it - anchor).abs()))
+  first = moment.seconds().floor_div(60)
+  [first, first + 60].filter_map(it => Minute.of(it)).filter(it => time_of_day(it) == shown)
 }

@@ -31,7 +31,7 @@ test "a time is read with or without its colon" {
 
 test "every minute reads back from how it's shown" (minute: Minute) {
   shown = read_clock(clock(minute)) else panic("it wasn't read")
-  expect minute_at(day(minute), shown, minute) == minute
+  expect minutes_at(day(minute), shown) == [minute]
 }
 
 test "a time near midnight goes on the nearer side of it" {

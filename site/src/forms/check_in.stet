@@ -73,7 +73,7 @@ pub view CheckIn(team: Team) {
     } else {
       <p class="muted whole">"This team has been here before. Any rest starts again from zero."</p>
     }
-    if @time.minute() is some(at) {
+    if @time.minute(logbook.now) is some(at) {
       <Outlook ruling={rule_on(@rules, team.bib, @taken, Stop(at, 1, declared: @declared))}/>
     }
   </FormFrame>

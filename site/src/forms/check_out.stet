@@ -46,7 +46,7 @@ pub view CheckOut(visit: Visit) {
 
   live expected = visit.stop.dogs_in_team()
   live short_by = if @dogs is some(count) and 0 < count < @expected { @expected - count } else { 0 }
-  live early_by = if @time.minute() is some(at) and at >= visit.stop.arrived_at {
+  live early_by = if @time.minute(logbook.now) is some(at) and at >= visit.stop.arrived_at {
     visit.wait_left(at)
   } else {
     0
@@ -82,7 +82,7 @@ pub view CheckOut(visit: Visit) {
           <strong>"{span(@early_by)} early. "</strong>
           "They may leave at {when(visit.ruling.may_leave_at, logbook.now)}. This departure will be flagged, and the whole {name} will still be owed."
         </p>
-      } else if @time.minute() is some(at) and visit.wait_left(at) == 0 {
+      } else if @time.minute(logbook.now) is some(at) and visit.wait_left(at) == 0 {
         <p class="outlook whole" role="status">"The {name} is complete."</p>
       }
     }

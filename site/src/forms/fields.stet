@@ -14,12 +14,16 @@ pub view TimeField(label: Str, edit entry: TimeEntry, step: Int = 1) {
   <fieldset>
     <legend>
       {label}
-      if @entry.minute() is some(minute) {
+      if @entry.minute(logbook.now) is some(minute) {
         <small>{wall_clock.from_now(minute, logbook.now)}</small>
       }
     </legend>
     <div class="stepper">
-      <button type="button" aria-label="{label}: {step} min earlier" on.click={@entry.nudge(-step)}>
+      <button
+        type="button"
+        aria-label="{label}: {step} min earlier"
+        on.click={@entry.nudge(-step, logbook.now)}
+      >
         <Icon name={icons.minus}/>
       </button>
       <input
@@ -29,7 +33,11 @@ pub view TimeField(label: Str, edit entry: TimeEntry, step: Int = 1) {
         value={@entry.text}
         on.input={@entry.set_text(value)}
       />
-      <button type="button" aria-label="{label}: {step} min later" on.click={@entry.nudge(step)}>
+      <button
+        type="button"
+        aria-label="{label}: {step} min later"
+        on.click={@entry.nudge(step, logbook.now)}
+      >
         <Icon name={icons.plus}/>
       </button>
     </div>

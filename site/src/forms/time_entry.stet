@@ -10,20 +10,31 @@ pub type TimeEntry {
   pub readonly text: Text,
   pub readonly day: Date,
   is_day_picked: Bool = false,
+  // The minute that's meant, until something is typed. The clock shows some times twice in the
+  // fall.
+  exact: Minute?,
   // A typed time is taken to be within twelve hours of this.
   anchor: Int,
+  is_upcoming: Bool = false,
 }
 
-pub fn TimeEntry.new(minute: Int, anchor: Int? = none) -> TimeEntry {
+// For something that has already happened.
+pub fn TimeEntry.new(minute: Int) -> TimeEntry {
   TimeEntry {
     text: wall_clock.clock(minute),
     day: wall_clock.day(minute),
-    anchor: anchor else minute,
+    exact: Minute.of(minute),
+    anchor: minute,
   }
+}
+
+pub fn TimeEntry.upcoming(minute: Int, anchor: Int) -> TimeEntry {
+  TimeEntry { ..TimeEntry(minute), anchor, is_upcoming: true }
 }
 
 pub fn TimeEntry.set_text(edit self, text: Str) {
   @text = text
+  @exact = none
   if not @is_day_picked and wall_clock.read_clock(text) is some(shown) {
     @day = wall_clock.nearest_day(shown, @anchor)
   }
@@ -31,34 +42,39 @@ pub fn TimeEntry.set_text(edit self, text: Str) {
 
 pub fn TimeEntry.pick_day(edit self, day: Date) {
   @day = day
+  @exact = none
   @is_day_picked = true
 }
 
-pub fn TimeEntry.nudge(edit self, minutes: Int) {
-  if @minute() is some(minute) {
-    self = TimeEntry {
-      ..TimeEntry(minute + minutes),
-      is_day_picked: @is_day_picked,
-      anchor: @anchor,
-    }
+pub fn TimeEntry.nudge(edit self, minutes: Int, now: Minute) {
+  if @minute(now) is some(minute) {
+    moved = TimeEntry(minute + minutes)
+    (@text, @day, @exact) = (moved.text, moved.day, moved.exact)
   }
 }
 
-pub fn TimeEntry.minute(self) -> Minute? {
-  wall_clock.minute_at(@day, try wall_clock.read_clock(@text), @anchor)
+// Of two minutes that the clock shows alike, this takes the nearer one on the right side of `now`.
+pub fn TimeEntry.minute(self, now: Minute) -> Minute? {
+  if @exact is not none { return @exact }
+  minutes = wall_clock.minutes_at(@day, try wall_clock.read_clock(@text))
+  if @is_upcoming {
+    minutes.min_by(it => (it < now, (it - now).abs()))
+  } else {
+    minutes.min_by(it => (it > now, (it - @anchor).abs()))
+  }
 }
 
-pub fn TimeEntry.read(self) -> Minute {
+pub fn TimeEntry.read(self, now: Minute) -> Minute {
   if wall_clock.read_clock(@text) is none {
     fail Mistake { message: "Write the time on the 24-hour clock, as in 02:14 or 1430." }
   }
 
-  @minute() else fail Mistake { message: "The clocks never showed {@text.trim()} on that day." }
+  @minute(now) else fail Mistake { message: "The clocks never showed {@text.trim()} on that day." }
 }
 
 // Reads the time of something that has already happened.
 pub fn TimeEntry.read_past(self, now: Minute) -> Minute {
-  minute = @read()
+  minute = @read(now)
   if minute > now {
     fail Mistake {
       message: "{wall_clock.when(minute, now)} hasn't come yet. Check the time and the day.",

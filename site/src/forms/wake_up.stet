@@ -27,7 +27,7 @@ fn first_entry(visit: Visit, now: Int) -> TimeEntry {
 
   // A typed time means the next time that the clock shows it, or the last before a distant release.
   anchor = max(now + 11 * 60, visit.ruling.may_leave_at - 12 * 60)
-  TimeEntry(visit.stop.wake_up?.at else suggested, anchor: anchor)
+  TimeEntry.upcoming(visit.stop.wake_up?.at else suggested, anchor)
 }
 
 pub view AskToBeWoken(visit: Visit) {
@@ -35,7 +35,7 @@ pub view AskToBeWoken(visit: Visit) {
   var place = visit.stop.wake_up?.place else ""
 
   fn read_form() -> Change {
-    at = @time.read()
+    at = @time.read(logbook.read_clock())
     if at < visit.stop.arrived_at { fail Mistake { message: "That's before the team came in." } }
     :set_wake_up(visit.bib, visit.index, WakeUp { at, place: unicode.trim(@place) })
   }
@@ -48,7 +48,7 @@ pub view AskToBeWoken(visit: Visit) {
   >
     <TimeField label="Wake at" entry={edit @time} step={15}/>
     <label>"Sleeping where" <input placeholder="School gym" value={edit @place}/></label>
-    if visit.ruling.rest is not none and @time.minute() is some(at) {
+    if visit.ruling.rest is not none and @time.minute(logbook.now) is some(at) {
       <p class="outlook whole" class.early={at > visit.ruling.may_leave_at} role="status">
         "That's {wording.before_release(at, visit)}, at {when(visit.ruling.may_leave_at, logbook.now)}."
       </p>
