@@ -108,7 +108,7 @@ class Page {
   // Runs a function in the page. It gives no answer if it threw, or the page was still loading.
   async run(script, ...inputs) {
     const expression = `(${script})(...${JSON.stringify(inputs)})`
-    const options = { expression, awaitPromise: true, returnByValue: true }
+    const options = { expression, awaitPromise: true, returnByValue: true, userGesture: true }
     return (await this.send("Runtime.evaluate", options, this.session)).result?.result.value
   }
 
