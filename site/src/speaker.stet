@@ -19,12 +19,22 @@ pub BrowserSpeaker is Speaker {
   fn chime(self) { play_notes() }
 }
 
-fn open_context() {
+// A phone may suspend the sound, as it does for a call, so both of these resume it. If the browser
+// refuses, or waits for a tap, the next chime or tap tries again.
+
+action open_context() {
+  restart if running
+
   if window.supports("AudioContext") and @context is none { @context = AudioContext() }
+  audio = @context else return
+  await audio.resume() catch _ {}
 }
 
-fn play_notes() {
+action play_notes() {
+  restart if running
+
   audio = @context else return
+  await audio.resume() catch _ { return }
   for i, frequency in notes { play(audio, frequency, audio.current_time + F64(i) * 0.22) }
 }
 
