@@ -71,6 +71,10 @@ pub fn Taken.add(edit self, rest: Rest) {
 
 // These rests, but with each one that changed from `before` to `after` as it is in `after`.
 pub fn Taken.following(self, before: Taken, after: Taken) -> Taken {
+  claim every rest: Rest {
+    result.has(rest) == (if before.has(rest) == after.has(rest) { self } else { after }).has(rest)
+  }
+
   Taken {
     long: if before.long == after.long { @long } else { after.long },
     short: if before.short == after.short { @short } else { after.short },
