@@ -100,6 +100,30 @@ test "the page says so when it can't save, and goes on working" {
   expect tab.texts(css(".team h3")) == ["Ada", "Tor"]
 }
 
+test "what couldn't be saved is saved with the next entry, once there's room" {
+  tab = open_tab("/")
+  start_takotna(tab)
+  tab.set_storage_full(true)
+  check_in(tab, 1)
+  tab.set_storage_full(false)
+  check_in(tab, 2)
+  expect tab.count(css(".alert.danger")) == 0
+  tab.reload()
+  expect tab.texts(css(".team h3")) == ["Ada", "Tor"]
+}
+
+test "a tab that couldn't save keeps its entries and its warning, if another tab saves first" {
+  (one, other) = (open_tab("/"), open_tab("/"))
+  start_takotna(one)
+  one.set_storage_full(true)
+  check_in(one, 1)
+  one.set_storage_full(false)
+  check_in(other, 2)
+  check_in(one, 11)
+  expect one.texts(css(".team h3")) == ["Ada", "Bea"] and other.texts(css(".team h3")) == ["Tor"]
+  expect one.has_text(css(".alert.danger"), "couldn't save")
+}
+
 test "an Undo in a real log is saved too" {
   tab = open_tab("/")
   start_takotna(tab)
