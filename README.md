@@ -7,6 +7,29 @@ has been loaded it opens without a connection. It's written in Stet, whose pages
     stet run --watch    # serves it at http://127.0.0.1:8080
     stet release        # writes the site to site/dist, for any static host with HTTPS
 
+## Questions for the owner
+
+The brief doesn't settle these. Please answer the first three before the page is used in a race.
+
+1. **Should a cleared flag leave a record?** Changing a departed stop to no rest or scratched, or
+   marking its rest as had earlier, clears its flag with no warning. That's how a wrong tap is put
+   right, but if the flag hadn't been read out, nothing shows that it ever existed. The log could
+   keep cleared flags for the race judge.
+2. **Should a report stand still while it's read?** It follows the log, and **I've read this out**
+   marks all that it shows at that moment. So an early departure that's entered between the reading
+   and the tap is never read out. A step to start reading could fix its words, for one more tap.
+3. **May a team take its long rest where the short one is required?** Now it can't, and is free to
+   go after the short one, even if it had declared the long one before that rule was set. One long
+   stay could count as both.
+4. **Which moment is "now" in a form?** It's when the form was opened, so a check-in that's opened
+   ten minutes before the team arrives ends its rest ten minutes too soon, unless the time is
+   changed. It could be when the form is saved, which would be late by however long the count takes.
+5. **Should an impossible run be ignored?** A radioed time can't be changed once its team is in. If
+   a wrong one makes either of the first two runs five minutes long, the teams behind are soon called
+   overdue. Runs above some speed could be left out, or **Change** could offer that time.
+6. **Should a typed bib match only itself?** If bib 2 isn't on a picker's list, typing 2 and Enter
+   opens bib 12's form.
+
 ## Using it
 
 It opens on a practice night, which isn't saved, and whose clock you can skip ahead. **Start a real
@@ -21,7 +44,8 @@ log** asks for your checkpoint, the race's rules and the start list.
 
 The log is kept in this browser only, so download a backup to hand it to the next shift. Times are
 in the device's zone. The chime has to be turned on each time that the page opens, and can only ring
-while the page is open and the device is awake.
+while the page is open and the device is awake. If a tab says that it couldn't save, keep to that
+tab and download a backup, since its entries can't be merged with another tab's.
 
 ## The rules that it keeps
 
@@ -72,15 +96,22 @@ These hold for every log. The claims are in site/src/rules/.
   exactly that. A musher whose wait has run out isn't flagged. (rests.stet, visits.stet, report.stet)
 - **No entry can add, alter or clear the flag on a past departure,** except the first four kinds
   that are listed above. (change.stet, flag_changes.stet)
-- An entry is refused just when it doesn't fit the log, and then changes nothing. One that's
+- The log refuses an entry just when it doesn't fit, and then changes nothing. One that's
   accepted is recorded as it was given, and alters nothing else. So a wake-up, a radioed time or a
   dog flown out never alters a stop's times, its counts in and out, or its rest. (change.stet,
   fit.stet, outcome.stet)
+- **A check-in or a radioed departure that's taken straight back leaves its team as it was,** owing
+  the same rests. (taking_back.stet)
+- A form that was left open can't undo a newer change to the place, the rules, a musher's name, a
+  radioed time or a team's earlier rests, except by deleting the check-in that noted those rests.
+  That's checked before an entry reaches the log, and never stops a departure, or any form if the log
+  hasn't changed since it was opened. (stale_forms.stet)
 - The yard has each team that's here, the wake-up list each musher here who asked, and the incoming
   list each radioed team that has yet to come in. None has anybody else, or anybody twice, and each
   is in order of time, with scratched teams apart. (visits.stet, trail.stet)
-- Whoever writes down every report ends up with just what's in the log. (report.stet)
-- Erasing the log takes a yes. That rests on Stet's experimental model of a page. (app.stet)
+- What has been marked as read, plus the next report, is just what's in the log. An older backup
+  brings back its own record of what was read. (report.stet)
+- **Erase this log** takes a yes. That rests on Stet's experimental model of a page. (app.stet)
 
 The proofs begin with a `Change` and end with lists and numbers, and they say nothing about a call
 that panics. They take the times, counts and earlier rests that were entered as true.
@@ -93,11 +124,12 @@ bibs don't fit. A file that was edited by hand and still adds up is believed.
 ## What's only tested
 
 - **From a form to a `Change`:** reading a typed time, midnight and the nights when the clocks
-  change, the roster, and that a form sends what was typed and no more.
-- **Keeping the log:** saving, backups, Undo and Redo, two tabs at once, and noting that a report
-  has been read.
+  change, the roster, that a form sends what was typed, and that each is checked for being stale.
+- **Keeping the log:** saving, backups, asking before a backup replaces the log, Undo and Redo, two
+  tabs at once, taking an entry back after others have followed it, and noting that a report has
+  been read.
 - **From the lists to the screen:** all that's drawn, the log's rows and CSV, the report's words,
-  the outlook at check-in, the rules form's warning, and when the chime rings.
+  the outlook at check-in, the rules form's warning, and when a wake-up is due and the chime rings.
 - **The length of a typical run,** and so each arrival estimate, and when a team is overdue.
 
 The page tests read back the figures and compare them with answers worked out by hand. The rules
@@ -105,8 +137,8 @@ are also run against a plain model with a stopwatch, and generated logs are save
 
 test/offline.mjs loads the built site once in Chromium, and then restarts the browser with the
 server gone, and with one that never answers. It starts a log, checks a team in and reads every
-screen. Nobody has listened to the chime, checked that it keeps a phone's screen on, or tried
-another browser.
+screen. test/chime.mjs measures the chime's sound there, before and after it's suspended, and sees
+the wake lock taken and let go. Nobody has tried a real phone, or another browser.
 
     stet prove --thorough && stet test --thorough --scripts    # some tests need Chromium
 
@@ -114,7 +146,8 @@ another browser.
 
 In site/src/, rules/ has no vars or views. logbook.stet holds the log and the clock. A form in
 forms/ makes a `Change`, which is how an entry gets into the log, and board/ and screens/ draw it.
-A new kind of `Change` needs an arm in fit.stet, and one in outcome.stet for whatever it alters.
+A new kind of `Change` needs an arm in fit.stet and stale_forms.stet, and one in outcome.stet for
+whatever it alters.
 
 It uses Stet's look, data table, dialogs, toasts, combobox, file button, icons and undo. It leaves
 out tabs, because the screens are links that Back returns to, and menus and tooltips, because a
