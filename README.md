@@ -7,29 +7,6 @@ has been loaded it opens without a connection. It's written in Stet, whose pages
     stet run --watch    # serves it at http://127.0.0.1:8080
     stet release        # writes the site to site/dist, for any static host with HTTPS
 
-## Questions for the owner
-
-The brief doesn't settle these. Please answer the first three before the page is used in a race.
-
-1. **Should a cleared flag leave a record?** Changing a departed stop to no rest or scratched, or
-   marking its rest as had earlier, clears its flag with no warning. That's how a wrong tap is put
-   right, but if the flag hadn't been read out, nothing shows that it ever existed. The log could
-   keep cleared flags for the race judge.
-2. **Should a report stand still while it's read?** It follows the log, and **I've read this out**
-   marks all that it shows at that moment. So an early departure that's entered between the reading
-   and the tap is never read out. A step to start reading could fix its words, for one more tap.
-3. **May a team take its long rest where the short one is required?** Now it can't, and is free to
-   go after the short one, even if it had declared the long one before that rule was set. One long
-   stay could count as both.
-4. **Which moment is "now" in a form?** It's when the form was opened, so a check-in that's opened
-   ten minutes before the team arrives ends its rest ten minutes too soon, unless the time is
-   changed. It could be when the form is saved, which would be late by however long the count takes.
-5. **Should an impossible run be ignored?** A radioed time can't be changed once its team is in. If
-   a wrong one makes either of the first two runs five minutes long, the teams behind are soon called
-   overdue. Runs above some speed could be left out, or **Change** could offer that time.
-6. **Should a typed bib match only itself?** If bib 2 isn't on a picker's list, typing 2 and Enter
-   opens bib 12's form.
-
 ## Using it
 
 It opens on a practice night, which isn't saved, and whose clock you can skip ahead. **Start a real
@@ -54,7 +31,10 @@ your own race's. A race that lets rest be banked in pieces doesn't fit.
 
 - Each team owes one long rest (24 hours by default) and one short one (8). A musher declares one at
   any time during a stop, and it runs from the arrival. One of them can be required here, and then
-  it's the only choice for a team that still owes it. A stop counts as one rest at most.
+  a team that still owes it is held for it. A stop counts as one rest at most, with one exception.
+- Where the short rest is required, a team that owes both may declare the long one. It's then held
+  for that and its adjustment, and flagged against that time. Staying the short rest's length
+  finishes the short one, and staying the whole wait finishes the long one too.
 - Teams start in bib order. A team's **adjustment** is its head start on the last bib, and is added
   to its long rest. If that was finished at an earlier checkpoint, so was the adjustment.
 - Rests from earlier checkpoints are noted with a radioed time or at the first check-in. Once a team
@@ -70,6 +50,13 @@ your own race's. A race that lets rest be banked in pieces doesn't fit.
   - changing, on the roster, which rests the team had at earlier checkpoints
   - changing the race's rules
   - putting another log in this one's place, by Undo, Redo, a backup or erasing it
+- When one of the first four kinds clears a flag or makes it smaller, the log keeps a record for that
+  departure: the bib, the musher, the time out and the minutes early as they stood, when the change
+  was made, and its kind. Records are saved and go in backups, outlast the stop and the team, and
+  can't be edited or deleted. Only the Log screen shows them. A log that's put in this one's place
+  brings its own records and adds none, and one from before there were records has none.
+- "Now" in a form is the moment when the form was opened, however long it stays open. If you open a
+  check-in before the team arrives, change its time.
 - A form is refused if it would replace something that another tab has changed since it was opened.
 - A dropped dog is still at the checkpoint until it's flown out. A team that turns back makes a new
   stop, and its dogs are counted in again.
