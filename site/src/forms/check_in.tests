@@ -1,4 +1,4 @@
-import test_tabs { css, open_tab }
+import test_tabs { css, open_tab, wait }
 import ../helpers { open_check_in, pick_team, problem, release_of }
 
 with test_tabs
@@ -89,4 +89,13 @@ test "the picker starts with who's due, omits who's here, and prefers an exact b
     == ["6", "9", "8", "12", "10", "11", "13", "14", "15", "16", "1", "2"]
   pick_team(tab, 1)
   expect tab.has_text(css("dialog h2"), "Check in Ada Kalluk")
+}
+
+test "a form's time stays the moment when it was opened" {
+  tab = open_tab("/")
+  open_check_in(tab, 6)
+  wait(10m)
+  tab.click("8-hour rest")
+  tab.click("Record arrival")
+  expect release_of(tab, "Sam Nickoli") == "10:00 may leave in 7 h 50 min"
 }
