@@ -14,6 +14,7 @@ log** asks for your checkpoint, the race's rules and the start list.
 
 - **Board** shows who's coming in, who may leave next and who to wake. Check teams in and out here.
   **Change** declares a rest, records a scratch or corrects a slip. Type times as `0214` or `02:14`.
+  In a list of teams to pick from, type any part of a name, or a whole bib, which matches no other.
 - **Dogs** accounts for every dog, and lists those that are with the vets.
 - **Radio** writes a report of whatever headquarters hasn't heard yet, corrections included.
 - **Log** has every stop, and downloads as CSV.

@@ -82,7 +82,7 @@ test "a count that differs from the radioed one is pointed out, and still record
   expect tab.texts(css(".team .facts")).has("In 02:00 · 14 dogs")
 }
 
-test "the picker starts with who's due, omits who's here, and prefers an exact bib" {
+test "the picker starts with who's due, omits who's here, and finds a bib" {
   tab = open_tab("/")
   tab.click("Check in a team")
   expect tab.texts(css("[role=option] .bib")).map(it => it.replace("Bib ", ""))

@@ -8,13 +8,16 @@ import ./desk
 
 pub data Choice { bib: Bib, musher: Text, detail: Text = "" }
 
+// A number is a whole bib, so that 3 never picks bib 13.
+fn Choice.matches(self, typed: Str) -> Bool {
+  if not typed.is_empty() and typed.bytes.all(it => it.is_digit()) { return typed.to_int() == @bib }
+  text_search.contains("{@bib} {@musher}", typed)
+}
+
 pub view PickTeam(title: Str, choices: List<Choice>, on.pick: Bib) {
   var typed = ""
 
-  // Typing "1" and Enter has to pick bib 1, even if bib 12 is nearer the top.
-  live matches = choices
-    .filter(it => text_search.contains("{it.bib} {it.musher}", @typed.trim()))
-    .sorted_by(it => it.bib != @typed.trim().to_int())
+  live matches = choices.filter(it => it.matches(@typed.trim()))
 
   <dialog.Dialog class="form-dialog picker" aria-label={title} on.close={desk.close()}>
     <h2>{title}</h2>
