@@ -1,5 +1,5 @@
-import test_tabs { css, open_tab, wait }
-import ../helpers { pick_team, problem }
+import test_tabs { BrowserTab, css, open_tab, wait }
+import ../helpers { check_in, pick_team, problem, start_takotna }
 
 with test_tabs
 
@@ -75,4 +75,27 @@ test "the picture puts each team as far along as its time says" {
   places = List.filled_by(4, i => tab.attribute(css(".sled:nth-child({i + 1})"), "style") else "")
   expect places == ["left: 95%;", "left: 71%;", "left: 41%;", "left: 12%;"]
   expect tab.texts(css(".sled")) == ["Bib 6", "Bib 9", "Bib 8", "Bib 12"]
+}
+
+fn radio(tab: BrowserTab, bib: Int, time_out: Str) {
+  tab.click("Add a radioed departure")
+  pick_team(tab, bib)
+  tab.type("Time out", time_out)
+  tab.click("Put on the trail")
+}
+
+// At twice the usual speed, the leg takes 67 and a half minutes.
+test "one wrong radioed time doesn't make the next team overdue" {
+  (ada_left, tor_is_due) = each(
+    ("0855", "10:05 in 1 h 5 min"),
+    ("0753", "10:05 in 1 h 5 min"),
+    ("0752", "08:58 any time now"),
+  )
+  tab = open_tab("/")
+  start_takotna(tab)
+  radio(tab, 2, "0750")
+  expect tab.texts(css(".due")) == ["10:05 in 1 h 5 min"]
+  radio(tab, 1, ada_left)
+  check_in(tab, 1)
+  expect tab.texts(css(".due")) == [tor_is_due]
 }
