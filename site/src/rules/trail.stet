@@ -38,6 +38,9 @@ fn median(minutes: [Int]) -> Int? {
 }
 
 pub fn pace(checkpoint: Checkpoint) -> Pace {
+  // Whatever times were entered, no team is expected to come at over twice the usual speed.
+  claim result.minutes * 2 * checkpoint.place.usual_speed >= checkpoint.place.miles * 60
+
   var runs = checkpoint.teams_by_bib().filter_map(run_of)
   runs.sort_by(run => -run.arrived_at)
   runs.truncate(runs_considered)

@@ -1,4 +1,4 @@
-import ./checkpoint { Place }
+import ./checkpoint { Miles, MilesAnHour, Place }
 import ./race { Minute, Rules }
 import ./stop { Stop }
 
@@ -44,4 +44,36 @@ test "a team moves along the leg, waits at its end, and is overdue after an hour
   team = incoming(after([(100, none)]))[0]
   expect [90, 100, 127, 235, 999].map(now => team.percent_done(now)) == [0, 0, 20, 100, 100]
   expect not team.is_overdue(294) and team.is_overdue(295)
+}
+
+type RunMinutes = Int where -5 <= it <= 200
+
+test "the pace is the middle of the last five runs that a team could have made" (
+  miles: Miles,
+  usual_speed: MilesAnHour,
+  runs: [RunMinutes],
+) {
+  count = min(runs.size, 99)
+  var checkpoint =
+    after(List.filled_by(count, i => (Minute(1000 + i - runs[i]), some(Minute(1000 + i)))))
+  checkpoint.place = Place { ..checkpoint.place, miles, usual_speed }
+
+  possible =
+    runs[..count].filter(it => it > 0 and F64(miles * 60) / F64(it) <= F64(2 * usual_speed))
+  latest = possible[max(possible.size - 5, 0)..].sorted()
+  expect pace(checkpoint).runs == latest.size
+  if not latest.is_empty() {
+    expect pace(checkpoint).minutes == latest[(latest.size - 1) / 2]
+  }
+}
+
+test "a run at exactly twice the usual speed counts" {
+  var checkpoint = after([(0, 60), (2, 61)])
+  checkpoint.place.usual_speed = 9
+  expect pace(checkpoint) == Pace { minutes: 60, runs: 1 }
+}
+
+test "a run that's too fast doesn't take one of the five places" {
+  runs: List<(Minute, Minute?)> = [(0, 140), (50, 150), (50, 160), (50, 170), (50, 180), (200, 205)]
+  expect pace(after(runs)) == Pace { minutes: 120, runs: 5 }
 }
