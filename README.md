@@ -63,6 +63,8 @@ your own race's. A race that lets rest be banked in pieces doesn't fit.
   stop, and its dogs are counted in again.
 - An incoming team is due one typical run after its radioed departure. That's the median of the last
   five runs, or the distance at the usual speed until there's been one. An hour later it's overdue.
+  A run that's faster than twice the usual speed is left out before the last five are taken, and
+  its times stay in the log. Exactly twice counts.
 
 ## What's proved
 
@@ -97,6 +99,7 @@ These hold for every log. The claims are in site/src/rules/.
 - The yard has each team that's here, the wake-up list each musher here who asked, and the incoming
   list each radioed team that has yet to come in. None has anybody else, or anybody twice, and each
   is in order of time, with scratched teams apart. (visits.stet, trail.stet)
+- No team is expected to come in at over twice the usual speed. (trail.stet)
 - What has been marked as read, plus the next report, is just what's in the log. An older backup
   brings back its own record of what was read. (report.stet)
 - **Erase this log** takes a yes. That rests on Stet's experimental model of a page. (app.stet)
@@ -118,7 +121,8 @@ bibs don't fit. A file that was edited by hand and still adds up is believed.
   been read.
 - **From the lists to the screen:** all that's drawn, the log's rows and CSV, the report's words,
   the outlook at check-in, the rules form's warning, and when a wake-up is due and the chime rings.
-- **The length of a typical run,** and so each arrival estimate, and when a team is overdue.
+- **The length of a typical run** within that limit, and so each arrival estimate, and when a team
+  is overdue.
 
 The page tests read back the figures and compare them with answers worked out by hand. The rules
 are also run against a plain model with a stopwatch, and generated logs are saved and read back.

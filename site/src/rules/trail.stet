@@ -1,5 +1,5 @@
 // Estimates when teams will come in, from the departures that the previous checkpoint radios.
-import ./checkpoint { Checkpoint }
+import ./checkpoint { Checkpoint, Place }
 import ./race { Bib }
 import ./team { Radioed, Team }
 
@@ -20,11 +20,12 @@ data Run { arrived_at: Int, minutes: Int }
 fn run_of(team: Team) -> Run? {
   radioed = try team.radioed
   arrived_at = (try team.stops.first()).arrived_at
-  if arrived_at > radioed.left_at {
-    Run { arrived_at, minutes: arrived_at - radioed.left_at }
-  } else {
-    none
-  }
+  Run { arrived_at, minutes: arrived_at - radioed.left_at }
+}
+
+// A run at over twice the usual speed, or in no time at all, comes from a slip in one of its times.
+fn Run.is_possible(self, place: Place) -> Bool {
+  @minutes * 2 * place.usual_speed >= place.miles * 60
 }
 
 // A musher who camps on the trail would drag a mean a long way, and doesn't move a median. Of two
@@ -41,10 +42,10 @@ pub fn pace(checkpoint: Checkpoint) -> Pace {
   // Whatever times were entered, no team is expected to come at over twice the usual speed.
   claim result.minutes * 2 * checkpoint.place.usual_speed >= checkpoint.place.miles * 60
 
-  var runs = checkpoint.teams_by_bib().filter_map(run_of)
+  place = checkpoint.place
+  var runs = checkpoint.teams_by_bib().filter_map(run_of).filter(run => run.is_possible(place))
   runs.sort_by(run => -run.arrived_at)
   runs.truncate(runs_considered)
-  place = checkpoint.place
   usual = (place.miles * 60).ceil_div(place.usual_speed)
   Pace { minutes: median(runs.map(run => run.minutes)) else usual, runs: runs.size }
 }

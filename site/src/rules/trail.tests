@@ -1,4 +1,4 @@
-import ./checkpoint { Miles, MilesAnHour, Place }
+import ./checkpoint { Miles, MilesAnHour }
 import ./race { Minute, Rules }
 import ./stop { Stop }
 
