@@ -95,3 +95,13 @@ test "a hold that's taken back after the rules change isn't quoted with the new 
   expect news_in(tab)[1]
     == "Bib 5, Ingrid Moe. Disregard “Held until 04:25.” Held until 02:25 for the 6-hour rest."
 }
+
+test "a team that leaves early while the report is being read is in the next one" {
+  tab = open_tab("/?screen=radio")
+  tab.click("Board")
+  tab.click("Check out bib 5")
+  tab.click("Record early departure")
+  tab.click("Radio")
+  tab.click("I've read this out")
+  expect news_in(tab) == ["Bib 5, Ingrid Moe. Out at 02:00 with 15 dogs, 2 h 25 min early."]
+}
