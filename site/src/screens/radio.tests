@@ -1,4 +1,5 @@
 import test_tabs { BrowserTab, css, open_tab, wait }
+import ../helpers { check_in, start_takotna }
 
 with test_tabs
 
@@ -104,4 +105,59 @@ test "a team that leaves early while the report is being read is in the next one
   tab.click("Radio")
   tab.click("I've read this out")
   expect news_in(tab) == ["Bib 5, Ingrid Moe. Out at 02:00 with 15 dogs, 2 h 25 min early."]
+}
+
+table Meanwhile | news: Str {
+  arrival       | "Bib 11, Bea. In at 09:00 with 14 dogs."
+  departure     | "Bib 1, Ada. Out at 09:00 with 14 dogs, 8 h early."
+  dropped_dog   | "Bib 2, Tor. Dropped Moose."
+  correction    | "Bib 2, Tor. Disregard “In at 09:00 with 14 dogs.” In at 09:00 with 15 dogs."
+  deletion      | "Bib 2, Tor. Disregard “In at 09:00 with 14 dogs.”"
+  undo          | "Bib 2, Tor. Disregard “In at 09:00 with 14 dogs.”"
+  roster        | "Bib 1, Ada. Disregard “Held until 17:00.”"
+  rules         | "Bib 1, Ada. Disregard “Held until 17:00.” Held until 15:00 for the 6-hour rest."
+}
+
+fn Meanwhile.enter(self, tab: BrowserTab) {
+  tab.click(if self is :roster | :rules { "Setup" } else { "Board" })
+  match self {
+    :arrival => check_in(tab, 11)
+    :departure => for label in ["Check out bib 1", "Record early departure"] { tab.click(label) }
+    :dropped_dog => {
+      tab.click("Drop a dog from bib 2")
+      tab.type("Dog: name or tag", "Moose")
+      tab.click("Leave with the vets")
+    }
+    :correction => for label in ["Change bib 2's stop", "Dogs in: one more", "Save changes"] {
+      tab.click(label)
+    }
+    :deletion => for label in ["Change bib 2's stop", "Wrong team? Delete this stop"] {
+      tab.click(label)
+    }
+    :undo => tab.click("Undo")
+    :roster => for label in ["Change team 1", "Had their 8 hours", "Save changes"] {
+      tab.click(label)
+    }
+    :rules => {
+      tab.click("Change the rules")
+      tab.type("Short rest, in hours", "6")
+      tab.click("Save changes")
+    }
+  }
+}
+
+test "whatever is done while a report is read, in any tab, is the next report's only news" {
+  set_time_limit(120s)
+  (meanwhile, is_same_tab) = (each(Meanwhile.all), each(true, false))
+  busy = open_tab("/")
+  start_takotna(busy)
+  check_in(busy, 1, rest: "8-hour rest")
+  check_in(busy, 2)
+
+  reader = if is_same_tab { busy } else { open_tab("/") }
+  reader.click("Radio")
+  meanwhile.enter(busy)
+  reader.click("Radio")
+  reader.click("I've read this out")
+  expect news_in(reader) == [meanwhile.news]
 }
