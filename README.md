@@ -17,6 +17,7 @@ log** asks for your checkpoint, the race's rules and the start list.
   In a list of teams to pick from, type any part of a name, or a whole bib, which matches no other.
 - **Dogs** accounts for every dog, and lists those that are with the vets.
 - **Radio** writes a report of whatever headquarters hasn't heard yet, corrections included.
+  **Start reading** fixes its words, and **I've read this out** then marks just those as heard.
 - **Log** has every stop, and downloads as CSV.
 - **Setup** has the rules, the roster, backups and a light screen.
 
@@ -59,6 +60,11 @@ your own race's. A race that lets rest be banked in pieces doesn't fit.
 - "Now" in a form is the moment when the form was opened, however long it stays open. If you open a
   check-in before the team arrives, change its time.
 - A form is refused if it would replace something that another tab has changed since it was opened.
+- A report's fixed words stay through other screens and new entries, from any tab. Whatever is
+  entered, corrected or undone meanwhile goes in the next report, even an Undo of the report before,
+  and a line under the script says that it's waiting. Cancel, a reload, replacing the log, or another
+  tab marking a report as read drops the words and marks nothing. A report's time is when its
+  reading started.
 - A dropped dog is still at the checkpoint until it's flown out. A team that turns back makes a new
   stop, and its dogs are counted in again.
 - An incoming team is due one typical run after its radioed departure. That's the median of the last
@@ -100,6 +106,8 @@ These hold for every log. The claims are in site/src/rules/.
   list each radioed team that has yet to come in. None has anybody else, or anybody twice, and each
   is in order of time, with scratched teams apart. (visits.stet, trail.stet)
 - No team is expected to come in at over twice the usual speed. (trail.stet)
+- **Nothing is marked as heard that wasn't in the report being read,** whatever has become of the log
+  since. All of that report is, unless an earlier one was undone or redone meanwhile. (report.stet)
 - What has been marked as read, plus the next report, is just what's in the log. An older backup
   brings back its own record of what was read. (report.stet)
 - **Erase this log** takes a yes. That rests on Stet's experimental model of a page. (app.stet)
@@ -117,8 +125,8 @@ bibs don't fit. A file that was edited by hand and still adds up is believed.
 - **From a form to a `Change`:** reading a typed time, midnight and the nights when the clocks
   change, the roster, that a form sends what was typed, and that each is checked for being stale.
 - **Keeping the log:** saving, backups, asking before a backup replaces the log, Undo and Redo, two
-  tabs at once, taking an entry back after others have followed it, and noting that a report has
-  been read.
+  tabs at once, taking an entry back after others have followed it, when a report's words are
+  fixed and dropped, and the line that says more news is waiting.
 - **From the lists to the screen:** all that's drawn, the log's rows and CSV, the report's words,
   the outlook at check-in, the rules form's warning, and when a wake-up is due and the chime rings.
 - **The length of a typical run** within that limit, and so each arrival estimate, and when a team

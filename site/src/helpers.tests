@@ -39,3 +39,13 @@ pub fn check_in(tab: BrowserTab, bib: Int, rest: Str = "None") {
   tab.click(rest)
   tab.click("Record arrival")
 }
+
+pub fn start_reading(tab: BrowserTab) {
+  tab.click("Radio")
+  tab.click("Start reading")
+}
+
+pub fn read_out(tab: BrowserTab) {
+  start_reading(tab)
+  tab.click("I've read this out")
+}

@@ -8,12 +8,15 @@ import ./rules/change { Change }
 import ./rules/checkpoint { Checkpoint }
 import ./rules/race { Minute }
 import ./rules/refusal { Refusal }
+import ./rules/report { Reading }
 import ./rules/trail
 import ./rules/visits { all_visits, wake_up_list }
 import ./wall_clock
 import ./wording
 
-data Saved { log: Checkpoint? = none }
+// `round` goes up when the log is replaced or a report is marked as read. That's how a tab learns
+// that the report which it's reading is out of date.
+data Saved { log: Checkpoint? = none, round: Int = 0 }
 Saved is Json
 
 // The `:unsent` area outlasts a battery that dies in the cold.
@@ -40,6 +43,7 @@ data Version { log: Checkpoint, note: Text }
 
 var history = undo.History<Version>.new(max_steps: 100)
 pub var last_note = ""
+pub var reading: Reading? = none
 
 pub live can_undo = @history.can_undo()
 pub live can_redo = @history.can_redo()
@@ -79,14 +83,23 @@ task catch_up_after_sleep {
 
 pub fn skip_practice_ahead(minutes: Int) { @practice_lead += minutes }
 
-// Makes this the saved log, in place of any other.
-pub fn open(log: Checkpoint) {
-  @store.set(Saved { log })
-  @history.clear()
+pub fn start_reading() { @reading = Reading { at: read_clock(), log: @checkpoint } }
+
+pub fn drop_reading() { @reading = none }
+
+task drop_reading_with_its_round {
+  restart on @is_practice, @store.value.round
+
+  drop_reading()
 }
 
-pub fn erase() {
-  @store.set(Saved {})
+// Makes this the saved log, in place of any other.
+pub fn open(take log: Checkpoint) { replace_log(log) }
+
+pub fn erase() { replace_log(none) }
+
+fn replace_log(take log: Checkpoint?) {
+  @store.set(Saved { log, round: @store.value.round + 1 })
   @history.clear()
 }
 
@@ -96,14 +109,26 @@ pub fn record(change: Change) {
   if @is_practice {
     change.apply(edit @practice_log)
   } else {
+    round = @store.value.round
     @store.change(saved => {
+      if change is :report(_) {
+        // This tab may not have heard of another's save yet.
+        if saved.round != round { fail Refusal.changed_meanwhile }
+        saved.round += 1
+      }
+
       edit log = saved.log else fail Refusal.no_such_entry
       change.apply(edit log)
     })
   }
 
-  // What has gone out over the radio has to be corrected, so that the next report takes it back.
-  if change is :report(_) { @history.clear() }
+  if change is :report(_) {
+    drop_reading()
+
+    // What has gone out over the radio has to be corrected, so that the next report takes it back.
+    @history.clear()
+  }
+
   @history.record(before)
   @last_note = wording.describe(change, @checkpoint)
 }
@@ -119,6 +144,11 @@ pub fn redo_change() {
 }
 
 fn go_to(version: Version) {
-  if @is_practice { @practice_log = version.log } else { @store.set(Saved { log: version.log }) }
+  if @is_practice {
+    @practice_log = version.log
+  } else {
+    @store.set(Saved { ..@store.value, log: version.log })
+  }
+
   @last_note = version.note
 }

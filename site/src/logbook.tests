@@ -1,5 +1,7 @@
 import test_tabs { css, open_tab, wait }
-import ./helpers { check_in, open_check_in, pick_team, problem, release_of, start_takotna }
+import ./helpers {
+  check_in, open_check_in, pick_team, problem, read_out, release_of, start_takotna,
+}
 
 with test_tabs
 
@@ -34,8 +36,7 @@ test "Undo doesn't reach back past a report, which would leave headquarters misi
   tab = open_tab("/")
   tab.click("Check in bib 6")
   tab.click("Record arrival")
-  tab.click("Radio")
-  tab.click("I've read this out")
+  read_out(tab)
   tab.click("Undo")
   expect tab.has_text(css(".script"), "Bib 6, Sam Nickoli.") and tab.is_disabled("Undo")
 }

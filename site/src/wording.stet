@@ -32,7 +32,7 @@ pub fn describe(change: Change, log: Checkpoint) -> Text {
       name = visit_in(log, bib, index).stop.dropped[number].name
       if at is none { "{name} is back with the vets." } else { "{name} has flown out." }
     }
-    :report(heard) => "The {clock(heard.at)} report has been read."
+    :report(reading) => "The {clock(reading.at)} report has been read."
     :correct(bib, _, _, _) => "Bib {bib}'s stop was changed."
     :delete_stop(bib, _, _) => "Bib {bib}'s stop was deleted."
     :set_wake_up(bib, _, wake_up) => "Bib {bib} will be woken at {clock(wake_up.at)}."

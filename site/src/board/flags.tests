@@ -1,6 +1,6 @@
 // In the practice night, bib 2 left 12 minutes before the end of its 8-hour rest.
 import test_tabs { BrowserTab, css, open_tab, wait }
-import ../helpers { check_in, start_takotna }
+import ../helpers { check_in, read_out, start_takotna }
 
 with test_tabs
 
@@ -98,8 +98,8 @@ test "a team that comes back and takes its whole rest is still flagged for leavi
 }
 
 test "a flag that headquarters has heard of is taken back over the radio when it's cleared" {
-  tab = open_tab("/?screen=radio")
-  tab.click("I've read this out")
+  tab = open_tab("/")
+  read_out(tab)
   change_stop(tab, () => tab.click("None"))
   tab.click("Save changes")
   tab.click("Radio")

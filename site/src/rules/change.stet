@@ -5,7 +5,7 @@ import ./flag_changes { are_flags_kept, flags_are_kept }
 import ./outcome { are_settings_after, is_new_starter, is_team_kept }
 import ./race { Bib, Minute, Rules, Taken }
 import ./refusal { Refusal }
-import ./report { Heard }
+import ./report { Reading }
 import ./roster { Starter }
 import ./stop { Departure, Dog, Stop, WakeUp }
 import ./team { Radioed, Team }
@@ -24,7 +24,7 @@ pub type Change =
   | set_wake_up(bib: Bib, index: Size, wake_up: WakeUp)
   | clear_wake_up(bib: Bib, index: Size)
   | leave(bib: Bib, index: Size, departure: Departure, dropped: List<Dog>)
-  | report(heard: Heard)
+  | report(reading: Reading)
   // These two are refused unless the stop is still as it `was` when their form was opened.
   | correct(bib: Bib, index: Size, was: Stop, corrected: Stop)
   | delete_stop(bib: Bib, index: Size, was: Stop)
@@ -89,7 +89,7 @@ pub fn Change.apply(self, edit log: Checkpoint) {
       stop.drop_dogs(dropped)
       stop.leave(departure)
     })
-    :report(heard) => log.heard = heard
+    :report(reading) => log.heard = reading.heard_in(log)
     :correct(bib, index, was, corrected) => log.change_stop(bib, index, stop => {
       if stop != was { fail Refusal.changed_meanwhile }
       stop = corrected

@@ -2,7 +2,7 @@
 // a backup mustn't alter a flag or a count either.
 import json
 import ./race { Rest }
-import ./report { facts, unheard }
+import ./report { unheard }
 import ./visits { all_visits, early_departures }
 
 const takotna = Place { name: "Takotna", previous: "McGrath", miles: 18, usual_speed: 7 }
@@ -37,7 +37,7 @@ fn change_for(step: Step, log: Checkpoint, bib: Bib, now: Minute) -> Change? {
       :correct(bib, index, was, scratched)
     }
     :leave => :leave(bib, index, Departure { at: now, dogs: try team.expected_dogs() }, [])
-    :report => :report(Heard { at: now, facts: facts(all_visits(log)) })
+    :report => :report(Reading { at: now, log })
   }
 }
 

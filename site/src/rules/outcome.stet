@@ -15,7 +15,8 @@ pub spec fn are_settings_after(change: Change, before: Checkpoint, after: Checkp
 
   after.place == place
     and after.rules == rules
-    and after.heard == if change is :report(heard) { some(heard) } else { before.heard }
+    and after.heard
+      == if change is :report(reading) { some(reading.heard_in(before)) } else { before.heard }
 }
 
 // A team stays in the log unless it's removed before it has been here.

@@ -24,6 +24,10 @@ pub Heard is Json
 // `withdrawn` has the facts that were read, and have since turned out to be wrong.
 pub data News { withdrawn: List<Fact>, added: List<Fact> }
 
+// A report that's being read out. Its words are those for this log at this time, so they stay fixed
+// while the open log goes on changing.
+pub data Reading { at: Minute, log: Checkpoint }
+
 // Everything that happened in these stops, under the right bib, and nothing else.
 pub fn facts(visits: [Visit]) -> List<Fact> {
   claim every fact: Fact { times(result, fact) == times_among(visits, fact) }
@@ -84,6 +88,47 @@ pub fn unheard(log: Checkpoint) -> News {
   }
 
   news(log.heard?.facts else [], facts(all_visits(log)))
+}
+
+// What headquarters has heard once this has been read to the end. `log` is the log as it is by
+// then.
+pub fn Reading.heard_in(self, log: Checkpoint) -> Heard {
+  // Nothing is marked as heard, or as taken back, that wasn't in the words being read.
+  claim every fact: Fact {
+    -times(unheard(@log).withdrawn, fact)
+      <= times(result.facts, fact) - times(read_out(log), fact)
+      <= times(unheard(@log).added, fact)
+  }
+
+  // All of them are marked, so the next report has just what has changed since they were fixed.
+  claim if log.heard == @log.heard {
+    every fact: Fact {
+      times(result.facts, fact) == times_among(all_visits(@log), fact)
+    }
+  }
+
+  claim result.at == @at
+
+  // These two differ only if an earlier report has been undone or redone meanwhile.
+  fixed = facts(all_visits(@log))
+  (said, due) = (unheard(@log), news(log.heard?.facts else [], fixed))
+  unsaid = without(due.added, said.added)
+  not_taken_back = without(due.withdrawn, said.withdrawn)
+  Heard { at: @at, facts: without(fixed, unsaid) + not_taken_back }
+}
+
+// Whether there will be something for the next report, once this one has been read.
+pub fn Reading.leaves_news(self, log: Checkpoint) -> Bool {
+  left = news(@heard_in(log).facts, facts(all_visits(log)))
+  not (left.added.is_empty() and left.withdrawn.is_empty())
+}
+
+fn without(all: [Fact], others: [Fact]) -> List<Fact> {
+  claim every fact: Fact {
+    times(result, fact) == max(times(all, fact) - times(others, fact), 0)
+  }
+
+  news(others, all).added
 }
 
 fn news(heard: [Fact], current: [Fact]) -> News {

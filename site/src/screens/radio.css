@@ -1,6 +1,7 @@
-.radio { display: grid; gap: 0.75rem; width: min(50rem, 100%); margin-inline: auto }
+.radio { display: grid; gap: 0.75rem; width: min(50rem, 100%); margin-inline: auto; outline: none }
 p { max-width: none; margin: 0 }
 button { min-height: 3rem; padding-inline: 1.1rem }
+.start { display: flex; align-items: center; min-height: 3rem }
 
 .script {
   display: grid;

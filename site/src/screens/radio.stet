@@ -3,16 +3,17 @@ import icons { Icon }
 import widgets/toasts
 import ../forms/desk
 import ../logbook
-import ../rules/report { Heard, facts }
 import ../wall_clock { from_now, when }
 import ./radio_script { script }
 
 pub view Radio() {
-  live paragraphs = script(logbook.checkpoint, logbook.now)
-
-  fn mark_as_read() {
-    desk.record_at_once(:report(Heard { at: logbook.read_clock(), facts: facts(logbook.visits) }))
+  live paragraphs = match logbook.reading {
+    some(reading) => script(reading.log, reading.at)
+    none => script(logbook.checkpoint, logbook.now)
   }
+
+  live is_news_waiting =
+    logbook.reading is some(reading) and reading.leaves_news(logbook.checkpoint)
 
   action copy_report() {
     skip if running
@@ -21,7 +22,7 @@ pub view Radio() {
     toasts.show(if is_copied { "Copied." } else { "This browser wouldn't copy it." })
   }
 
-  <div class="radio">
+  <div class="radio" tabindex="-1">
     <h1>"Radio report"</h1>
     <p class="muted">
       if logbook.checkpoint.heard is some(heard) {
@@ -30,13 +31,29 @@ pub view Radio() {
         "This is the first report, so it has everything so far."
       }
     </p>
+    // This is apart from the other buttons, so that a double tap can't mark a report as read.
+    <div class="start">
+      if logbook.reading is none {
+        <button class="primary" on.click={logbook.start_reading()}>
+          <Icon name={icons.mic}/>"Start reading"
+        </button>
+      } else {
+        <p>"These words stay as they are until you finish or cancel."</p>
+      }
+    </div>
     <article class="script">
       for i, paragraph in @paragraphs key i { <p>{paragraph}</p> }
     </article>
+    if @is_news_waiting {
+      <p class="alert warning" role="status">"More news is waiting for the next report."</p>
+    }
     <div class="row">
-      <button class="primary" on.click={mark_as_read()}>
-        <Icon name={icons.check}/>"I've read this out"
-      </button>
+      if logbook.reading is some(reading) {
+        <button class="primary" on.click={desk.record_at_once(:report(reading))}>
+          <Icon name={icons.check}/>"I've read this out"
+        </button>
+        <button on.click={logbook.drop_reading()}>"Cancel"</button>
+      }
       <button on.click={copy_report()}><Icon name={icons.copy_icon}/>"Copy"</button>
     </div>
   </div>

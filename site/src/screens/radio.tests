@@ -1,7 +1,9 @@
 import test_tabs { BrowserTab, css, open_tab, wait }
-import ../helpers { check_in, start_takotna }
+import ../helpers { check_in, read_out, start_reading, start_takotna }
 
 with test_tabs
+
+const more_news = "More news is waiting for the next report."
 
 // The paragraphs between the greeting and the closing summary.
 fn news_in(tab: BrowserTab) -> List<Text> {
@@ -23,13 +25,14 @@ test "the report has what's new since the last one, and then where things stand"
   expect tab.texts(css(".script p")) == report
   tab.click("Copy")
   expect tab.copied() == report.join("\n")
-  tab.click("I've read this out")
+  expect not tab.is_visible("I've read this out")
+  read_out(tab)
   expect news_in(tab) == ["Nothing new to report."]
 }
 
 test "an entry that's dated before the last report is still in the next" {
-  tab = open_tab("/?screen=radio")
-  tab.click("I've read this out")
+  tab = open_tab("/")
+  read_out(tab)
   tab.click("Board")
   tab.click("Check out bib 4")
   tab.type("Time out", "0130")
@@ -38,8 +41,8 @@ test "an entry that's dated before the last report is still in the next" {
 }
 
 test "what was read and then corrected or deleted is taken back" {
-  tab = open_tab("/?screen=radio")
-  tab.click("I've read this out")
+  tab = open_tab("/")
+  read_out(tab)
   tab.click("Board")
   tab.click("Change bib 4's stop")
   tab.click("Wrong team? Delete this stop")
@@ -53,8 +56,8 @@ test "what was read and then corrected or deleted is taken back" {
 }
 
 test "a second dog of the same name is reported too" {
-  tab = open_tab("/?screen=radio")
-  tab.click("I've read this out")
+  tab = open_tab("/")
+  read_out(tab)
   tab.click("Board")
   tab.click("Drop a dog from bib 3")
   tab.type("Dog: name or tag", "Pepper")
@@ -71,8 +74,8 @@ test "an overdue team is named, and isn't called the next one in" {
 }
 
 test "a scratch and a dog that has flown out are reported, and the scratch is in the log" {
-  tab = open_tab("/?screen=radio")
-  tab.click("I've read this out")
+  tab = open_tab("/")
+  read_out(tab)
   tab.click("Board")
   tab.click("Change bib 4's stop")
   tab.click("Scratched here")
@@ -87,8 +90,8 @@ test "a scratch and a dog that has flown out are reported, and the scratch is in
 }
 
 test "a hold that's taken back after the rules change isn't quoted with the new hours" {
-  tab = open_tab("/?screen=radio")
-  tab.click("I've read this out")
+  tab = open_tab("/")
+  read_out(tab)
   tab.click("Setup")
   tab.click("Change the rules")
   tab.type("Short rest, in hours", "6")
@@ -98,12 +101,17 @@ test "a hold that's taken back after the rules change isn't quoted with the new 
 }
 
 test "a team that leaves early while the report is being read is in the next one" {
-  tab = open_tab("/?screen=radio")
+  tab = open_tab("/")
+  start_reading(tab)
+  words = tab.texts(css(".script p"))
+  expect not tab.is_visible(more_news)
   tab.click("Board")
   tab.click("Check out bib 5")
   tab.click("Record early departure")
   tab.click("Radio")
+  expect tab.texts(css(".script p")) == words and tab.is_visible(more_news)
   tab.click("I've read this out")
+  expect not tab.is_visible(more_news)
   expect news_in(tab) == ["Bib 5, Ingrid Moe. Out at 02:00 with 15 dogs, 2 h 25 min early."]
 }
 
@@ -155,9 +163,11 @@ test "whatever is done while a report is read, in any tab, is the next report's 
   check_in(busy, 2)
 
   reader = if is_same_tab { busy } else { open_tab("/") }
-  reader.click("Radio")
+  start_reading(reader)
+  words = reader.texts(css(".script p"))
   meanwhile.enter(busy)
   reader.click("Radio")
+  expect reader.texts(css(".script p")) == words and reader.is_visible(more_news)
   reader.click("I've read this out")
   expect news_in(reader) == [meanwhile.news]
 }
