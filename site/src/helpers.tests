@@ -49,3 +49,9 @@ pub fn read_out(tab: BrowserTab) {
   start_reading(tab)
   tab.click("I've read this out")
 }
+
+pub fn open_backup(tab: BrowserTab, text: Str) {
+  tab.click("Setup")
+  tab.add_file("backup.json", "application/json", text.bytes)
+  tab.type("Open a backup", "backup.json")
+}

@@ -1,5 +1,5 @@
-import test_tabs { BrowserTab, css, open_tab }
-import ../helpers { check_in, release_of, start_takotna }
+import test_tabs { css, open_tab }
+import ../helpers { check_in, open_backup, release_of, start_takotna }
 
 with test_tabs
 
@@ -15,12 +15,6 @@ fn a_backup() -> Text {
   tab.click("Download a backup")
   expect tab.downloads()[0].name == "Takotna 2027-03-01 0900.json"
   tab.downloads()[0].text()
-}
-
-fn open_backup(tab: BrowserTab, text: Str) {
-  tab.click("Setup")
-  tab.add_file("backup.json", "application/json", text.bytes)
-  tab.type("Open a backup", "backup.json")
 }
 
 test "a backup carries the log to another device" {

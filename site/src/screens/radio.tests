@@ -1,5 +1,5 @@
 import test_tabs { BrowserTab, css, open_tab, wait }
-import ../helpers { check_in, read_out, start_reading, start_takotna }
+import ../helpers { check_in, open_backup, read_out, start_reading, start_takotna }
 
 with test_tabs
 
@@ -170,4 +170,104 @@ test "whatever is done while a report is read, in any tab, is the next report's 
   expect reader.texts(css(".script p")) == words and reader.is_visible(more_news)
   reader.click("I've read this out")
   expect news_in(reader) == [meanwhile.news]
+}
+
+test "fixed words keep their time, which is the one that the next report counts from" {
+  tab = open_tab("/")
+  start_reading(tab)
+  words = tab.texts(css(".script p"))
+  wait(80m)
+  tab.click("Copy")
+  expect tab.texts(css(".script p")) == words and tab.copied() == words.join("\n")
+  expect not tab.is_visible(more_news)
+  tab.click("I've read this out")
+  expect tab.is_visible("What has changed since the last report, at 02:00 (1 h 20 min ago).")
+}
+
+test "after Cancel, the report has what it had, and what was entered meanwhile" {
+  tab = open_tab("/")
+  start_reading(tab)
+  tab.click("Board")
+  tab.click("Check out bib 5")
+  tab.click("Record early departure")
+  tab.click("Radio")
+  tab.click("Cancel")
+  expect news_in(tab) == [
+    "Bib 2, Tor Eriksen. Out at Sun 23:58 with 13 dogs, 12 min early.",
+    "Bib 4, Wes Tallman. In at 01:12 with 14 dogs.",
+    "Bib 5, Ingrid Moe. In at Sun 20:25 with 16 dogs. Held until 04:25 for the 8-hour rest. Dropped Bandit (Sore shoulder). Out at 02:00 with 15 dogs, 2 h 25 min early.",
+  ]
+}
+
+fn expect_no_reading(tab: BrowserTab, news: [Str]) {
+  expect news_in(tab).join("\n") == news.join("\n")
+  expect tab.is_visible("Start reading") and not tab.is_visible("I've read this out")
+}
+
+const ada_is_in = "Bib 1, Ada. In at 09:00 with 14 dogs."
+
+fn reading_of_ada() -> BrowserTab {
+  tab = open_tab("/")
+  start_takotna(tab)
+  check_in(tab, 1)
+  start_reading(tab)
+  tab
+}
+
+test "a reload drops the fixed words, and marks nothing" {
+  tab = reading_of_ada()
+  tab.reload()
+  expect_no_reading(tab, [ada_is_in])
+}
+
+test "a backup drops the fixed words, even if it's of this very log and is opened in another tab" {
+  reader = reading_of_ada()
+  busy = if each(true, false) { reader } else { open_tab("/") }
+  busy.click("Setup")
+  busy.click("Download a backup")
+  open_backup(busy, busy.downloads()[0].text())
+  busy.click("Replace")
+  expect_no_reading(reader, [ada_is_in])
+}
+
+test "erasing the log, or starting one, drops the fixed words" {
+  reader = reading_of_ada()
+  busy = if each(true, false) { reader } else { open_tab("/") }
+  for label in ["Setup", "Erase this log", "Erase"] { busy.click(label) }
+  start_reading(reader)
+  expect reader.has_text(css(".script"), "McGrath clear.")
+  start_takotna(busy)
+  expect_no_reading(reader, ["Nothing new to report."])
+}
+
+test "when two tabs are reading, the first to finish drops the other's words" {
+  (one, other) = (reading_of_ada(), open_tab("/"))
+  start_reading(other)
+  one.click("Board")
+  check_in(one, 2)
+  one.click("Radio")
+  one.click("Cancel")
+  one.click("Start reading")
+  other.click("I've read this out")
+  expect_no_reading(one, ["Bib 2, Tor. In at 09:00 with 14 dogs."])
+}
+
+test "a report that's undone while the next is read isn't marked along with it" {
+  busy = reading_of_ada()
+  busy.click("I've read this out")
+  wait(1s)
+  reader = if each(true, false) { busy } else { open_tab("/") }
+  start_reading(reader)
+  busy.click("Undo")
+  expect news_in(reader) == ["Nothing new to report."] and reader.is_visible(more_news)
+  reader.click("I've read this out")
+  expect_no_reading(reader, [ada_is_in])
+}
+
+test "a report that's redone while it's read again isn't heard twice" {
+  tab = reading_of_ada()
+  tab.click("I've read this out")
+  wait(1s)
+  for label in ["Undo", "Start reading", "Redo", "I've read this out"] { tab.click(label) }
+  expect_no_reading(tab, ["Nothing new to report."])
 }
