@@ -79,8 +79,9 @@ These hold for every log. The claims are in site/src/rules/.
 - **Dogs arriving equal dogs departing plus dogs still here,** in every stop and in the total. Each
   is counted where it is: gone in a team, flown out, here in a team or with the vets. Every dropped
   dog is on the right one of the Dogs screen's lists, once. (stop.stet, tally.stet, dropped.stet)
-- **Short stops never add up to a rest.** One is earned only by a single stay of the full length.
-  (rests.stet)
+- **Short stops never add up to a rest.** One is earned only by a single stay of the full length,
+  and a stay earns both only where the short one is required. A team that leaves unflagged, and
+  hasn't scratched, has had the rest that's required here. (rests.stet)
 - **The adjustment is served exactly once,** by the stop that earns the long rest. Nobody is held
   again for a rest that they've finished, and two teams that have served theirs have gained nothing
   from the order of the start. (rests.stet, race.stet)

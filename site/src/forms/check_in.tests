@@ -1,5 +1,5 @@
-import test_tabs { css, open_tab, wait }
-import ../helpers { open_check_in, pick_team, problem, release_of }
+import test_tabs { BrowserTab, css, open_tab, wait }
+import ../helpers { check_in, fill_in_takotna, open_check_in, pick_team, problem, release_of }
 
 with test_tabs
 
@@ -98,4 +98,68 @@ test "a form's time stays the moment when it was opened" {
   tab.click("8-hour rest")
   tab.click("Record arrival")
   expect release_of(tab, "Sam Nickoli") == "10:00 may leave in 7 h 50 min"
+}
+
+fn takotna_requiring(rest: Str) -> BrowserTab {
+  tab = open_tab("/")
+  fill_in_takotna(tab)
+  tab.type("Required here", rest)
+  tab.click("Start the log")
+  tab
+}
+
+test "where the short rest is required, a team that owes both is offered both" {
+  tab = takotna_requiring("The short rest")
+  open_check_in(tab, 1)
+  expect tab.texts(css(".choices button")) == ["8-hour rest", "24-hour rest"]
+  expect tab.texts(css(".choices [aria-pressed=true]")) == ["8-hour rest"]
+  tab.type("Dogs in", "14")
+  tab.click("Record arrival")
+  expect release_of(tab, "Ada") == "17:00 may leave in 8 h"
+
+  tab.click("Change bib 1's stop")
+  expect tab.texts(css(".choices button")) == ["8-hour rest", "24-hour rest"]
+  expect tab.texts(css(".choices [aria-pressed=true]")) == ["8-hour rest"]
+  tab.click("24-hour rest")
+  tab.click("Save changes")
+  expect release_of(tab, "Ada") == "Tue 09:20 may leave in 24 h 20 min"
+}
+
+test "there's no choice if the long rest is required, or is behind the team" {
+  tab = takotna_requiring("The short rest")
+  open_check_in(tab, 1)
+  tab.click("24-hour rest")
+  tab.click("Had their 24 hours")
+  expect tab.count(css(".choices")) == 0
+  expect tab.texts(css(".outlook")) == ["May leave 17:00 8-hour rest"]
+
+  for label in ["Cancel", "Setup", "Change the rules"] { tab.click(label) }
+  tab.type("Required here", "The long rest")
+  for label in ["Save changes", "Board"] { tab.click(label) }
+  open_check_in(tab, 1)
+  expect tab.count(css(".choices")) == 0
+  expect tab.texts(css(".outlook"))
+    == ["May leave Tue 09:20 24-hour rest + 20 min start adjustment"]
+}
+
+test "a long rest that's taken for the short one is flagged against its own time" {
+  set_time_limit(120s)
+  (stay, remark, offered, standing) = each(
+    (1460m, "Rest complete", "None", "20 min, served None"),
+    (1459m, "Left 1 min early", "None, 24-hour rest", "20 min 24 h"),
+    (479m, "Left 16 h 21 min early", "8-hour rest, 24-hour rest", "20 min 24 h and 8 h"),
+  )
+  tab = takotna_requiring("The short rest")
+  check_in(tab, 1, rest: "24-hour rest")
+  expect release_of(tab, "Ada") == "Tue 09:20 may leave in 24 h 20 min"
+  wait(stay)
+  tab.click("Check out bib 1")
+  tab.click(if stay == 1460m { "Record departure" } else { "Record early departure" })
+
+  open_check_in(tab, 1)
+  expect tab.texts(css(".choices button")).join(", ") == offered
+  for label in ["Cancel", "Log"] { tab.click(label) }
+  expect tab.texts(css("tbody tr"))[0].ends_with("24 h + 20 min {remark}")
+  tab.click("Setup")
+  expect tab.texts(css("tbody tr"))[0] == "1 Ada {standing}"
 }

@@ -80,21 +80,25 @@ pub fn read_dogs(count: Int?) -> DogCount {
     else fail Mistake { message: "Count the dogs: a team has from 1 to {max_dogs}." }
 }
 
-// Offers only the rests that the team still owes, and no choice if one is required here.
+// Offers only the rests that the team still owes. If one is required here, the only choice is to
+// take the long one for the short one.
 pub view RestField(taken: Taken, required: Rest?, edit declared: Rest?) {
   live rules = logbook.checkpoint.rules
   live owed = [Rest.short, :long].filter(rest => not taken.has(rest))
-  live chosen = @owed.first_where(rest => rest == @declared)
+  live chosen = if @declared is some(rest) and @owed.has(rest) { @declared } else { required }
 
   <fieldset class="whole">
     <legend>"Rest here"</legend>
     if required is some(rest) {
       <p>"The {wording.rest_name(@rules, rest)} is required at this checkpoint."</p>
-    } else {
+    }
+    if required is none or (required == :short and not taken.long) {
       <div class="choices">
-        <button type="button" aria-pressed={@chosen is none} on.click={@declared = none}>
-          "None"
-        </button>
+        if required is none {
+          <button type="button" aria-pressed={@chosen is none} on.click={@declared = none}>
+            "None"
+          </button>
+        }
         for rest in @owed {
           <button type="button" aria-pressed={@chosen == rest} on.click={@declared = rest}>
             {wording.rest_name(@rules, rest)}

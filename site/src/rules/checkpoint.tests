@@ -1,4 +1,5 @@
 import ./race { Minute, Rest, Taken }
+import ./rests { taken_before }
 import ./stop { Departure, Dog, WakeUp }
 import ./tally { Tally, tally }
 import ./visits { all_visits, leaving_order, wake_up_list }
@@ -49,6 +50,7 @@ data Model {
   taken: Taken = Taken {},
   stopwatch: Int = 0,
   resting: Rest? = none,
+  is_taking_both: Bool = false,
   dogs: Tally = Tally {},
 }
 
@@ -71,6 +73,10 @@ test "the log agrees with a stopwatch and a head count" (required_here: Rest?, s
         checkpoint.change_team(1, team => team.arrive(Stop(now, 3, declared: declared)))
         model.resting =
           [required_here, declared].filter_map(it => it).first_where(it => not model.taken.has(it))
+        model.is_taking_both = required_here == :short
+          and declared == :long
+          and model.taken == Taken {}
+        if model.is_taking_both { model.resting = :long }
         model.stopwatch = 0
         model.dogs.arrived += 3
         model.dogs.here_in_teams = 3
@@ -101,6 +107,8 @@ test "the log agrees with a stopwatch and a head count" (required_here: Rest?, s
 
         expect all_visits(checkpoint)[last].ruling.minutes_early == max(needed - model.stopwatch, 0)
         if model.stopwatch >= needed and model.resting is some(rest) { model.taken.add(rest) }
+        if model.stopwatch >= 60 and model.is_taking_both { model.taken.add(:short) }
+        expect taken_before(checkpoint.rules, checkpoint.teams[1], last + 1) == model.taken
         model.dogs.left_in_teams += replace(edit model.dogs.here_in_teams, 0)
       }
       else => {}

@@ -69,6 +69,10 @@ pub fn Taken.add(edit self, rest: Rest) {
   }
 }
 
+pub fn Taken.add_all(edit self, more: Taken) {
+  self = Taken { long: @long or more.long, short: @short or more.short }
+}
+
 // These rests, but with each one that changed from `before` to `after` as it is in `after`.
 pub fn Taken.following(self, before: Taken, after: Taken) -> Taken {
   claim every rest: Rest {

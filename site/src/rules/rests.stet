@@ -13,8 +13,8 @@ pub data Ruling {
   may_leave_at: Int,
   // This is 0 unless the team has left, and left too soon.
   minutes_early: Int,
-  // The rest that the team earned by the time that it left.
-  earned: Rest?,
+  // The rests that the team earned by the time that it left.
+  earned: Taken,
 }
 
 // The required rest, unless the team has it behind it already.
@@ -26,22 +26,32 @@ pub fn required_rest(rules: Rules, taken: Taken) -> Rest? {
   if taken.has(rest) { none } else { rest }
 }
 
-// One stop counts as one rest at most, and a required one comes before the musher's choice.
-fn rest_due(rules: Rules, taken: Taken, stop: Stop) -> Rest? {
+// A team is held for the longer of the rest that's required and the one that it declared.
+fn rest_due(required: Rest?, taken: Taken, stop: Stop) -> Rest? {
   if stop.has_scratched { return none }
-  if required_rest(rules, taken) is some(required) { return required }
-  declared = try stop.declared
-  if taken.has(declared) { none } else { declared }
+  [Rest.long, :short].first_where(
+    rest => required == rest or (stop.declared == rest and not taken.has(rest))
+  )
 }
 
 // Rules on a stop that a team makes with the rests in `taken` behind it.
 pub fn rule_on(rules: Rules, bib: Bib, taken: Taken, stop: Stop) -> Ruling {
-  rest = rest_due(rules, taken, stop)
+  required = required_rest(rules, taken)
+  rest = rest_due(required, taken, stop)
   adjustment = if rest == :long { rules.adjustment(bib) } else { 0 }
   hours: Int = if rest is some(due) { rules.hours(due) } else { 0 }
   may_leave_at = stop.arrived_at + hours * 60 + adjustment
   minutes_early = if stop.departure is some(out) { max(may_leave_at - out.at, 0) } else { 0 }
-  earned = if stop.is_open() or minutes_early > 0 { none } else { rest }
+  var earned = Taken {}
+  if stop.departure is some(out) and rest is some(due) {
+    if minutes_early == 0 { earned.add(due) }
+
+    // A required short rest runs inside a long one.
+    if required == :short and out.at - stop.arrived_at >= rules.short_hours * 60 {
+      earned.add(:short)
+    }
+  }
+
   Ruling { rest, adjustment, may_leave_at, minutes_early, earned }
 }
 
@@ -50,7 +60,7 @@ pub fn rulings(rules: Rules, team: Team) -> List<Ruling> {
   claim result.size == team.stops.size
 
   // A stop is held for the rest that's required here, or else the one that was declared, unless
-  // the team has scratched or has that rest behind it.
+  // the team has scratched or has that rest behind it. A long one can be declared over a short one.
   claim every i, ruling in result {
     is_rest_due(rules, team, result[..i], team.stops[i], ruling.rest)
   }
@@ -72,12 +82,20 @@ pub fn rulings(rules: Rules, team: Team) -> List<Ruling> {
 
   // A rest is earned by one unbroken stay of the full length, and in no other way.
   claim every i, ruling in result {
-    ruling.earned
-      == if has_stayed(team.stops[i], full_wait(rules, team.bib, ruling.rest)) {
-        ruling.rest
-      } else {
-        none
-      }
+    every rest: Rest {
+      ruling.earned.has(rest)
+        == (has_stayed(team.stops[i], full_wait(rules, team.bib, rest))
+          and counts_toward(rules, team, result[..i], ruling.rest, rest))
+    }
+  }
+
+  // Whatever it declares, a team that leaves unflagged has had the rest that's required here.
+  claim every i, ruling in result {
+    if rules.required_here is some(required) and team.stops[i].departure is not none {
+      team.stops[i].has_scratched
+        or ruling.minutes_early > 0
+        or is_behind(team, result[..i + 1], required)
+    }
   }
 
   // Every early departure is flagged, to the minute, and no other is.
@@ -104,7 +122,7 @@ pub fn rulings(rules: Rules, team: Team) -> List<Ruling> {
     invariant taken.short == is_behind(team, found, :short)
 
     ruling = rule_on(rules, team.bib, taken, stop)
-    if ruling.earned is some(rest) { taken.add(rest) }
+    taken.add_all(ruling.earned)
     found.push(ruling)
   }
 
@@ -119,9 +137,7 @@ pub fn taken_before(rules: Rules, team: Team, index: Size) -> Taken {
   }
 
   var taken = team.taken_earlier
-  for ruling in rulings(rules, team)[..index] {
-    if ruling.earned is some(rest) { taken.add(rest) }
-  }
+  for ruling in rulings(rules, team)[..index] { taken.add_all(ruling.earned) }
 
   taken
 }
@@ -141,7 +157,7 @@ spec fn has_stayed(stop: Stop, minutes: Int) -> Bool {
 }
 
 spec fn has_earned(rulings: [Ruling], rest: Rest) -> Bool {
-  rulings.any(ruling => ruling.earned == rest)
+  rulings.any(ruling => ruling.earned.has(rest))
 }
 
 spec fn is_behind(team: Team, earlier: [Ruling], rest: Rest) -> Bool {
@@ -153,7 +169,12 @@ spec fn is_rest_due(rules: Rules, team: Team, earlier: [Ruling], stop: Stop, res
   if stop.has_scratched {
     rest is none
   } else if rules.required_here is some(required) and not is_behind(team, earlier, required) {
-    rest == required
+    rest
+      == if stop.declared == :long and not is_behind(team, earlier, :long) {
+        Rest.long
+      } else {
+        required
+      }
   } else if stop.declared is some(declared) and not is_behind(team, earlier, declared) {
     rest == declared
   } else {
@@ -161,6 +182,22 @@ spec fn is_rest_due(rules: Rules, team: Team, earlier: [Ruling], stop: Stop, res
   }
 }
 
+// A stop counts toward the rest that it's held for. It counts toward both only if that's the long
+// one, and the team owes a short one that's required here.
+spec fn counts_toward(
+  rules: Rules,
+  team: Team,
+  earlier: [Ruling],
+  held_for: Rest?,
+  rest: Rest,
+) -> Bool {
+  held_for == rest
+    or (held_for == :long
+      and rest == :short
+      and rules.required_here == :short
+      and not is_behind(team, earlier, :short))
+}
+
 spec fn adjustment_served(ruling: Ruling) -> Int {
-  if ruling.earned is none { 0 } else { ruling.adjustment }
+  if ruling.earned.long { ruling.adjustment } else { 0 }
 }

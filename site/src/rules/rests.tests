@@ -17,7 +17,7 @@ test "the long rest carries the adjustment, and the short one doesn't" {
   team.stay(0, 8 * 60, :short)
   team.stay(1000, day + 20, :long)
   expect rulings(rules, team).map(it => (it.may_leave_at, it.earned))
-    == [(480, :short), (2460, :long)]
+    == [(480, Taken { short: true }), (2460, Taken { long: true })]
 }
 
 test "two half rests don't make a whole one" {
@@ -48,11 +48,14 @@ test "a team that has served its adjustment isn't held for it again" {
   expect rulings(rules, team).map(it => it.may_leave_at) == [0, 2000]
 }
 
-test "a required rest holds a team whatever it declares, unless it scratches" {
+test "a required rest holds a team that declares no longer one, unless it scratches" {
   required = Rules { ..rules, required_here: :short }
-  for declared in [none, some(Rest.long)] {
+  for declared in [none, some(Rest.short)] {
     expect rule_on(required, 1, Taken {}, Stop(0, 14, declared: declared)).may_leave_at == 480
   }
+
+  expect rule_on(required, 1, Taken { long: true }, Stop(0, 14, declared: :long)).may_leave_at
+    == 480
 
   var scratched = Stop(0, 14)
   scratched.has_scratched = true
@@ -63,4 +66,30 @@ test "a long stay that wasn't declared earns nothing" {
   var team = Team(1, "Ada")
   team.stay(0, 2 * day, none)
   expect taken_before(rules, team, 1) == Taken {}
+}
+
+test "where the short rest is required, a long one finishes each as its time is up" {
+  (minutes, early, taken) = each(
+    (479, 981, Taken {}),
+    (480, 980, Taken { short: true }),
+    (1459, 1, Taken { short: true }),
+    (1460, 0, Taken { short: true, long: true }),
+  )
+  required = Rules { ..rules, required_here: :short }
+  var team = Team(1, "Ada")
+  team.stay(0, minutes, :long)
+  expect rulings(required, team)[0].minutes_early == early
+  expect taken_before(required, team, 1) == taken
+}
+
+test "no other stop finishes both rests" {
+  (required_here, declared, taken) = each<(Rest?, Rest, Taken)>(
+    (none, :long, Taken { long: true }),
+    (:long, :long, Taken { long: true }),
+    (:long, :short, Taken { long: true }),
+    (:short, :short, Taken { short: true }),
+  )
+  var team = Team(1, "Ada")
+  team.stay(0, 2 * day, declared)
+  expect taken_before(Rules { ..rules, required_here }, team, 1) == taken
 }

@@ -1,6 +1,6 @@
 // The lists that the page shows: every stop with its ruling, who may leave next, and who to wake.
 import ./checkpoint { Checkpoint }
-import ./race { Bib, Rules }
+import ./race { Bib, Rest, Rules }
 import ./rests { Ruling, rulings }
 import ./stop { Stop, WakeUp }
 import ./team { Team }
@@ -70,12 +70,16 @@ pub fn all_visits(checkpoint: Checkpoint) -> List<Visit> {
   visits
 }
 
-// How many stops would be ruled on differently under other rules.
+// How many stops would have another wait under other rules.
 pub fn stops_affected(checkpoint: Checkpoint, other: Rules) -> Int {
   checkpoint.teams.values().sum(team => {
     (now, then) = (rulings(checkpoint.rules, team), rulings(other, team))
-    List.filled_by(now.size, i => now[i] != then[i]).count(differs => differs)
+    List.filled_by(now.size, i => wait_of(now[i]) != wait_of(then[i])).count(differs => differs)
   })
+}
+
+fn wait_of(ruling: Ruling) -> (Rest?, Int, Int) {
+  (ruling.rest, ruling.adjustment, ruling.may_leave_at)
 }
 
 // The teams that are here and still racing, in the order in which they may leave.

@@ -54,7 +54,7 @@ fn remark(visit: Visit) -> Text {
   if visit.stop.has_scratched { return "Scratched" }
   if visit.stop.is_open() { return "Here" }
   if visit.ruling.minutes_early > 0 { return "Left {span(visit.ruling.minutes_early)} early" }
-  if visit.ruling.earned is none { "" } else { "Rest complete" }
+  if visit.ruling.rest is none { "" } else { "Rest complete" }
 }
 
 pub fn spreadsheet(rows: [Row]) -> Text {

@@ -82,3 +82,27 @@ test "the rules are given in words" {
     "Teams started 2 min apart, and bib 16 went last. A team's head start is added, once, to its 24-hour rest.",
   ]
 }
+
+test "requiring the short rest doesn't free a team that declared the long one" {
+  tab = open_tab("/?screen=setup")
+  tab.click("Change the rules")
+  tab.type("Required here", "The short rest")
+  tab.click("Save changes")
+  tab.click("Board")
+  expect release_of(tab, "June Ambrose") == "02:52 may leave in 52 min"
+  expect release_of(tab, "Marta Reyes") == "13:38 may leave in 11 h 38 min"
+  expect release_of(tab, "Ingrid Moe") == "04:25 may leave in 2 h 25 min"
+  expect release_of(tab, "Wes Tallman") == "09:12 may leave in 7 h 12 min"
+}
+
+test "the rules' warning doesn't count a stop that only comes to finish a second rest" {
+  tab = open_tab("/")
+  for label in ["Check out bib 3", "Record early departure", "Setup", "Change the rules"] {
+    tab.click(label)
+  }
+
+  tab.type("Required here", "The short rest")
+
+  // These are bibs 1 and 4, which declared no rest.
+  expect tab.has_text(css(".alert.warning"), "the wait for 2 stops")
+}
