@@ -105,9 +105,9 @@ fn replace_log(take log: Checkpoint?) {
 
 // Makes a change whole or not at all, as one step of Undo.
 pub fn record(change: Change) {
-  before = Version { log: @checkpoint, note: @last_note }
+  (before, at) = (Version { log: @checkpoint, note: @last_note }, read_clock())
   if @is_practice {
-    change.apply(edit @practice_log)
+    change.apply(edit @practice_log, at)
   } else {
     round = @store.value.round
     @store.change(saved => {
@@ -118,7 +118,7 @@ pub fn record(change: Change) {
       }
 
       edit log = saved.log else fail Refusal.no_such_entry
-      change.apply(edit log)
+      change.apply(edit log, at)
     })
   }
 

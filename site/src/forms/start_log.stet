@@ -15,7 +15,7 @@ pub view StartLog() {
     starters = read_starters(@roster)
     last_bib = starters.map(it => it.bib).max() else panic("a roster is never empty")
     var log = Checkpoint(place, @settings.read_rules(last_bib))
-    Change.add_teams(starters).apply(edit log)
+    Change.add_teams(starters).apply(edit log, logbook.now)
     log
   }
 

@@ -1,5 +1,6 @@
 // Everything that can be done to a log. A form makes one of these, and changes nothing itself.
 import ./checkpoint { Checkpoint, Place }
+import ./cleared_flags { flags_cleared_by }
 import ./fit { fits, stop_in }
 import ./flag_changes { are_flags_kept, flags_are_kept }
 import ./outcome { are_settings_after, is_new_starter, is_team_kept }
@@ -29,7 +30,7 @@ pub type Change =
   | correct(bib: Bib, index: Size, was: Stop, corrected: Stop)
   | delete_stop(bib: Bib, index: Size, was: Stop)
 
-pub fn Change.apply(self, edit log: Checkpoint) {
+pub fn Change.apply(self, edit log: Checkpoint, now: Minute) {
   // Only a change that doesn't fit the log is refused. No rest comes into that, so a departure
   // whose time and count are sound is recorded however early it is, and whichever dogs it leaves
   // behind.
@@ -60,6 +61,7 @@ pub fn Change.apply(self, edit log: Checkpoint) {
     flags_are_kept(self, old log, team, log)
   }
 
+  before = copy log
   match self {
     :set_up(place, rules) => {
       log.set_rules(rules)
@@ -99,6 +101,8 @@ pub fn Change.apply(self, edit log: Checkpoint) {
       take_back_check_in(edit team, index)
     })
   }
+
+  log.add_cleared_flags(flags_cleared_by(self, before, log, now))
 }
 
 // Once a team has been here its rulings depend on its earlier rests, and a form that was left open

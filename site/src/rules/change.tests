@@ -48,7 +48,7 @@ test "a log reads back as it was saved" (required_here: Rest?, steps: [(TeamNumb
   for (bib, pause, step) in steps {
     now += pause
     change = change_for(step, log, bib, now) else continue
-    change.apply(edit log) catch _ { continue }
+    change.apply(edit log, now) catch _ { continue }
     expect json.try_decode<Checkpoint>(json.encode(log)) == log
   }
 }
@@ -70,6 +70,7 @@ test "a backup from an earlier release keeps its flag, and what headquarters has
   log = json.decode<Checkpoint>(backup)
   expect early_departures(all_visits(log)).map(it => (it.id(), it.ruling.minutes_early))
     == [("1-0", 1)]
+  expect log.cleared_flags == []
   expect unheard(log).withdrawn == []
   expect unheard(log).added.map(it => it.what) == [:came_in(2500, 13)]
 }
@@ -111,7 +112,7 @@ test "a team's earlier rests are what the entries that still stand say" (entries
       :delete_first_stop => :delete_stop(1, 0, stop)
     }
 
-    change.apply(edit log) catch _ { continue }
+    change.apply(edit log, 0) catch _ { continue }
     match entry {
       :note(source, taken) => if source == :roster or not has_been_here {
         for rest in Rest.all {

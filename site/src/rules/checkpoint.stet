@@ -1,5 +1,6 @@
 // The whole log: where it's kept, the rules that it's kept by, and the teams.
 import json { Json }
+import ./cleared_flags { ClearedFlag }
 import ./race { Bib, Rules }
 import ./refusal { Refusal }
 import ./report { Heard }
@@ -20,6 +21,8 @@ pub type Checkpoint {
   pub readonly rules: Rules,
   pub readonly teams: Map<Bib, Team> = Map(),
   pub heard: Heard? = none,
+  // Oldest first. Other files can only add to these.
+  pub readonly cleared_flags: List<ClearedFlag> = [],
 }
   // No bib is used twice, and no team starts after the one that adjustments are counted from.
   claim every bib, team in @teams { team.bib == bib and bib <= @rules.last_bib }
@@ -45,6 +48,8 @@ pub fn Checkpoint.set_rules(edit self, rules: Rules) {
 
   @rules = rules
 }
+
+pub fn Checkpoint.add_cleared_flags(edit self, records: [ClearedFlag]) { @cleared_flags.extend(records) }
 
 pub fn Checkpoint.add_team(edit self, bib: Bib, musher: Str) {
   if @teams.has(bib) { fail Refusal.bib_taken(bib) }
