@@ -18,7 +18,8 @@ log** asks for your checkpoint, the race's rules and the start list.
 - **Dogs** accounts for every dog, and lists those that are with the vets.
 - **Radio** writes a report of whatever headquarters hasn't heard yet, corrections included.
   **Start reading** fixes its words, and **I've read this out** then marks just those as heard.
-- **Log** has every stop, and downloads as CSV.
+- **Log** has every stop, and downloads as CSV. Under it are any cleared or reduced flags, newest
+  first.
 - **Setup** has the rules, the roster, backups and a light screen.
 
 The log is kept in this browser only, so download a backup to hand it to the next shift. Times are
@@ -153,4 +154,5 @@ whatever it alters.
 It uses Stet's look, data table, dialogs, toasts, combobox, file button, icons and undo. It leaves
 out tabs, because the screens are links that Back returns to, and menus and tooltips, because a
 gloved hand wants every button labeled and in sight. It leaves out `relative_time`, which rounds to
-one unit and can't follow the practice clock.
+one unit and can't follow the practice clock. Cleared flags are cards, like the board's flags, and
+not a data table, since they have one order and none should be sorted or paged out of sight.

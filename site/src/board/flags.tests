@@ -33,7 +33,7 @@ type Clearing =
   | had_rest_earlier
   | shorter_rest
 
-test "each change that README.md lists can clear a flag, and Undo brings it back" {
+test "each change that README.md lists can clear a flag and leaves a record, and Undo brings it back" {
   set_time_limit(120s)
   clearing = each(Clearing.all)
   tab = open_tab("/")
@@ -58,6 +58,8 @@ test "each change that README.md lists can clear a flag, and Undo brings it back
 
   if clearing != :deleted { tab.click("Save changes") }
   expect flagged_on(tab) == []
+  tab.click("Log")
+  expect tab.texts(css(".cleared strong")) == ["12 min early"]
   tab.click("Board")
   expect tab.count(css(".flag")) == 0
   tab.click("Undo")

@@ -5,6 +5,7 @@ import extra/data_table { DataTable, actions_column, column }
 import ../forms/desk
 import ../logbook
 import ../wall_clock { span, when }
+import ./cleared_list { ClearedList }
 import ./log_rows { Row, row_of, spreadsheet }
 
 pub view LogTable() {
@@ -51,6 +52,7 @@ pub view LogTable() {
       }
     }
   </DataTable>
+  <ClearedList/>
 }
 
 view Remark(row: Row) {
