@@ -94,10 +94,13 @@ These hold for every log. The claims are in site/src/rules/.
   exactly that. A musher whose wait has run out isn't flagged. (rests.stet, visits.stet, report.stet)
 - **No entry can add, alter or clear the flag on a past departure,** except the first four kinds
   that are listed above. (change.stet, flag_changes.stet)
+- **No entry clears or reduces a flag without a record.** Each such departure gets exactly one, with
+  the details as they stood, and no other does. No entry alters or removes an older record.
+  (change.stet, flag_changes.stet)
 - The log refuses an entry just when it doesn't fit, and then changes nothing. One that's
-  accepted is recorded as it was given, and alters nothing else. So a wake-up, a radioed time or a
-  dog flown out never alters a stop's times, its counts in and out, or its rest. (change.stet,
-  fit.stet, outcome.stet)
+  accepted is recorded as it was given, and alters nothing else but to add those records. So a
+  wake-up, a radioed time or a dog flown out never alters a stop's times, its counts in and out, or
+  its rest. (change.stet, fit.stet, outcome.stet)
 - **A check-in or a radioed departure that's taken straight back leaves its team as it was,** owing
   the same rests. (taking_back.stet)
 - A form that was left open can't undo a newer change to the place, the rules, a musher's name, a
@@ -125,7 +128,8 @@ bibs don't fit. A file that was edited by hand and still adds up is believed.
 ## What's only tested
 
 - **From a form to a `Change`:** reading a typed time, midnight and the nights when the clocks
-  change, the roster, that a form sends what was typed, and that each is checked for being stale.
+  change, the roster, finding a team in a list, the rests that are offered, the time that a change is
+  made at, that a form sends what was typed, and that each is checked for being stale.
 - **Keeping the log:** saving, backups, asking before a backup replaces the log, Undo and Redo, two
   tabs at once, taking an entry back after others have followed it, when a report's words are
   fixed and dropped, and the line that says more news is waiting.
@@ -149,7 +153,7 @@ the wake lock taken and let go. Nobody has tried a real phone, or another browse
 In site/src/, rules/ has no vars or views. logbook.stet holds the log and the clock. A form in
 forms/ makes a `Change`, which is how an entry gets into the log, and board/ and screens/ draw it.
 A new kind of `Change` needs an arm in fit.stet and stale_forms.stet, and one in outcome.stet for
-whatever it alters.
+whatever it alters. If it can lower a flag, it needs a `Cause` in cleared_flags.stet too.
 
 It uses Stet's look, data table, dialogs, toasts, combobox, file button, icons and undo. It leaves
 out tabs, because the screens are links that Back returns to, and menus and tooltips, because a

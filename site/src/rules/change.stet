@@ -2,7 +2,9 @@
 import ./checkpoint { Checkpoint, Place }
 import ./cleared_flags { flags_cleared_by }
 import ./fit { fits, stop_in }
-import ./flag_changes { are_flags_kept, flags_are_kept }
+import ./flag_changes {
+  are_flags_kept, are_records_of, flags_are_kept, other_changes_need_no_record,
+}
 import ./outcome { are_settings_after, is_new_starter, is_team_kept }
 import ./race { Bib, Minute, Rules, Taken }
 import ./refusal { Refusal }
@@ -61,7 +63,41 @@ pub fn Change.apply(self, edit log: Checkpoint, now: Minute) {
     flags_are_kept(self, old log, team, log)
   }
 
+  // Each flag that's cleared or made smaller gets one record, and the older records stay as they
+  // are.
+  spec older = old log.cleared_flags
+  claim older.size <= log.cleared_flags.size and log.cleared_flags[..older.size] == older
+  claim if succeeds {
+    are_records_of(log.cleared_flags[older.size..], self, old log, log.rules, log.teams, now)
+  } by {
+    other_changes_need_no_record(self, old log, log, now)
+  }
+
   before = copy log
+  @enter(edit log)
+  records = flags_cleared_by(self, before, log, now)
+  log.add_cleared_flags(records)
+  prove log.cleared_flags == older + records
+  prove log.cleared_flags[older.size..] == records
+}
+
+// Makes the change itself. The claims of `apply` rest on these.
+fn Change.enter(self, edit log: Checkpoint) {
+  claim succeeds == fits(self, old log) by { cases self }
+  claim if fails { identical(log, old log) }
+  claim log.cleared_flags == old log.cleared_flags
+  claim if succeeds { are_settings_after(self, old log, log) }
+  claim if succeeds {
+    every _, team in old log.teams { is_team_kept(self, team, log) }
+  } by {
+    cases self
+  }
+
+  claim every bib, team in log.teams { (old log).teams.has(bib) or is_new_starter(self, team) }
+  claim if succeeds and self is :add_teams(starters) {
+    every starter in starters { log.teams.has(starter.bib) }
+  }
+
   match self {
     :set_up(place, rules) => {
       log.set_rules(rules)
@@ -101,8 +137,6 @@ pub fn Change.apply(self, edit log: Checkpoint, now: Minute) {
       take_back_check_in(edit team, index)
     })
   }
-
-  log.add_cleared_flags(flags_cleared_by(self, before, log, now))
 }
 
 // Once a team has been here its rulings depend on its earlier rests, and a form that was left open

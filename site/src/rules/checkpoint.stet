@@ -49,7 +49,9 @@ pub fn Checkpoint.set_rules(edit self, rules: Rules) {
   @rules = rules
 }
 
-pub fn Checkpoint.add_cleared_flags(edit self, records: [ClearedFlag]) { @cleared_flags.extend(records) }
+pub fn Checkpoint.add_cleared_flags(edit self, records: [ClearedFlag]) {
+  @cleared_flags.extend(records)
+}
 
 pub fn Checkpoint.add_team(edit self, bib: Bib, musher: Str) {
   if @teams.has(bib) { fail Refusal.bib_taken(bib) }

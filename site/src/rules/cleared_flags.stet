@@ -2,9 +2,10 @@
 // judge what was flagged before.
 import ./change { Change }
 import ./checkpoint { Checkpoint }
+import ./flag_changes { are_records_of }
 import ./race { Bib, Minute }
 import ./rests { rulings }
-import ./visits { Visit, all_visits, early_departures }
+import ./visits { Visit, all_visits }
 
 pub type Cause = corrected_stop | deleted_stop | roster_change | rules_change
 
@@ -26,8 +27,14 @@ pub fn flags_cleared_by(
   after: Checkpoint,
   now: Minute,
 ) -> List<ClearedFlag> {
+  claim if cause_of(change) is none {
+    result.is_empty()
+  } else {
+    are_records_of(result, change, before, after.rules, after.teams, now)
+  }
+
   cause = cause_of(change) else return []
-  early_departures(all_visits(before))
+  all_visits(before)
     .filter(visit => flag_after(change, visit, after) < visit.ruling.minutes_early)
     .map(visit => ClearedFlag {
       bib: visit.bib,
@@ -40,7 +47,7 @@ pub fn flags_cleared_by(
 }
 
 // No other change can alter a flag, as flag_changes.stet proves.
-fn cause_of(change: Change) -> Cause? {
+pub fn cause_of(change: Change) -> Cause? {
   match change {
     :correct(_, _, _, _) => :corrected_stop
     :delete_stop(_, _, _) => :deleted_stop

@@ -1,13 +1,15 @@
-// Which changes can add, alter or clear the flag on a departure that's already in the log. Only
-// claims use this file.
+// Which changes can add, alter or clear the flag on a departure that's already in the log, and the
+// records that they leave. Only claims use this file.
 import ./change { Change }
 import ./checkpoint { Checkpoint }
+import ./cleared_flags { ClearedFlag, cause_of }
 import ./fit { fits }
 import ./outcome { are_settings_after, is_team_kept }
-import ./race { Rules }
+import ./race { Bib, Minute, Rules }
 import ./rests { rulings }
 import ./stop { Stop }
 import ./team { Team }
+import ./visits { Visit, all_visits }
 
 // README.md lists these in a volunteer's words. `index` is the departed stop's.
 spec fn can_alter_flag(change: Change, rules: Rules, team: Team, index: Int) -> Bool {
@@ -77,4 +79,65 @@ proof fn rulings_go_by_stays(rules: Rules, one: Team, other: Team, count: Int) {
   claim rulings(rules, one)[..count] == rulings(rules, other)[..count]
 
   if count > 0 { rulings_go_by_stays(rules, one, other, count - 1) }
+}
+
+// There's one record for each stop in `before` whose flag is gone or smaller under these rules and
+// teams.
+pub spec fn are_records_of(
+  records: [ClearedFlag],
+  change: Change,
+  before: Checkpoint,
+  rules: Rules,
+  teams: Map<Bib, Team>,
+  now: Minute,
+) -> Bool {
+  opaque
+  lowered =
+    all_visits(before).filter(it => flag_left(change, it, rules, teams) < it.ruling.minutes_early)
+  records.size == lowered.size
+    and every i, visit in lowered { is_record_of(records[i], visit, change, now) }
+}
+
+// A stop that's no longer in the log has no flag.
+spec fn flag_left(change: Change, visit: Visit, rules: Rules, teams: Map<Bib, Team>) -> Int {
+  team = teams.get(visit.bib) else return 0
+  place = match change {
+    :delete_stop(bib, deleted, _) if bib == visit.bib and deleted == visit.index => return 0
+    :delete_stop(bib, deleted, _) if bib == visit.bib and deleted < visit.index => visit.index - 1
+    else => visit.index
+  }
+
+  rulings(rules, team).get(place)?.minutes_early else 0
+}
+
+spec fn is_record_of(record: ClearedFlag, visit: Visit, change: Change, now: Minute) -> Bool {
+  record.bib == visit.bib
+    and record.musher == visit.musher
+    and record.left_at == visit.stop.departure?.at
+    and record.minutes_early == visit.ruling.minutes_early
+    and record.changed_at == now
+    and match record.cause {
+      :corrected_stop => change is :correct(_, _, _, _)
+      :deleted_stop => change is :delete_stop(_, _, _)
+      :roster_change => change is :edit_team(_, _, _)
+      :rules_change => change is :set_up(_, _)
+    }
+}
+
+pub proof fn other_changes_need_no_record(
+  change: Change,
+  before: Checkpoint,
+  log: Checkpoint,
+  now: Minute,
+) {
+  require every _, team in before.teams { are_flags_kept(change, before.rules, team, log) }
+  claim if cause_of(change) is none {
+    are_records_of([], change, before, log.rules, log.teams, now)
+  }
+
+  if cause_of(change) is none {
+    prove every visit in all_visits(before) {
+      flag_left(change, visit, log.rules, log.teams) >= visit.ruling.minutes_early
+    }
+  }
 }
