@@ -144,7 +144,8 @@ are also run against a plain model with a stopwatch, and generated logs are save
 test/offline.mjs loads the built site once in Chromium, and then restarts the browser with the
 server gone, and with one that never answers. It starts a log, checks a team in and reads every
 screen. test/chime.mjs measures the chime's sound there, before and after it's suspended, and sees
-the wake lock taken and let go. Nobody has tried a real phone, or another browser.
+the wake lock taken and let go. test/largest.mjs clears the flags of 999 teams while a report is
+being read. Nobody has tried a real phone, or another browser.
 
     stet prove --thorough && stet test --thorough --scripts    # some tests need Chromium
 

@@ -109,8 +109,9 @@ pub fn Reading.heard_in(self, log: Checkpoint) -> Heard {
 
   claim result.at == @at
 
-  // These two differ only if an earlier report has been undone or redone meanwhile.
   fixed = facts(all_visits(@log))
+
+  // What was said is all that's due, unless an earlier report has been undone or redone meanwhile.
   (said, due) = (unheard(@log), news(log.heard?.facts else [], fixed))
   unsaid = without(due.added, said.added)
   not_taken_back = without(due.withdrawn, said.withdrawn)
