@@ -39,7 +39,7 @@ test "no form that was left open undoes what has been entered since" {
     (:rules, "Last bib to start", "20", "setup", "bib 20 went last"),
     (:team, "Musher", "Tora", "setup", "Tora"),
     (:team, "Had their 24 hours", "", "setup", "18 min, served"),
-    (:radioed, "Time out", "0800", "board", "Estimates allow 1 h,"),
+    (:radioed, "Time out", "0750", "board", "Estimates allow 1 h 10 min,"),
     (:wake_up, "Sleeping where", "Church", "board", "Church"),
     (:stop, "Time in", "0830", "log", "08:30"),
   )
