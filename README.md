@@ -53,19 +53,19 @@ your own race's. A race that lets rest be banked in pieces doesn't fit.
   - changing, on the roster, which rests the team had at earlier checkpoints
   - changing the race's rules
   - putting another log in this one's place, by Undo, Redo, a backup or erasing it
-- When one of the first four kinds clears a flag or makes it smaller, the log keeps a record for that
-  departure: the bib, the musher, the time out and the minutes early as they stood, when the change
-  was made, and its kind. Records are saved and go in backups, outlast the stop and the team, and
-  can't be edited or deleted. Only the Log screen shows them. A log that's put in this one's place
-  brings its own records and adds none, and one from before there were records has none.
+- When one of the first four kinds clears a flag or makes it smaller, the log keeps a record for
+  that departure: the bib, the musher, the time out and the minutes early as they stood, when the
+  change was made, and its kind. Records are saved and go in backups, outlast the stop and the team,
+  and can't be edited or deleted. Only the Log screen shows them. A log that's put in this one's
+  place brings its own records and adds none, and one from before there were records has none.
 - "Now" in a form is the moment when the form was opened, however long it stays open. If you open a
   check-in before the team arrives, change its time.
 - A form is refused if it would replace something that another tab has changed since it was opened.
 - A report's fixed words stay through other screens and new entries, from any tab. Whatever is
   entered, corrected or undone meanwhile goes in the next report, even an Undo of the report before,
-  and a line under the script says that it's waiting. Cancel, a reload, replacing the log, or another
-  tab marking a report as read drops the words and marks nothing. A report's time is when its
-  reading started.
+  and a line under the script says that it's waiting. Cancel, a reload, replacing the log, or
+  another tab marking a report as read drops the words and marks nothing. A report's time is when
+  its reading started.
 - A dropped dog is still at the checkpoint until it's flown out. A team that turns back makes a new
   stop, and its dogs are counted in again.
 - An incoming team is due one typical run after its radioed departure. That's the median of the last
@@ -111,8 +111,9 @@ These hold for every log. The claims are in site/src/rules/.
   list each radioed team that has yet to come in. None has anybody else, or anybody twice, and each
   is in order of time, with scratched teams apart. (visits.stet, trail.stet)
 - No team is expected to come in at over twice the usual speed. (trail.stet)
-- **Nothing is marked as heard that wasn't in the report being read,** whatever has become of the log
-  since. All of that report is, unless an earlier one was undone or redone meanwhile. (report.stet)
+- **Nothing is marked as heard that wasn't in the report being read,** whatever has become of the
+  log since. All of that report is, unless an earlier one was undone or redone meanwhile.
+  (report.stet)
 - What has been marked as read, plus the next report, is just what's in the log. An older backup
   brings back its own record of what was read. (report.stet)
 - **Erase this log** takes a yes. That rests on Stet's experimental model of a page. (app.stet)
@@ -128,8 +129,8 @@ bibs don't fit. A file that was edited by hand and still adds up is believed.
 ## What's only tested
 
 - **From a form to a `Change`:** reading a typed time, midnight and the nights when the clocks
-  change, the roster, finding a team in a list, the rests that are offered, the time that a change is
-  made at, that a form sends what was typed, and that each is checked for being stale.
+  change, the roster, finding a team in a list, the rests that are offered, the time that a change
+  is made at, that a form sends what was typed, and that each is checked for being stale.
 - **Keeping the log:** saving, backups, asking before a backup replaces the log, Undo and Redo, two
   tabs at once, taking an entry back after others have followed it, when a report's words are
   fixed and dropped, and the line that says more news is waiting.
