@@ -15,9 +15,11 @@ log** asks for your checkpoint, the race's rules and the start list.
 - **Board** shows who's coming in, who may leave next and who to wake. Check teams in and out here.
   **Change** declares a rest, records a scratch or corrects a slip. Type times as `0214` or `02:14`.
   In a list of teams to pick from, type any part of a name, or a whole bib, which matches no other.
+  **Paste a sheet** takes in the previous checkpoint's departures, and shows what will change first.
 - **Dogs** accounts for every dog, and lists those that are with the vets.
 - **Radio** writes a report of whatever headquarters hasn't heard yet, corrections included.
   **Start reading** fixes its words, and **I've read this out** then marks just those as heard.
+  **For the next checkpoint** shows a sheet of the teams, and copies it to send as a text message.
 - **Log** has every stop, and downloads as CSV. Under it are any cleared or reduced flags, newest
   first.
 - **Setup** has the rules, the roster, backups and a light screen.
@@ -40,9 +42,10 @@ your own race's. A race that lets rest be banked in pieces doesn't fit.
   finishes the short one, and staying the whole wait finishes the long one too.
 - Teams start in bib order. A team's **adjustment** is its head start on the last bib, and is added
   to its long rest. If that was finished at an earlier checkpoint, so was the adjustment.
-- Rests from earlier checkpoints are noted with a radioed time or at the first check-in. Once a team
-  has a stop here, they can only be changed on the roster in Setup. Deleting that check-in, or taking
-  the team off the trail, also takes back the rests that it noted. A change on the roster stays.
+- Rests from earlier checkpoints are noted with a radioed time, by a sheet or at the first check-in.
+  Once a team has a stop here, they can only be changed on the roster in Setup. Deleting that
+  check-in, or taking the team off the trail, also takes back the rests that it noted. A change on
+  the roster stays.
 - A team that leaves before its wait is over is flagged, and still owes the whole rest and the whole
   adjustment. A musher who withdraws a declared rest, or scratches, isn't flagged.
 - Flags are worked out from the log, so these changes can add, alter or clear one after the team has
@@ -72,6 +75,34 @@ your own race's. A race that lets rest be banked in pieces doesn't fit.
   five runs, or the distance at the usual speed until there's been one. An hour later it's overdue.
   A run that's faster than twice the usual speed is left out before the last five are taken, and
   its times stay in the log. Exactly twice counts.
+
+## Handing teams on
+
+    From McGrath at 2027-03-01 03:00
+    3 out 2027-03-01 02:52, 15 dogs, had long
+    4 here
+    5 scratched
+
+A sheet's times are in each device's zone, so **both devices must use the same time zone.**
+
+- A sheet has the present time, and a line for the latest stop of each team that has been here, in
+  bib order. A scratched team is "scratched" even once it has left. "had" is none, short, long or
+  both: the rests that the team has finished, here or earlier. It marks nothing as heard.
+- For a team with no stop here, an "out" line makes or replaces its radioed departure, rests
+  included. A rest that was ticked on the roster stays. "here" or "scratched" takes it off the trail.
+- For a team that has a stop here, an "out" line sets only its radioed time and dogs. The preview
+  warns if the dogs differ from its first check-in, or the rests from its earlier ones. "here" and
+  "scratched" change nothing.
+- A line is skipped if its bib isn't on the roster, or the team's radioed departure is later than
+  the sheet's time. A team without a line is left alone.
+- The whole sheet is refused, with the line and the reason, if:
+  - the heading is missing, or doesn't name the previous checkpoint
+  - its time is still to come, or is earlier than that of a sheet already saved in this log
+  - a line can't be read, repeats a bib, has a dog count that a form would refuse, or has a time out
+    after the sheet's time
+- Case, blank lines and extra spaces don't matter.
+- A paste is one step of Undo, and is saved whole or not at all. It never alters a stop, a wait, a
+  flag or the count of dogs, and the same sheet straight again changes nothing.
 
 ## What's proved
 
