@@ -55,3 +55,25 @@ pub fn open_backup(tab: BrowserTab, text: Str) {
   tab.add_file("backup.json", "application/json", text.bytes)
   tab.type("Open a backup", "backup.json")
 }
+
+// The practice night's sheet, once bib 3 has left at 02:52.
+pub const sheet_a = """
+  From McGrath at 2027-03-01 03:00
+  1 out 2027-02-28 11:03, 16 dogs, had none
+  2 out 2027-02-28 23:58, 13 dogs, had none
+  3 out 2027-03-01 02:52, 15 dogs, had long
+  4 here
+  5 here
+  7 here
+  """
+
+// The lines of this tab's own sheet, which has to be shown just as it's copied.
+pub fn sheet_from(tab: BrowserTab) -> List<Text> {
+  tab.click("Radio")
+  tab.click("For the next checkpoint")
+  lines = tab.texts(css(".sheet div"))
+  expect tab.copied() == lines.join("\n")
+  tab.click("Done")
+  tab.click("Board")
+  lines
+}

@@ -22,6 +22,9 @@ pub fn clock(minute: Int) -> Text {
   "{shown.hour.zero_pad(2)}:{shown.minute.zero_pad(2)}"
 }
 
+// As in "2027-03-01 02:14".
+pub fn stamp(minute: Int) -> Text { "{day(minute)} {clock(minute)}" }
+
 const weekdays: [Str; 7] = ["Mon", "Tue", "Wed", "Thu", "Fri", "Sat", "Sun"]
 
 pub fn weekday(date: Date) -> Str { weekdays[date.weekday() - 1] }

@@ -3,7 +3,7 @@ import csv
 import fields { Fields }
 import ../rules/race { Rules }
 import ../rules/visits { Visit }
-import ../wall_clock { clock, day, span }
+import ../wall_clock { span, stamp }
 
 pub data Row {
   id: Text,
@@ -81,5 +81,3 @@ pub fn spreadsheet(rows: [Row]) -> Text {
   // Without this mark, Excel garbles a name such as Sørlie.
   "\u{feff}{sheet.take_text()}"
 }
-
-fn stamp(minute: Int) -> Text { "{day(minute)} {clock(minute)}" }

@@ -1,4 +1,5 @@
 .radio { display: grid; gap: 0.75rem; width: min(50rem, 100%); margin-inline: auto; outline: none }
+header { display: flex; flex-wrap: wrap-reverse; gap: 0.5rem 1rem; align-items: center; justify-content: space-between; margin: 0 }
 p { max-width: none; margin: 0 }
 button { min-height: 3rem; padding-inline: 1.1rem }
 .start { display: flex; align-items: center; min-height: 3rem }

@@ -4,6 +4,7 @@ import widgets/toasts
 import ../forms/desk
 import ../logbook
 import ../wall_clock { from_now, when }
+import ./next_checkpoint { ForTheNextCheckpoint }
 import ./radio_script { script }
 
 pub view Radio() {
@@ -23,7 +24,7 @@ pub view Radio() {
   }
 
   <div class="radio" tabindex="-1">
-    <h1>"Radio report"</h1>
+    <header><h1>"Radio report"</h1><ForTheNextCheckpoint/></header>
     <p class="muted">
       if logbook.checkpoint.heard is some(heard) {
         "What has changed since the last report, at {when(heard.at, logbook.now)} ({from_now(heard.at, logbook.now)})."
