@@ -26,6 +26,7 @@ pub fn describe(change: Change, log: Checkpoint) -> Text {
     :remove_team(bib) => "Bib {bib} is off the roster."
     :radio(bib, _, _) => "Bib {bib} is on the trail."
     :take_off_trail(bib) => "Bib {bib} is no longer expected."
+    :paste(sheet) => "{log.place.previous}'s {clock(sheet.at)} sheet was pasted in."
     :arrive(bib, stop, _) => "Bib {bib} is in with {dogs(stop.dogs_in)}."
     :drop_dog(_, _, dog) => "{dog.name} is with the vets."
     :fly_out(bib, index, number, at) => {
@@ -65,5 +66,6 @@ pub fn explain(refusal: Refusal) -> Text {
     :past_last_bib(bib, last_bib) =>
       "Bib {bib} can't start after the last bib, which is {last_bib}."
     :has_stops => "This team has been here, so it stays in the log."
+    :older_sheet => "A newer sheet has already been saved."
   }
 }

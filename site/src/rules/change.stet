@@ -10,6 +10,7 @@ import ./race { Bib, Minute, Rules, Taken }
 import ./refusal { Refusal }
 import ./report { Reading }
 import ./roster { Starter }
+import ./sheet { Sheet }
 import ./stop { Departure, Dog, Stop, WakeUp }
 import ./team { Radioed, Team }
 
@@ -21,6 +22,7 @@ pub type Change =
   | remove_team(bib: Bib)
   | radio(bib: Bib, radioed: Radioed, taken_earlier: Taken)
   | take_off_trail(bib: Bib)
+  | paste(sheet: Sheet)
   | arrive(bib: Bib, stop: Stop, taken_earlier: Taken)
   | drop_dog(bib: Bib, index: Size, dog: Dog)
   | fly_out(bib: Bib, index: Size, dog: Size, at: Minute?)
@@ -116,6 +118,7 @@ fn Change.enter(self, edit log: Checkpoint) {
     :radio(bib, radioed, taken_earlier) =>
       log.change_team(bib, team => put_on_trail(edit team, radioed, taken_earlier))
     :take_off_trail(bib) => log.change_team(bib, team => take_off_trail(edit team))
+    :paste(sheet) => log.paste(sheet)
     :arrive(bib, stop, taken_earlier) =>
       log.change_team(bib, team => check_in(edit team, stop, taken_earlier))
     :drop_dog(bib, index, dog) => log.change_stop(bib, index, stop => stop.drop_dog(dog))
@@ -142,7 +145,7 @@ fn Change.enter(self, edit log: Checkpoint) {
 // Once a team has been here its rulings depend on its earlier rests, and a form that was left open
 // in another tab mustn't replace them in passing. So the next three only alter them until then.
 
-fn put_on_trail(edit team: Team, radioed: Radioed, taken_earlier: Taken) {
+pub fn put_on_trail(edit team: Team, radioed: Radioed, taken_earlier: Taken) {
   if team.stops.is_empty() {
     if team.radioed is none or team.taken_without_radio is none {
       team.taken_without_radio = team.taken_earlier
@@ -154,7 +157,7 @@ fn put_on_trail(edit team: Team, radioed: Radioed, taken_earlier: Taken) {
   team.radioed = radioed
 }
 
-fn take_off_trail(edit team: Team) {
+pub fn take_off_trail(edit team: Team) {
   team.radioed = none
   if team.taken_without_radio.take() is some(taken) and team.stops.is_empty() {
     team.taken_earlier = taken

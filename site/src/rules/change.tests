@@ -3,6 +3,7 @@
 import json
 import ./race { Rest }
 import ./report { unheard }
+import ./sheet { Line }
 import ./visits { all_visits, early_departures }
 
 const takotna = Place { name: "Takotna", previous: "McGrath", miles: 18, usual_speed: 7 }
@@ -19,6 +20,7 @@ type Step =
   | scratch
   | leave
   | report
+  | paste(Taken)
 
 // The change that a form would send for this step, if it has anything to send.
 fn change_for(step: Step, log: Checkpoint, bib: Bib, now: Minute) -> Change? {
@@ -38,6 +40,10 @@ fn change_for(step: Step, log: Checkpoint, bib: Bib, now: Minute) -> Change? {
     }
     :leave => :leave(bib, index, Departure { at: now, dogs: try team.expected_dogs() }, [])
     :report => :report(Reading { at: now, log })
+    :paste(had) => :paste(Sheet {
+      at: now,
+      lines: Map.of_pairs([(bib, :out(Departure { at: now, dogs: 4 }, had))]),
+    })
   }
 }
 
@@ -70,7 +76,7 @@ test "a backup from an earlier release keeps its flag, and what headquarters has
   log = json.decode<Checkpoint>(backup)
   expect early_departures(all_visits(log)).map(it => (it.id(), it.ruling.minutes_early))
     == [("1-0", 1)]
-  expect log.cleared_flags == []
+  expect log.cleared_flags == [] and log.last_sheet_at is none
   expect unheard(log).withdrawn == []
   expect unheard(log).added.map(it => it.what) == [:came_in(2500, 13)]
 }
@@ -89,7 +95,7 @@ test "a backup that breaks a rule which the proofs rely on can't be read" {
 }
 
 type Source = radio | check_in | roster
-type Entry = note(Source, Taken) | withdraw_radio_call | delete_first_stop
+type Entry = note(Source, Taken) | withdraw_radio_call | delete_first_stop | paste(Line)
 
 // A box for an earlier rest that somebody ticked or cleared.
 data Tick { source: Source, rest: Rest, is_taken: Bool }
@@ -110,6 +116,7 @@ test "a team's earlier rests are what the entries that still stand say" (entries
       :note(:roster, taken) => :edit_team(1, "Ada", taken)
       :withdraw_radio_call => :take_off_trail(1)
       :delete_first_stop => :delete_stop(1, 0, stop)
+      :paste(line) => :paste(Sheet { at: 4_000_000_000, lines: Map.of_pairs([(1, line)]) })
     }
 
     change.apply(edit log, 0) catch _ { continue }
@@ -126,6 +133,15 @@ test "a team's earlier rests are what the entries that still stand say" (entries
       }
       :withdraw_radio_call => ticks.retain(it => it.source != :radio)
       :delete_first_stop => ticks.retain(it => it.source != :check_in)
+      :paste(_) if has_been_here => {}
+      :paste(line) => {
+        ticks.retain(it => it.source != :radio)
+        for rest in Rest.all {
+          if line is :out(_, had) and had.has(rest) {
+            ticks.push(Tick { source: :radio, rest, is_taken: true })
+          }
+        }
+      }
     }
 
     expect log.teams[1].taken_earlier

@@ -1,9 +1,11 @@
 // The whole log: where it's kept, the rules that it's kept by, and the teams.
 import json { Json }
 import ./cleared_flags { ClearedFlag }
-import ./race { Bib, Rules }
+import ./paste { follow_sheet }
+import ./race { Bib, Minute, Rules }
 import ./refusal { Refusal }
 import ./report { Heard }
+import ./sheet { Sheet }
 import ./stop { Stop }
 import ./team { Team }
 
@@ -23,6 +25,8 @@ pub type Checkpoint {
   pub heard: Heard? = none,
   // Oldest first. Other files can only add to these.
   pub readonly cleared_flags: List<ClearedFlag> = [],
+  // The time in the heading of the latest sheet that was pasted.
+  pub readonly last_sheet_at: Minute? = none,
 }
   // No bib is used twice, and no team starts after the one that adjustments are counted from.
   claim every bib, team in @teams { team.bib == bib and bib <= @rules.last_bib }
@@ -66,6 +70,18 @@ pub fn Checkpoint.remove_team(edit self, bib: Bib) {
   team = @teams.get(bib) else fail Refusal.no_such_entry
   if not team.stops.is_empty() { fail Refusal.has_stops }
   _ = @teams.swap_remove(bib)
+}
+
+// An older sheet would put back what a newer one has corrected.
+pub fn Checkpoint.has_sheet_after(self, at: Minute) -> Bool {
+  @last_sheet_at is some(last) and last > at
+}
+
+pub fn Checkpoint.paste(edit self, sheet: Sheet) {
+  if @has_sheet_after(sheet.at) { fail Refusal.older_sheet }
+  for _, edit team in @teams { follow_sheet(edit team, sheet) }
+
+  @last_sheet_at = sheet.at
 }
 
 // Changes one team. If the change is refused partway through, none of it is kept.

@@ -11,6 +11,7 @@ pub spec fn fits(change: Change, log: Checkpoint) -> Bool {
     :add_teams(starters) => can_join(starters, log)
     :edit_team(bib, _, _) | :radio(bib, _, _) | :take_off_trail(bib) => log.teams.has(bib)
     :remove_team(bib) => log.teams.get(bib) is some(team) and team.stops.is_empty()
+    :paste(sheet) => if log.last_sheet_at is some(last) { last <= sheet.at }
     :arrive(bib, stop, _) => log.teams.get(bib) is some(team) and can_follow(team.stops, stop)
     :drop_dog(bib, index, _) => stop_in(log, bib, index) is some(stop)
       and stop.departure is none

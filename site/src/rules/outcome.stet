@@ -3,9 +3,10 @@
 // nothing until it's given one.
 import ./change { Change }
 import ./checkpoint { Checkpoint }
-import ./race { Bib }
+import ./race { Bib, Taken }
+import ./sheet { Sheet }
 import ./stop { Dog, Stop }
-import ./team { Team }
+import ./team { Radioed, Team }
 
 pub spec fn are_settings_after(change: Change, before: Checkpoint, after: Checkpoint) -> Bool {
   (place, rules) = match change {
@@ -17,6 +18,8 @@ pub spec fn are_settings_after(change: Change, before: Checkpoint, after: Checkp
     and after.rules == rules
     and after.heard
       == if change is :report(reading) { some(reading.heard_in(before)) } else { before.heard }
+    and after.last_sheet_at
+      == if change is :paste(sheet) { some(sheet.at) } else { before.last_sheet_at }
 }
 
 // A team stays in the log unless it's removed before it has been here.
@@ -26,6 +29,7 @@ pub spec fn is_team_kept(change: Change, before: Team, log: Checkpoint) -> Bool 
   }
 
   after = log.teams.get(before.bib) else return false
+  if change is :paste(sheet) { return is_team_after_sheet(sheet, before, after) }
   if team_named(change) != before.bib { return after == before }
   are_details_after(change, before, after) and are_stops_after(change, before.stops, after.stops)
 }
@@ -37,6 +41,49 @@ pub spec fn is_new_starter(change: Change, team: Team) -> Bool {
     and team.stops.is_empty()
     and team.radioed is none
     and not (team.taken_earlier.long or team.taken_earlier.short)
+}
+
+pub spec fn is_team_after_sheet(sheet: Sheet, before: Team, after: Team) -> Bool {
+  line = sheet.lines.get(before.bib) else return after == before
+  if before.radioed is some(known) and known.left_at > sheet.at { return after == before }
+
+  is_new = before.stops.is_empty()
+  if line is not :out(_, _) and not (is_new and before.radioed is not none) {
+    return after == before
+  }
+
+  ticked = rests_on_roster(before)
+  radioed = if line is :out(out, _) {
+    some(Radioed { left_at: out.at, dogs: out.dogs })
+  } else {
+    none
+  }
+
+  taken_earlier = match line {
+    _ if not is_new => before.taken_earlier
+    :out(_, had) => Taken { long: had.long or ticked.long, short: had.short or ticked.short }
+    :here | :scratched => ticked
+  }
+
+  without_radio = match line {
+    _ if not is_new => before.taken_without_radio
+    :out(_, _) => some(ticked)
+    :here | :scratched => none
+  }
+
+  after.bib == before.bib
+    and after.musher == before.musher
+    and after.stops == before.stops
+    and after.radioed == radioed
+    and after.taken_earlier == taken_earlier
+    and after.taken_without_radio == without_radio
+    and after.taken_without_check_in == before.taken_without_check_in
+}
+
+// The earlier rests of a team with no stop, without any that its radioed departure noted.
+pub spec fn rests_on_roster(team: Team) -> Taken {
+  if team.radioed is none { return team.taken_earlier }
+  team.taken_without_radio else team.taken_earlier
 }
 
 spec fn team_named(change: Change) -> Bib? {

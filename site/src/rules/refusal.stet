@@ -11,3 +11,4 @@ pub type Refusal =
   | bib_taken(bib: Int)
   | past_last_bib(bib: Int, last_bib: Int)
   | has_stops
+  | older_sheet
