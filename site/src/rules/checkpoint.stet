@@ -44,6 +44,9 @@ pub fn Checkpoint.teams_by_bib(self) -> List<Team> {
   @teams.values().sorted_by(team => team.bib)
 }
 
+// A number from a sheet may not be a bib at all.
+pub fn Checkpoint.team_with(self, number: Int) -> read Team? { @teams.get(try Bib.of(number)) }
+
 pub fn Checkpoint.set_rules(edit self, rules: Rules) {
   if @teams.any((bib, _) => bib > rules.last_bib) {
     highest = @teams.keys().max() else panic("a team was just found")
