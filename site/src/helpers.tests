@@ -1,5 +1,5 @@
 // Steps that the page tests share.
-import test_tabs { BrowserTab, css }
+import test_tabs { BrowserTab, css, open_tab }
 
 pub fn pick_team(tab: BrowserTab, bib: Int) {
   tab.type("Bib or name", "{bib}")
@@ -76,4 +76,24 @@ pub fn sheet_from(tab: BrowserTab) -> List<Text> {
   tab.click("Done")
   tab.click("Board")
   lines
+}
+
+// A real log in which the long rest is required. Bib 3 started 26 minutes before the last.
+pub fn open_long_rest_takotna() -> BrowserTab {
+  tab = open_tab("/")
+  fill_in_takotna(tab)
+  tab.type("Required here", "The long rest")
+  tab.type("Teams", "1 Ada\n2 Tor\n3 June\n4 Wes\n16 Ravi")
+  tab.click("Start the log")
+  tab
+}
+
+pub fn preview_sheet(tab: BrowserTab, text: Str) {
+  tab.click("Paste a sheet")
+  tab.paste("Their text message", text)
+}
+
+pub fn paste_sheet(tab: BrowserTab, text: Str) {
+  preview_sheet(tab, text)
+  tab.click("Save the sheet")
 }

@@ -14,6 +14,9 @@ pub view OnTheTrail() {
         <Icon name={icons.plus}/>"Radioed"
       </button>
     </header>
+    <button class="paste" on.click={desk.open(:paste_sheet)}>
+      <Icon name={icons.clipboard_paste}/>"Paste a sheet"
+    </button>
     if logbook.incoming.is_empty() {
       <p class="empty">
         "When {logbook.checkpoint.place.previous} radios a departure, add it here."

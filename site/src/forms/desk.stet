@@ -20,6 +20,7 @@ pub type Form =
   | change_team(Bib)
   | pick_radioed
   | radioed(Bib)
+  | paste_sheet
   | pick_arrival
   | check_in(Bib)
   | pick_departure
@@ -60,7 +61,7 @@ fn is_subject_gone(form: Form, log: Checkpoint, visits: [Visit]) -> Bool {
   match form {
     :change_team(bib) | :radioed(bib) | :check_in(bib) => not log.teams.has(bib)
     :about_stop(_, id) => not visits.any(it => it.id() == id)
-    :start_log | :change_settings | :add_teams => false
+    :start_log | :change_settings | :add_teams | :paste_sheet => false
     :pick_radioed | :pick_arrival | :pick_departure => false
   }
 }

@@ -6,6 +6,7 @@ import ./check_out { CheckOut, PickDeparture }
 import ./correct { Correct }
 import ./desk { Form }
 import ./drop_dog { DropDog }
+import ./paste_sheet { PasteSheet }
 import ./radioed { PickRadioed, RadioedDeparture }
 import ./start_log { StartLog }
 import ./teams { AddTeams, ChangeTeam }
@@ -21,6 +22,7 @@ pub view OpenForm(form: Form) {
     :change_team(bib) => if @teams.get(bib) is some(team) { <ChangeTeam team={team}/> }
     :pick_radioed => <PickRadioed/>
     :radioed(bib) => if @teams.get(bib) is some(team) { <RadioedDeparture team={team}/> }
+    :paste_sheet => <PasteSheet/>
     :pick_arrival => <PickArrival/>
     :check_in(bib) => if @teams.get(bib) is some(team) { <CheckIn team={team}/> }
     :pick_departure => <PickDeparture/>

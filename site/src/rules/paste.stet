@@ -20,3 +20,8 @@ pub fn follow_sheet(edit team: Team, sheet: Sheet) {
     put_on_trail(edit team, Radioed { left_at: departure.at, dogs: departure.dogs }, taken)
   }
 }
+
+pub fn after_sheet(take team: Team, sheet: Sheet) -> Team {
+  follow_sheet(edit team, sheet)
+  team
+}

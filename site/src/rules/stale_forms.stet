@@ -3,9 +3,8 @@
 import ./change { Change }
 import ./checkpoint { Checkpoint }
 import ./outcome { are_settings_after, is_team_kept }
-import ./paste { follow_sheet }
+import ./paste { after_sheet }
 import ./race { Bib }
-import ./sheet { Sheet }
 import ./stop { WakeUp }
 import ./team { Team }
 
@@ -20,7 +19,8 @@ pub fn is_stale(change: Change, seen: Checkpoint, log: Checkpoint) -> Bool {
     :remove_team(bib) => any_change(bib, seen, log, (was, now) => was != now)
     :radio(bib, _, _) | :take_off_trail(bib) => any_change(bib, seen, log, is_radio_call_changed)
     :paste(sheet) => log.teams.any(
-      (bib, team) => any_change(bib, seen, log, is_radio_call_changed) and would_alter(sheet, team)
+      (bib, team) => any_change(bib, seen, log, is_radio_call_changed)
+        and after_sheet(team, sheet) != team
     )
     :arrive(bib, _, _) => any_change(bib, seen, log, are_rests_at_risk)
     :set_wake_up(bib, index, _) | :clear_wake_up(bib, index) =>
@@ -49,12 +49,6 @@ fn is_roster_entry_changed(was: Team, now: Team) -> Bool {
 
 fn is_radio_call_changed(was: Team, now: Team) -> Bool {
   was.radioed != now.radioed or are_rests_at_risk(was, now)
-}
-
-fn would_alter(sheet: Sheet, team: Team) -> Bool {
-  var after = copy team
-  follow_sheet(edit after, sheet)
-  after != team
 }
 
 fn wake_up_of(team: Team, index: Size) -> WakeUp? { (try team.stops.get(index)).wake_up }
