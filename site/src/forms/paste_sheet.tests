@@ -1,4 +1,4 @@
-import test_tabs { BrowserTab, css }
+import test_tabs { BrowserTab, css, open_tab }
 import ../helpers { open_long_rest_takotna, paste_sheet, preview_sheet, release_of, sheet_a }
 
 with test_tabs
@@ -63,4 +63,23 @@ test "a paste is one step of Undo, and the same sheet again is none" {
   tab.click("Undo")
   expect tab.is_visible("Undone: McGrath's 03:00 sheet was pasted in.") and tab.is_disabled("Undo")
   expect due(tab) == [] and june_on_the_roster(tab) == "3 June 26 min 24 h and 8 h"
+}
+
+fn is_on_screen(tab: BrowserTab, button: Str) -> Bool {
+  (box, dialog) = (tab.bounding_box(button), tab.bounding_box(css("dialog")))
+  box.y >= 0.0 and box.y + box.height <= min(dialog.y + dialog.height, 640.0)
+}
+
+test "both halves fit a small phone on the practice night, however long the sheet is" {
+  tab = open_tab("/")
+  tab.resize(360, 640)
+  lines = List.filled_by(40, i => "{i + 1} out 2027-03-01 01:00, 12 dogs, had both")
+  preview_sheet(tab, "From Nikolai at 2027-03-01 02:00\n{lines.join("\n")}")
+  expect is_on_screen(tab, "Save the sheet") and not tab.overflows_horizontally(css("dialog"))
+  tab.click("Save the sheet")
+  expect tab.count(css(".incoming")) == 10
+
+  tab.click("Radio")
+  tab.click("For the next checkpoint")
+  expect is_on_screen(tab, "Done") and not tab.overflows_horizontally(css("dialog"))
 }

@@ -2,7 +2,7 @@
 
 /* If the browser won't copy the sheet, one tap selects all of it. */
 .sheet {
-  max-height: 50dvh;
+  max-height: max(8rem, 100dvh - 22rem);
   margin-block: 0.75rem;
   padding: 0.7rem 0.8rem;
   border: 1px solid var(--border);
@@ -14,3 +14,4 @@
   user-select: all;
 }
 .sheet div { padding-inline-start: 1.25rem; text-indent: -1.25rem }
+.outcome { min-height: 1lh; margin: 0; font-weight: 600 }

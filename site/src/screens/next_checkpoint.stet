@@ -1,23 +1,30 @@
 // Shows the sheet for the next checkpoint, and copies it for a text message.
 import icons { Icon }
 import widgets/dialog
-import widgets/toasts
 import ../logbook
 import ../rules/sheet { sheet_of }
 import ../sheet_text { write_sheet }
+import ../wall_clock { clock }
 
 pub view ForTheNextCheckpoint() {
   var is_shown = false
+
+  // On a phone, a toast would cover the buttons.
+  var outcome = ""
 
   live lines = write_sheet(logbook.checkpoint.place.name, sheet_of(logbook.checkpoint, logbook.now))
 
   action show_and_copy() {
     restart if running
 
-    _ = logbook.read_clock()
-    @is_shown = true
+    now = logbook.read_clock()
+    (@is_shown, @outcome) = (true, "")
     is_copied = await Clipboard.write(@lines.join("\n"))
-    toasts.show(if is_copied { "Copied." } else { "This browser wouldn't copy it." })
+    @outcome = if is_copied {
+      "Copied at {clock(now)}."
+    } else {
+      "This browser wouldn't copy it. Select the sheet, and copy it yourself."
+    }
   }
 
   <button class="opener" on.click={show_and_copy()}>
@@ -34,6 +41,7 @@ pub view ForTheNextCheckpoint() {
       <div class="sheet" tabindex="0">
         for i, line in @lines key i { <div>{line}</div> }
       </div>
+      <p class="outcome" role="status">{@outcome}</p>
       <footer>
         <button on.click={show_and_copy()}><Icon name={icons.copy_icon}/>"Copy again"</button>
         <button class="primary" on.click={@is_shown = false}>"Done"</button>

@@ -61,6 +61,7 @@ test "the sheet keeps up with the log and the clock while a report's words are f
   wait(5m)
   tab.click("Copy again")
   expect tab.copied() == "From Takotna at 2027-03-01 09:05\n2 here\n11 here"
+  expect tab.is_visible("Copied at 09:05.")
   tab.click("Done")
   expect tab.is_visible("I've read this out")
 }
