@@ -1,5 +1,8 @@
-import test_tabs { BrowserTab, css, open_tab }
-import ../helpers { open_long_rest_takotna, paste_sheet, preview_sheet, release_of, sheet_a }
+import test_tabs { BrowserTab, css, open_tab, wait }
+import ../helpers {
+  open_backup, open_check_in, open_long_rest_takotna, paste_sheet, pick_team, preview_sheet,
+  problem, release_of, sheet_a, sheet_from,
+}
 
 with test_tabs
 
@@ -63,6 +66,178 @@ test "a paste is one step of Undo, and the same sheet again is none" {
   tab.click("Undo")
   expect tab.is_visible("Undone: McGrath's 03:00 sheet was pasted in.") and tab.is_disabled("Undo")
   expect due(tab) == [] and june_on_the_roster(tab) == "3 June 26 min 24 h and 8 h"
+}
+
+const correction =
+  "from mcgrath at 2027-03-01 03:10\n2 here\n3 out 2027-03-01 02:50, 15 dogs, had none"
+
+const too_old =
+  "Line 1, “From McGrath at 2027-03-01 03:00”: It's older than a sheet that has already been saved."
+
+fn tick_junes_long_rest(tab: BrowserTab) {
+  tab.click("Setup")
+  tab.click("Change team 3")
+  tab.click("Had their 24 hours")
+  tab.click("Save changes")
+  tab.click("Board")
+}
+
+test "a later sheet corrects an earlier one, which is then refused" {
+  tab = open_long_rest_takotna()
+  paste_sheet(tab, sheet_a)
+  preview_sheet(tab, correction)
+  expect preview(tab) == [
+    "2 teams will change.",
+    "Tor bib 2 Comes off the trail: still at McGrath.",
+    "June bib 3 Stays on the trail: left at 02:50 with 15 dogs, not at 02:52 with 15 dogs. Owes the 24-hour rest again.",
+  ]
+  tab.click("Save the sheet")
+  expect june_on_the_roster(tab) == "3 June 26 min 24 h and 8 h"
+
+  for _ in 0..2 {
+    paste_sheet(tab, sheet_a)
+    expect problem(tab) == too_old and due(tab) == ["Ada Sun 13:18", "June 05:05"]
+    tab.reload()
+  }
+}
+
+test "a sheet doesn't take away a rest that was ticked on the roster, and says so" {
+  tab = open_long_rest_takotna()
+  tick_junes_long_rest(tab)
+  paste_sheet(tab, sheet_a)
+  preview_sheet(tab, correction)
+  expect tab.texts(css(".effect .warning")) == [
+    "Had neither rest by this sheet, but the 24-hour rest by the roster. Only the roster in Setup can change that.",
+  ]
+  tab.click("Save the sheet")
+  expect june_on_the_roster(tab) == "3 June 26 min, served 8 h"
+}
+
+test "a newer sheet with nothing new keeps out an older one, in a backup too, until it's undone" {
+  tab = open_long_rest_takotna()
+  preview_sheet(tab, "From McGrath at 2027-03-01 03:01\n3 scratched")
+  expect preview(tab) == ["Nothing is new.", "No change for bib 3."]
+  tab.click("Save the sheet")
+  tab.click("Setup")
+  tab.click("Download a backup")
+
+  next_shift = open_tab("/", browser: "next shift")
+  open_backup(next_shift, tab.downloads()[0].text())
+  next_shift.click("Board")
+  paste_sheet(next_shift, sheet_a)
+  expect problem(next_shift) == too_old
+
+  tab.click("Undo")
+  tab.click("Board")
+  paste_sheet(tab, sheet_a)
+  expect due(tab).size == 3
+}
+
+test "a team that was radioed out after the sheet was written is skipped" {
+  (left, said, still_due) = each(
+    ("0301", "Wes bib 4 Skipped: radioed out at 03:01, after this sheet was written.", "Wes 05:16"),
+    ("0300", "Wes bib 4 Comes off the trail: still at McGrath.", ""),
+  )
+  tab = open_long_rest_takotna()
+  tab.click("Add a radioed departure")
+  pick_team(tab, 4)
+  tab.type("Time out", left)
+  tab.click("Put on the trail")
+  preview_sheet(tab, sheet_a)
+  expect preview(tab)[4] == said
+  tab.click("Save the sheet")
+  expect due(tab)[3..].join(", ") == still_due
+}
+
+test "a sheet that comes late warns of what differs, and only times the run" {
+  tab = open_long_rest_takotna()
+  open_check_in(tab, 3)
+  tab.type("Time in", "0522")
+  tab.type("Dogs in", "14")
+  tab.click("Record arrival")
+  expect release_of(tab, "June") == "Tue 05:48 may leave in 20 h 48 min"
+
+  preview_sheet(tab, sheet_a)
+  expect tab.texts(css(".effect:first-child > *")) == [
+    "June bib 3",
+    "Already checked in, so only the radioed departure changes: left at 02:52 with 15 dogs.",
+    "Left with 15 dogs, but was checked in with 14.",
+    "Had the 24-hour rest by this sheet, but neither rest by the roster. Only the roster in Setup can change that.",
+  ]
+  tab.click("Save the sheet")
+  expect tab.texts(css(".team .facts")) == ["In 05:22 · 14 dogs"]
+  expect release_of(tab, "June") == "Tue 05:48 may leave in 20 h 48 min"
+  expect due(tab) == ["Ada Sun 13:33", "Tor 02:28"]
+
+  tick_junes_long_rest(tab)
+  expect release_of(tab, "June") == "Free to go no rest due"
+}
+
+test "a late line is compared with the first check-in, and the rests from before it" {
+  tab = open_long_rest_takotna()
+  paste_sheet(tab, sheet_a)
+  tab.click("Check in bib 3")
+  tab.click("8-hour rest")
+  tab.click("Record arrival")
+  wait(8h)
+  tab.click("Check out bib 3")
+  tab.click("Record departure")
+  open_check_in(tab, 3)
+  tab.type("Dogs in", "14")
+  tab.click("Record arrival")
+  preview_sheet(tab, sheet_a)
+  expect preview(tab).last() == "No change for bibs 1, 2, 3, 4."
+}
+
+test "a sheet with one fault puts nobody on the trail" {
+  (sound, broken, said) = each(
+    (sheet_a, "", "Paste the sheet into the box first."),
+    (
+      "From McGrath at 2027-03-01 03:00\n",
+      "",
+      "Line 1, “1 out 2027-02-28 11:03, 16 dogs, had none”: The heading is missing.",
+    ),
+    ("From McGrath", "From Nikolai", "Line 1, “From Nikolai at 2027-03-01 03:00”: The previous"),
+    ("03:00", "09:01", "Line 1, “From McGrath at 2027-03-01 09:01”: That time hasn't come yet."),
+    (
+      "02:52",
+      "03:01",
+      "Line 4, “3 out 2027-03-01 03:01, 15 dogs, had long”: That time out is after",
+    ),
+    ("15 dogs", "0 dogs", "Line 4, “3 out 2027-03-01 02:52, 0 dogs, had long”: A team has from 1"),
+    (
+      "15 dogs",
+      "31 dogs",
+      "Line 4, “3 out 2027-03-01 02:52, 31 dogs, had long”: A team has from 1",
+    ),
+    ("had long", "had", "Line 4, “3 out 2027-03-01 02:52, 15 dogs, had”: It can't be read."),
+    ("7 here", "7 here\n3 here", "Line 8, “3 here”: Bib 3 already has a line."),
+  )
+  tab = open_long_rest_takotna()
+  preview_sheet(tab, sheet_a.replace(sound, broken))
+  before_saving = problem(tab)
+  tab.click("Save the sheet")
+  expect problem(tab).starts_with(said) and preview(tab) == []
+  expect before_saving == if sound == sheet_a { "" } else { problem(tab) }
+  tab.click("Cancel")
+  expect due(tab) == [] and tab.is_disabled("Undo")
+}
+
+test "the rests that were handed in are handed on, with one that's finished here" {
+  (stay, button, line) = each(
+    (480m, "Record departure", "3 out 2027-03-01 17:00, 15 dogs, had both"),
+    (479m, "Record early departure", "3 out 2027-03-01 16:59, 15 dogs, had long"),
+  )
+  tab = open_long_rest_takotna()
+  paste_sheet(tab, sheet_a)
+  tab.click("Check in bib 3")
+  tab.click("8-hour rest")
+  tab.click("Record arrival")
+  wait(stay)
+  tab.click("Check out bib 3")
+  tab.click(button)
+  wait(8h - stay)
+  expect sheet_from(tab) == ["From Takotna at 2027-03-01 17:00", line]
 }
 
 fn is_on_screen(tab: BrowserTab, button: Str) -> Bool {
