@@ -1,7 +1,10 @@
 import clock { FakeClock }
 import test_tabs { BrowserTab, css, open_blank_tab, open_tab, wait }
 import time
-import ./helpers { check_in, open_check_in, problem, release_of, start_takotna }
+import ./helpers {
+  check_in, open_check_in, paste_sheet, preview_sheet, problem, release_of, sheet_from,
+  start_takotna,
+}
 
 with test_tabs
 
@@ -100,6 +103,42 @@ test "times are typed and stepped rightly all through the night when the clocks 
   enter_times_through([
     "0020", "0040", "0100", "0120", "0140", "0100", "0120", "0140", "0200", "0220",
   ])
+}
+
+test "a sheet is in the device's zone, and can't have a time that the clocks skipped"
+    with Clock = clock_at("2027-03-14T11:30:00Z") {
+  tab = real_log_in_alaska()
+  expect sheet_from(tab) == ["From Takotna at 2027-03-14 03:30"]
+  sheet = "From McGrath at 2027-03-14 03:30\n1 out 2027-03-14 01:50, 15 dogs, had none"
+  paste_sheet(tab, sheet)
+  expect tab.texts(css(".due")) == ["05:05 in 1 h 35 min"]
+  paste_sheet(tab, sheet.replace("01:50", "02:30"))
+  expect problem(tab).ends_with("The clocks never showed 02:30 on that day.")
+}
+
+// It's 01:20 for the second time. Ada left 30 minutes ago, and Tor 15.
+test "a sheet from the hour that's repeated in the fall is read in order, and stays as it was read"
+    with Clock = clock_at("2027-11-07T10:20:00Z") {
+  tab = real_log_in_alaska()
+  ada = "1 out 2027-11-07 01:50, 15 dogs, had none"
+  paste_sheet(tab, "From McGrath at 2027-11-07 01:55\n{ada}")
+  lines = "{ada}\n2 out 2027-11-07 01:05, 15 dogs, had none"
+  paste_sheet(tab, "From McGrath at 2027-11-07 01:10\n{lines}")
+  expect tab.texts(css(".due")) == ["03:05 in 1 h 45 min", "03:20 in 2 h"]
+
+  wait(1h)
+  preview_sheet(tab, "From McGrath at 2027-11-07 02:15\n{lines}")
+  expect tab.is_visible("Nothing is new.")
+}
+
+test "a sheet from just before the clocks went back is the same sheet a minute later"
+    with Clock = clock_at("2027-11-07T10:29:00Z") {
+  tab = real_log_in_alaska()
+  sheet = "From McGrath at 2027-11-07 01:30\n1 out 2027-11-07 01:20, 15 dogs, had none"
+  paste_sheet(tab, sheet)
+  wait(1m)
+  preview_sheet(tab, sheet)
+  expect tab.is_visible("Nothing is new.") and tab.is_visible("Done")
 }
 
 test "every screen fits a small phone" {

@@ -1,6 +1,6 @@
 // A form can be left open in one tab while the work goes on in another.
 import test_tabs { BrowserTab, css, open_tab }
-import ../helpers { check_in, pick_team, start_takotna }
+import ../helpers { check_in, paste_sheet, pick_team, preview_sheet, problem, start_takotna }
 
 with test_tabs
 
@@ -84,4 +84,55 @@ test "a form closes for good when what it's about goes, and only then" {
   busy.click("Out of the race? Remove this team")
   busy.click("Undo")
   expect left_open.map(tab => tab.count(css("dialog"))) == [1, 0, 0, 0, 0, 0, 0]
+}
+
+const changed_meanwhile = "This was changed in another tab. Cancel, and open it again."
+const tor_is_out = "From McGrath at 2027-03-01 09:00\n2 out 2027-03-01 08:00, 12 dogs, had long"
+
+test "a form that was left open doesn't undo the rests that a sheet has brought" {
+  kind = each(LeftOpen.team, :radioed, :arrival)
+  busy = begin_night()
+  idle = tab_with(kind)
+  paste_sheet(busy, tor_is_out)
+  idle.click(kind.accept)
+  expect problem(idle) == changed_meanwhile
+  busy.click("Setup")
+  expect busy.texts(css("tbody tr"))[1] == "2 Tor 18 min, served 8 h"
+}
+
+test "a sheet that was left open is refused if it would replace a newer radioed time, and only then" {
+  (text, said, left) = each(
+    (tor_is_out, changed_meanwhile, "Left 07:50"),
+    (tor_is_out.replace("\n2", "\n11"), "", "Left 07:50, Left 08:00"),
+  )
+  (busy, idle) = (begin_night(), open_tab("/"))
+  preview_sheet(idle, text)
+  busy.click("Change bib 2's radioed time")
+  busy.type("Time out", "0750")
+  busy.click("Put on the trail")
+  idle.click("Save the sheet")
+  expect problem(idle) == said and busy.texts(css(".incoming .left")).join(", ") == left
+}
+
+test "a sheet that was left open has come late, if its team is checked in meanwhile" {
+  (busy, idle) = (begin_night(), open_tab("/"))
+  preview_sheet(idle, tor_is_out)
+  expect idle.count(css(".effect .warning")) == 0
+  busy.click("Check in bib 2")
+  busy.click("Record arrival")
+  expect idle.count(css(".effect .warning")) == 1
+  idle.click("Save the sheet")
+  busy.click("Setup")
+  expect problem(idle) == "" and busy.texts(css("tbody tr"))[1] == "2 Tor 18 min 24 h and 8 h"
+}
+
+test "of two tabs with a sheet open, the second finds it saved, or its own out of date" {
+  (busy, same, older) = (begin_night(), open_tab("/"), open_tab("/"))
+  preview_sheet(same, tor_is_out)
+  preview_sheet(older, "From McGrath at 2027-03-01 08:59\n2 here")
+  paste_sheet(busy, tor_is_out)
+  same.click("Done")
+  older.click("Save the sheet")
+  expect problem(older).ends_with("It's older than a sheet that has already been saved.")
+  expect busy.texts(css(".incoming .left")) == ["Left 08:00"] and not busy.is_disabled("Undo")
 }
