@@ -12,6 +12,7 @@ import ./report { Reading }
 import ./roster { Starter }
 import ./sheet { Sheet }
 import ./stop { Departure, Dog, Stop, WakeUp }
+import ./tally { tally }
 import ./team { Radioed, Team }
 
 // `index` says which of the team's stops is meant.
@@ -58,6 +59,9 @@ pub fn Change.apply(self, edit log: Checkpoint, now: Minute) {
     stop_in(log, bib, index) is some(stop) and stop.departure == departure
   }
 
+  // The dogs on a sheet aren't here yet, or have been counted in already.
+  claim if self is :paste(_) { tally(log) == tally(old log) }
+
   // No change but those that `can_alter_flag` lists can add, alter or clear a departure's flag.
   claim if succeeds {
     every _, team in old log.teams { are_flags_kept(self, old log.rules, team, log) }
@@ -69,6 +73,7 @@ pub fn Change.apply(self, edit log: Checkpoint, now: Minute) {
   // are.
   spec older = old log.cleared_flags
   claim older.size <= log.cleared_flags.size and log.cleared_flags[..older.size] == older
+  claim if self is :paste(_) { log.cleared_flags == older }
   claim if succeeds {
     are_records_of(log.cleared_flags[older.size..], self, old log, log.rules, log.teams, now)
   } by {
@@ -88,6 +93,7 @@ fn Change.enter(self, edit log: Checkpoint) {
   claim succeeds == fits(self, old log) by { cases self }
   claim if fails { identical(log, old log) }
   claim log.cleared_flags == old log.cleared_flags
+  claim if self is :paste(_) { tally(log) == tally(old log) }
   claim if succeeds { are_settings_after(self, old log, log) }
   claim if succeeds {
     every _, team in old log.teams { is_team_kept(self, team, log) }

@@ -1,12 +1,14 @@
 // The whole log: where it's kept, the rules that it's kept by, and the teams.
 import json { Json }
 import ./cleared_flags { ClearedFlag }
+import ./outcome { is_team_after_sheet }
 import ./paste { follow_sheet }
 import ./race { Bib, Minute, Rules }
 import ./refusal { Refusal }
 import ./report { Heard }
 import ./sheet { Sheet }
 import ./stop { Stop }
+import ./tally { tally }
 import ./team { Team }
 
 pub const max_miles = 300
@@ -81,6 +83,20 @@ pub fn Checkpoint.has_sheet_after(self, at: Minute) -> Bool {
 }
 
 pub fn Checkpoint.paste(edit self, sheet: Sheet) {
+  claim fails == (old self).has_sheet_after(sheet.at)
+  claim if fails { identical(self, old self) }
+  claim if succeeds {
+    identical(self, Checkpoint { ..old self, teams: @teams, last_sheet_at: sheet.at })
+  }
+
+  claim @teams.keys() == old @teams.keys()
+  claim tally(self) == tally(old self)
+  claim if succeeds {
+    every bib, team in old @teams {
+      @teams.get(bib) is some(after) and is_team_after_sheet(sheet, team, after)
+    }
+  }
+
   if @has_sheet_after(sheet.at) { fail Refusal.older_sheet }
   for _, edit team in @teams { follow_sheet(edit team, sheet) }
 

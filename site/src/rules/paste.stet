@@ -1,5 +1,6 @@
 // What a sheet from the previous checkpoint does to a team here.
 import ./change { put_on_trail, take_off_trail }
+import ./outcome { is_team_after_sheet }
 import ./sheet { Sheet }
 import ./team { Radioed, Team }
 
@@ -9,6 +10,8 @@ pub fn is_out_of_date(sheet: Sheet, team: Team) -> Bool {
 }
 
 pub fn follow_sheet(edit team: Team, sheet: Sheet) {
+  claim is_team_after_sheet(sheet, old team, team)
+
   line = sheet.lines.get(team.bib) else return
   if is_out_of_date(sheet, team) { return }
 
