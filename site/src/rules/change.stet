@@ -39,15 +39,13 @@ pub fn Change.apply(self, edit log: Checkpoint, now: Minute) {
   // Only a change that doesn't fit the log is refused. No rest comes into that, so a departure
   // whose time and count are sound is recorded however early it is, and whichever dogs it leaves
   // behind.
-  claim succeeds == fits(self, old log) by { cases self }
+  claim succeeds == fits(self, old log)
   claim if fails { identical(log, old log) }
 
   // An accepted change is recorded as it was given, and alters nothing else.
   claim if succeeds { are_settings_after(self, old log, log) }
   claim if succeeds {
     every _, team in old log.teams { is_team_kept(self, team, log) }
-  } by {
-    cases self
   }
 
   claim every bib, team in log.teams { (old log).teams.has(bib) or is_new_starter(self, team) }
@@ -84,8 +82,6 @@ pub fn Change.apply(self, edit log: Checkpoint, now: Minute) {
   @enter(edit log)
   records = flags_cleared_by(self, before, log, now)
   log.add_cleared_flags(records)
-  prove log.cleared_flags == older + records
-  prove log.cleared_flags[older.size..] == records
 }
 
 // Makes the change itself. The claims of `apply` rest on these.
