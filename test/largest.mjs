@@ -1,5 +1,6 @@
 #!/usr/bin/env node
 // Takes the built site through a report and a change of rules with 999 teams, all of them flagged.
+// Their sheet is then pasted in at the next checkpoint.
 import assert from "node:assert/strict"
 import { serve_site, with_page, with_profile, with_server } from "./chromium.mjs"
 
@@ -18,8 +19,8 @@ const team = bib => ({
     has_scratched: false,
   }],
 })
-const backup = JSON.stringify({
-  place: { name: "Takotna", previous: "McGrath", miles: 18, usual_speed: 8 },
+const backup = (name, previous, team) => JSON.stringify({
+  place: { name, previous, miles: 18, usual_speed: 8 },
   rules: { long_hours: 24, short_hours: 8, start_gap: 2, last_bib: 999 },
   teams: Array.from({ length: 999 }, (_, i) => [i + 1, team(i + 1)]),
 })
@@ -33,18 +34,18 @@ async function timed(page, label, selector, text) {
   console.log(`${label}: ${Date.now() - start} ms`)
 }
 
-async function open_backup(page) {
+async function open_backup(page, name, previous, team) {
   await page.until("open the backup", text => {
     const field = document.querySelector("input[type=file]"), chosen = new DataTransfer()
     chosen.items.add(new File([text], "backup.json", { type: "application/json" }))
     field.files = chosen.files
     return field.dispatchEvent(new Event("change", { bubbles: true }))
-  }, backup)
-  await page.see(".place", "Takotna")
+  }, backup(name, previous, team))
+  await page.see(".place", name)
 }
 
 async function clear_every_flag_during_a_report(page) {
-  await open_backup(page)
+  await open_backup(page, "Takotna", "McGrath", team)
   await timed(page, "Radio", ".script", "Bib 999")
   await timed(page, "Start reading", "button", "I've read this out")
   await page.click("Setup")
@@ -58,5 +59,43 @@ async function clear_every_flag_during_a_report(page) {
   assert.equal(await count(page, ".script p"), 999 + 3)
 }
 
-await with_profile(profile => with_server(serve_site, () =>
-  with_page(profile, "?screen=setup", clear_every_flag_during_a_report)))
+async function sheet_from(page) {
+  await timed(page, "For the next checkpoint", ".sheet", "999 out")
+  return page.run(() => document.querySelector(".sheet").innerText)
+}
+
+async function preview(page, sheet, summary) {
+  await page.click("Paste a sheet")
+  const start = Date.now()
+  await page.until("paste the sheet", text => {
+    const field = document.querySelector("textarea")
+    field.value = text
+    return field.dispatchEvent(new Event("input", { bubbles: true }))
+  }, sheet)
+  await page.see(".preview", summary)
+  console.log(`${summary} ${Date.now() - start} ms`)
+}
+
+// The odd bibs are in already, so the sheet has come late for them, and each gets two warnings.
+async function paste_at_the_next_checkpoint(page, sheet) {
+  const stops = bib => bib % 2 ? team(bib).stops : []
+  const expected = bib => ({ ...team(bib), radioed: undefined, stops: stops(bib) })
+  await open_backup(page, "Ophir", "Takotna", expected)
+  await page.click("Board")
+  await preview(page, sheet, "999 teams will change.")
+  assert.equal(await count(page, ".effect .warning"), 2 * 500)
+  await timed(page, "Save the sheet", ".incoming", "Musher 998")
+  assert.equal(await count(page, ".incoming"), 499)
+  await preview(page, sheet, "Nothing is new.")
+}
+
+const on_a_new_device = steps => with_profile(profile => with_page(profile, "?screen=setup", steps))
+
+await with_server(serve_site, async () => {
+  let sheet
+  await on_a_new_device(async page => {
+    await clear_every_flag_during_a_report(page)
+    sheet = await sheet_from(page)
+  })
+  await on_a_new_device(page => paste_at_the_next_checkpoint(page, sheet))
+})
