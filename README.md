@@ -89,10 +89,13 @@ A sheet's times are in each device's zone, so **both devices must use the same t
   bib order. A scratched team is "scratched" even once it has left. "had" is none, short, long or
   both: the rests that the team has finished, here or earlier. It marks nothing as heard.
 - For a team with no stop here, an "out" line makes or replaces its radioed departure, rests
-  included. A rest that was ticked on the roster stays. "here" or "scratched" takes it off the trail.
+  included. A rest that was ticked on the roster stays, and the preview warns if the line lacks it.
+  So does one whose source isn't known, as in a log from before rests could be taken back. "here"
+  or "scratched" takes the team off the trail.
 - For a team that has a stop here, an "out" line sets only its radioed time and dogs. The preview
   warns if the dogs differ from its first check-in, or the rests from its earlier ones. "here" and
-  "scratched" change nothing.
+  "scratched" change nothing. If that stop was under the wrong bib, delete it and paste the latest
+  sheet again, to bring in the rests.
 - A line is skipped if its bib isn't on the roster, or the team's radioed departure is later than
   the sheet's time. A team without a line is left alone.
 - The whole sheet is refused, with the line and the reason, if:
@@ -102,7 +105,10 @@ A sheet's times are in each device's zone, so **both devices must use the same t
     after the sheet's time
 - Case, blank lines and extra spaces don't matter.
 - A paste is one step of Undo, and is saved whole or not at all. It never alters a stop, a wait, a
-  flag or the count of dogs, and the same sheet straight again changes nothing.
+  flag or the count of dogs, and the same sheet straight again changes nothing and adds no step. A
+  newer sheet with nothing new is still saved, so that its time keeps out older ones.
+- A time in the hour that's repeated in the fall can be read an hour out. It's taken as the one that
+  the log already has, or else as the later one that had come by then.
 
 ## What's proved
 
@@ -134,6 +140,16 @@ These hold for every log. The claims are in site/src/rules/.
   its rest. (change.stet, fit.stet, outcome.stet)
 - **A check-in or a radioed departure that's taken straight back leaves its team as it was,** owing
   the same rests. (taking_back.stet)
+- **A sheet hands on just the rests that each team has finished.** It has a line for the latest stop
+  of each team that has been here, in bib order, and no other. Take a team with no stop whose "out"
+  line isn't skipped, and that's then checked in with its rests as the paste left them. It isn't
+  held again for a finished rest or its adjustment, and it still owes any other that isn't on the
+  roster. Writing the sheet as text and reading it back are only tested. (sheet.stet,
+  handing_on.stet)
+- **A paste never alters a stop, a wait, a flag or the count of dogs.** It's saved whole or not at
+  all, and does to each team just what's listed above. The log refuses a sheet that's older than one
+  it has, and the same sheet straight again changes nothing. (change.stet, outcome.stet,
+  handing_on.stet)
 - A form that was left open can't undo a newer change to the place, the rules, a musher's name, a
   radioed time or a team's earlier rests, except by deleting the check-in that noted those rests.
   That's checked before an entry reaches the log, and never stops a departure, or any form if the log
@@ -162,6 +178,8 @@ bibs don't fit. A file that was edited by hand and still adds up is believed.
 - **From a form to a `Change`:** reading a typed time, midnight and the nights when the clocks
   change, the roster, finding a team in a list, the rests that are offered, the time that a change
   is made at, that a form sends what was typed, and that each is checked for being stale.
+- **A sheet's text:** writing it, copying it, reading it, every refusal but that of an older sheet,
+  and the preview with its warnings.
 - **Keeping the log:** saving, backups, asking before a backup replaces the log, Undo and Redo, two
   tabs at once, taking an entry back after others have followed it, when a report's words are
   fixed and dropped, and the line that says more news is waiting.
@@ -177,7 +195,8 @@ test/offline.mjs loads the built site once in Chromium, and then restarts the br
 server gone, and with one that never answers. It starts a log, checks a team in and reads every
 screen. test/chime.mjs measures the chime's sound there, before and after it's suspended, and sees
 the wake lock taken and let go. test/largest.mjs clears the flags of 999 teams while a report is
-being read. Nobody has tried a real phone, or another browser.
+being read, and pastes their sheet in at the next checkpoint. Nobody has tried a real phone, a real
+text message, or another browser.
 
     stet prove --thorough && stet test --thorough --scripts    # some tests need Chromium
 
@@ -185,11 +204,13 @@ being read. Nobody has tried a real phone, or another browser.
 
 In site/src/, rules/ has no vars or views. logbook.stet holds the log and the clock. A form in
 forms/ makes a `Change`, which is how an entry gets into the log, and board/ and screens/ draw it.
-A new kind of `Change` needs an arm in fit.stet and stale_forms.stet, and one in outcome.stet for
-whatever it alters. If it can lower a flag, it needs a `Cause` in cleared_flags.stet too.
+sheet_text.stet writes a sheet as text, and reads one. A new kind of `Change` needs an arm in
+fit.stet and stale_forms.stet, and one in outcome.stet for whatever it alters. If it can lower a
+flag, it needs a `Cause` in cleared_flags.stet too.
 
 It uses Stet's look, data table, dialogs, toasts, combobox, file button, icons and undo. It leaves
 out tabs, because the screens are links that Back returns to, and menus and tooltips, because a
 gloved hand wants every button labeled and in sight. It leaves out `relative_time`, which rounds to
-one unit and can't follow the practice clock. Cleared flags are cards, like the board's flags, and
-not a data table, since they have one order and none should be sorted or paged out of sight.
+one unit and can't follow the practice clock. Cleared flags and a sheet's preview are cards, like the
+board's flags, and not a data table, since they have one order and none should be sorted or paged
+out of sight.
