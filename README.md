@@ -211,6 +211,6 @@ flag, it needs a `Cause` in cleared_flags.stet too.
 It uses Stet's look, data table, dialogs, toasts, combobox, file button, icons and undo. It leaves
 out tabs, because the screens are links that Back returns to, and menus and tooltips, because a
 gloved hand wants every button labeled and in sight. It leaves out `relative_time`, which rounds to
-one unit and can't follow the practice clock. Cleared flags and a sheet's preview are cards, like the
-board's flags, and not a data table, since they have one order and none should be sorted or paged
-out of sight.
+one unit and can't follow the practice clock. Cleared flags and a sheet's preview are cards, like
+the board's flags, and not a data table, since they have one order and none should be sorted or
+paged out of sight.
