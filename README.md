@@ -7,13 +7,20 @@ has been loaded it opens without a connection. It's written in Stet, whose pages
     stet run --watch    # serves it at http://127.0.0.1:8080
     stet release        # writes the site to site/dist, for any static host with HTTPS
 
+## A question for the owner
+
+Does a team keep its rest if it stays for all of that, and its adjustment, but leaves during a
+penalty? For now it does, and is only flagged. Otherwise a penalty would follow it to the next
+checkpoint as a rest that's still owed, and its adjustment would be served twice.
+
 ## Using it
 
 It opens on a practice night, which isn't saved, and whose clock you can skip ahead. **Start a real
 log** asks for your checkpoint, the race's rules and the start list.
 
 - **Board** shows who's coming in, who may leave next and who to wake. Check teams in and out here.
-  **Change** declares a rest, records a scratch or corrects a slip. Type times as `0214` or `02:14`.
+  **Change** declares a rest, adds a judge's penalty, records a scratch or corrects a slip. Type
+  times as `0214` or `02:14`.
   In a list of teams to pick from, type any part of a name, or a whole bib, which matches no other.
   **Paste a sheet** takes in the previous checkpoint's departures, and shows what will change first.
 - **Dogs** accounts for every dog, and lists those that are with the vets.
@@ -39,19 +46,24 @@ your own race's. A race that lets rest be banked in pieces doesn't fit.
   a team that still owes it is held for it. A stop counts as one rest at most, with one exception.
 - Where the short rest is required, a team that owes both may declare the long one. It's then held
   for that and its adjustment, and flagged against that time. Staying the short rest's length
-  finishes the short one, and staying the whole wait finishes the long one too.
+  finishes the short one, and staying the long one's with the adjustment finishes that too.
 - Teams start in bib order. A team's **adjustment** is its head start on the last bib, and is added
   to its long rest. If that was finished at an earlier checkpoint, so was the adjustment.
 - Rests from earlier checkpoints are noted with a radioed time, by a sheet or at the first check-in.
   Once a team has a stop here, they can only be changed on the roster in Setup. Deleting that
   check-in, or taking the team off the trail, also takes back the rests that it noted. A change on
   the roster stays.
-- A team that leaves before its wait is over is flagged, and still owes the whole rest and the whole
-  adjustment. A musher who withdraws a declared rest, or scratches, isn't flagged.
+- A judge's **penalty** is from 1 to 1440 whole minutes, and blank or 0 is none. It starts when the
+  team would otherwise be free to go, and adds just its minutes to that stop's wait. It isn't
+  carried to another stop or put on the sheet, and moves no wake-up. A scratched team isn't held
+  for one, though the Log and the CSV still show it.
+- A team that leaves before its wait is over is flagged. It still owes the whole rest and the whole
+  adjustment, unless only a penalty was left. A musher who scratches isn't flagged, and nobody is
+  for a declared rest that they withdraw.
 - Flags are worked out from the log, so these changes can add, alter or clear one after the team has
   left, and no others can:
   - correcting the time in, the time out, the declared rest, **Scratched here** or **Has left**, of
-    that stop or an earlier one of the team's
+    that stop or an earlier one of the team's, or that stop's own penalty
   - deleting that stop or an earlier one of the team's
   - changing, on the roster, which rests the team had at earlier checkpoints
   - changing the race's rules
