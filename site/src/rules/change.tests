@@ -4,6 +4,7 @@ import json
 import ./race { Rest }
 import ./report { unheard }
 import ./sheet { Line }
+import ./stop { Penalty }
 import ./visits { all_visits, early_departures }
 
 const takotna = Place { name: "Takotna", previous: "McGrath", miles: 18, usual_speed: 7 }
@@ -18,6 +19,7 @@ type Step =
   | fly_out
   | ask_to_be_woken
   | scratch
+  | penalize(Penalty)
   | leave
   | report
   | paste(Taken)
@@ -37,6 +39,12 @@ fn change_for(step: Step, log: Checkpoint, bib: Bib, now: Minute) -> Change? {
       var scratched = copy was
       scratched.has_scratched = true
       :correct(bib, index, was, scratched)
+    }
+    :penalize(minutes) => {
+      was = try team.stops.last()
+      var penalized = copy was
+      penalized.penalty = minutes
+      :correct(bib, index, was, penalized)
     }
     :leave => :leave(bib, index, Departure { at: now, dogs: try team.expected_dogs() }, [])
     :report => :report(Reading { at: now, log })
@@ -77,6 +85,7 @@ test "a backup from an earlier release keeps its flag, and what headquarters has
   expect early_departures(all_visits(log)).map(it => (it.id(), it.ruling.minutes_early))
     == [("1-0", 1)]
   expect log.cleared_flags == [] and log.last_sheet_at is none
+  expect all_visits(log).map(it => it.stop.penalty) == [0, 0]
   expect unheard(log).withdrawn == []
   expect unheard(log).added.map(it => it.what) == [:came_in(2500, 13)]
 }
@@ -89,6 +98,8 @@ test "a backup that breaks a rule which the proofs rely on can't be read" {
     (`"dogs_in":14`, `"dogs_in":15`),
     (`"teams":[[1,`, `"teams":[[2,`),
     (`[1,{"bib":1,`, `[12,{"bib":12,`),
+    (`"arrived_at":2500`, `"arrived_at":2500,"penalty":-5`),
+    (`"arrived_at":2500`, `"arrived_at":2500,"penalty":1441`),
     (`"short_hours":8`, `"short_hours":24`),
   )
   expect json.try_decode<Checkpoint>(backup.replace(sound, broken)) is none

@@ -51,11 +51,12 @@ data Model {
   stopwatch: Int = 0,
   resting: Rest? = none,
   is_taking_both: Bool = false,
+  penalty: Int = 0,
   dogs: Tally = Tally {},
 }
 
 type Pause = Int where 0 <= it <= 150
-type Step = arrive(Rest?) | pass(Pause) | drop_dog | fly_out | leave
+type Step = arrive(Rest?) | pass(Pause) | penalize(Pause) | drop_dog | fly_out | leave
 
 // With rests of one and two hours, generated pauses fall on both sides of them.
 test "the log agrees with a stopwatch and a head count" (required_here: Rest?, steps: List<Step>) {
@@ -78,8 +79,13 @@ test "the log agrees with a stopwatch and a head count" (required_here: Rest?, s
           and model.taken == Taken {}
         if model.is_taking_both { model.resting = :long }
         model.stopwatch = 0
+        model.penalty = 0
         model.dogs.arrived += 3
         model.dogs.here_in_teams = 3
+      }
+      :penalize(minutes) if is_here => {
+        checkpoint.change_stop(1, last, stop => stop.penalty = minutes)
+        model.penalty = minutes
       }
       :drop_dog if model.dogs.here_in_teams > 1 => {
         checkpoint.change_team(1, team => team.change_stop(last, stop => stop.drop_dog(Dog {
@@ -105,7 +111,8 @@ test "the log agrees with a stopwatch and a head count" (required_here: Rest?, s
           none => 0
         }
 
-        expect all_visits(checkpoint)[last].ruling.minutes_early == max(needed - model.stopwatch, 0)
+        expect all_visits(checkpoint)[last].ruling.minutes_early
+          == max(needed + model.penalty - model.stopwatch, 0)
         if model.stopwatch >= needed and model.resting is some(rest) { model.taken.add(rest) }
         if model.stopwatch >= 60 and model.is_taking_both { model.taken.add(:short) }
         expect taken_before(checkpoint.rules, checkpoint.teams[1], last + 1) == model.taken

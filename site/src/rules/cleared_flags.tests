@@ -10,7 +10,7 @@ type StopNumber = Int where 0 <= it <= 2
 type Stay = Int where 0 <= it <= 200
 type LongHours = Int where 2 <= it <= 3
 
-data Plan { stay: Stay, declared: Rest? }
+data Plan { stay: Stay, declared: Rest?, penalty: Stay? }
 
 type Step =
   | correct(StopNumber, Plan, has_left: Bool, has_scratched: Bool)
@@ -21,6 +21,7 @@ type Step =
 
 fn stop_at(arrived_at: Minute, plan: Plan, has_left: Bool = true) -> Stop {
   var stop = Stop(arrived_at, 4, declared: plan.declared)
+  stop.penalty = plan.penalty else 0
   if has_left {
     stop.leave(Departure { at: arrived_at + plan.stay, dogs: 4 })
   }

@@ -155,7 +155,8 @@ spec fn are_stops_after(change: Change, before: [Stop], after: [Stop]) -> Bool {
   }
 }
 
-// Only a correction alters a stop's arrival, its count in, its declared rest or its scratch.
+// Only a correction alters a stop's arrival, its count in, its declared rest, its scratch or its
+// penalty.
 spec fn is_stop_after(change: Change, before: Stop, after: Stop) -> Bool {
   departure = if change is :leave(_, _, out, _) { some(out) } else { before.departure }
   wake_up = match change {
@@ -168,6 +169,7 @@ spec fn is_stop_after(change: Change, before: Stop, after: Stop) -> Bool {
     and after.dogs_in == before.dogs_in
     and after.declared == before.declared
     and after.has_scratched == before.has_scratched
+    and after.penalty == before.penalty
     and after.departure == departure
     and after.wake_up == wake_up
     and are_dropped_after(change, before.dropped, after.dropped)

@@ -1,7 +1,7 @@
 // Applies the rest rules to a team's stops. Nothing here is saved, so a corrected time corrects
 // every ruling that follows from it.
 import ./race { Bib, Rest, Rules, Taken }
-import ./stop { Stop }
+import ./stop { Penalty, Stop }
 import ./team { Team }
 
 // What the rules say about one stop.
@@ -10,6 +10,8 @@ pub data Ruling {
   rest: Rest?,
   // The minutes of starting adjustment that are added to that rest.
   adjustment: Int,
+  // The penalty that the team is held for, after any rest and adjustment.
+  penalty: Penalty,
   may_leave_at: Int,
   // This is 0 unless the team has left, and left too soon.
   minutes_early: Int,
@@ -40,11 +42,14 @@ pub fn rule_on(rules: Rules, bib: Bib, taken: Taken, stop: Stop) -> Ruling {
   rest = rest_due(required, taken, stop)
   adjustment = if rest == :long { rules.adjustment(bib) } else { 0 }
   hours: Int = if rest is some(due) { rules.hours(due) } else { 0 }
-  may_leave_at = stop.arrived_at + hours * 60 + adjustment
+  penalty: Penalty = if stop.has_scratched { 0 } else { stop.penalty }
+  rest_ends_at = stop.arrived_at + hours * 60 + adjustment
+  may_leave_at = rest_ends_at + penalty
   minutes_early = if stop.departure is some(out) { max(may_leave_at - out.at, 0) } else { 0 }
   var earned = Taken {}
   if stop.departure is some(out) and rest is some(due) {
-    if minutes_early == 0 { earned.add(due) }
+    // A team that leaves during its penalty is flagged, but has had its rest.
+    if out.at >= rest_ends_at { earned.add(due) }
 
     // A required short rest runs inside a long one.
     if required == :short and out.at - stop.arrived_at >= rules.short_hours * 60 {
@@ -52,7 +57,7 @@ pub fn rule_on(rules: Rules, bib: Bib, taken: Taken, stop: Stop) -> Ruling {
     }
   }
 
-  Ruling { rest, adjustment, may_leave_at, minutes_early, earned }
+  Ruling { rest, adjustment, penalty, may_leave_at, minutes_early, earned }
 }
 
 // Gives a ruling for each of a team's stops. The claims are the page's promises about rests.
@@ -67,10 +72,16 @@ pub fn rulings(rules: Rules, team: Team) -> List<Ruling> {
 
   // The wait runs from this stop's own arrival, however long the team's other stops were.
   claim every i, ruling in result {
-    ruling.may_leave_at == team.stops[i].arrived_at + full_wait(rules, team.bib, ruling.rest)
+    ruling.may_leave_at
+      == team.stops[i].arrived_at + full_wait(rules, team.bib, ruling.rest) + ruling.penalty
   }
 
-  // The adjustment that's shown is the part of that wait which isn't the rest itself.
+  // A stop is held for its own penalty and no other, unless the team has scratched.
+  claim every i, ruling in result {
+    ruling.penalty == if team.stops[i].has_scratched { 0 } else { team.stops[i].penalty }
+  }
+
+  // The adjustment that's shown is the part of that wait which isn't the rest or a penalty.
   claim every ruling in result {
     ruling.adjustment
       == if ruling.rest == :long {

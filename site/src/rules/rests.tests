@@ -6,8 +6,9 @@ const day = 24 * 60
 // Bib 1 starts 20 minutes ahead of bib 11.
 const rules = Rules { last_bib: 11 }
 
-fn Team.stay(edit self, from: Minute, minutes: Int, declared: Rest?) {
+fn Team.stay(edit self, from: Minute, minutes: Int, declared: Rest?, penalty: Penalty = 0) {
   var stop = Stop(from, 14, declared: declared)
+  stop.penalty = penalty
   stop.leave(Departure { at: from + minutes, dogs: 14 })
   @arrive(stop)
 }
@@ -92,4 +93,26 @@ test "no other stop finishes both rests" {
   var team = Team(1, "Ada")
   team.stay(0, 2 * day, declared)
   expect taken_before(Rules { ..rules, required_here }, team, 1) == taken
+}
+
+test "a penalty follows the rest and the adjustment, which count once they've been served" {
+  (minutes, early, taken) = each(
+    (1459, 31, Taken {}),
+    (1460, 30, Taken { long: true }),
+    (1489, 1, Taken { long: true }),
+    (1490, 0, Taken { long: true }),
+  )
+  var team = Team(1, "Ada")
+  team.stay(0, minutes, :long, penalty: 30)
+  expect rulings(rules, team).map(it => (it.may_leave_at, it.minutes_early)) == [(1490, early)]
+  expect taken_before(rules, team, 1) == taken
+}
+
+test "a penalty isn't a rest, and what's left of it isn't carried to the next stop" {
+  var team = Team(1, "Ada")
+  team.stay(100, 9 * 60, none, penalty: 10 * 60)
+  team.stay(1000, 0, none)
+  expect rulings(rules, team).map(it => (it.may_leave_at, it.minutes_early))
+    == [(700, 60), (1000, 0)]
+  expect taken_before(rules, team, 2) == Taken {}
 }

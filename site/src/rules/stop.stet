@@ -5,8 +5,12 @@ import ./refusal { Refusal }
 
 // No race allows nearly this many, so a larger count is a slip of the finger.
 pub const max_dogs = 30
+pub const max_penalty = 1440
 
 pub type DogCount = Int where 1 <= it <= max_dogs
+
+// The minutes that a race judge has added to a team's wait, or 0 for none.
+pub type Penalty = Int where 0 <= it <= max_penalty
 
 // A dog that was left in the veterinarians' care.
 pub data Dog { name: Text, reason: Text = "", flown_out_at: Minute? = none }
@@ -24,6 +28,7 @@ pub type Stop {
   pub declared: Rest? = none,
   pub has_scratched: Bool = false,
   pub wake_up: WakeUp? = none,
+  pub penalty: Penalty = 0,
 }
   // A team can't leave more dogs behind than it brought, and keeps at least one.
   claim @dropped.size < @dogs_in
