@@ -40,6 +40,12 @@ pub fn check_in(tab: BrowserTab, bib: Int, rest: Str = "None") {
   tab.click("Record arrival")
 }
 
+pub fn give_penalty(tab: BrowserTab, bib: Int, minutes: Str) {
+  tab.click("Change bib {bib}'s stop")
+  tab.type("Penalty, in minutes", minutes)
+  tab.click("Save changes")
+}
+
 pub fn start_reading(tab: BrowserTab) {
   tab.click("Radio")
   tab.click("Start reading")

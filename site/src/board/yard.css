@@ -15,10 +15,12 @@
 .bar { display: flex; gap: 3px; height: 8px }
 .stretch { flex-basis: 0; min-width: 8px; overflow: hidden; border-radius: 4px; --fill: var(--ice) }
 .stretch + .stretch { --fill: var(--lantern) }
+.stretch.penalty { --fill: var(--flag) }
 .free .stretch { --fill: var(--go) }
 .stretch { background: color-mix(in srgb, var(--fill) 25%, transparent) }
 .stretch > div { height: 100%; background: var(--fill); transition: width 0.6s }
 .adjustment { color: var(--lantern) }
+.penalty { color: var(--flag) }
 
 .free .out { background: var(--go); color: var(--background); font-weight: 600 }
 .buttons button { font-size: 0.9375rem }

@@ -62,9 +62,7 @@ view TeamCard(visit: Visit) {
       </p>
     </div>
     <Release visit={visit}/>
-    if visit.ruling.rest is some(rest) {
-      <RestBar visit={visit} name={wording.rest_name(logbook.checkpoint.rules, rest)}/>
-    }
+    if visit.ruling.has_wait() { <WaitBar visit={visit}/> }
     <TeamButtons visit={visit}/>
   </li>
 }
@@ -114,38 +112,49 @@ view Release(visit: Visit) {
     } else {
       <strong>"Free to go"</strong>
       <p>
-        if visit.ruling.rest is none {
-          "no rest due"
-        } else {
+        if visit.ruling.has_wait() {
           "since {when(visit.ruling.may_leave_at, logbook.now)}"
+        } else {
+          "no rest due"
         }
       </p>
     }
   </div>
 }
 
-// The rest and the adjustment are separate stretches of one bar, which fill in that order.
-view RestBar(visit: Visit, name: Str) {
+// The rest, the adjustment and the penalty are separate stretches of one bar, which fill in that
+// order.
+view WaitBar(visit: Visit) {
   live adjustment = visit.ruling.adjustment
-  live rest = visit.ruling.may_leave_at - visit.stop.arrived_at - @adjustment
+  live penalty = visit.ruling.penalty
+  live rest = visit.ruling.rest_ends_at() - visit.stop.arrived_at - @adjustment
   live stayed = logbook.now - visit.stop.arrived_at
 
   <div class="rest">
     <div class="bar" aria-hidden="true">
-      <Stretch minutes={@rest} done={@stayed}/>
+      if @rest > 0 { <Stretch minutes={@rest} done={@stayed}/> }
       if @adjustment > 0 { <Stretch minutes={@adjustment} done={@stayed - @rest}/> }
+      if @penalty > 0 {
+        <Stretch minutes={@penalty} done={@stayed - @rest - @adjustment} is_penalty={true}/>
+      }
     </div>
     <p>
-      {name}
+      if visit.ruling.rest is some(due) { {wording.rest_name(logbook.checkpoint.rules, due)} }
       if @adjustment > 0 {
         <span class="adjustment">" + {span(@adjustment)} start adjustment"</span>
+      }
+      if @penalty > 0 {
+        <span class="penalty">
+          if @rest > 0 { " + " }
+          "{span(@penalty)} penalty"
+        </span>
       }
     </p>
   </div>
 }
 
-view Stretch(minutes: Int, done: Int) {
-  <div class="stretch" style.flex-grow={minutes}>
+view Stretch(minutes: Int, done: Int, is_penalty: Bool = false) {
+  <div class="stretch" class.penalty={is_penalty} style.flex-grow={minutes}>
     <div style.width="{done.clamp(0, minutes) * 100 / minutes}%"></div>
   </div>
 }

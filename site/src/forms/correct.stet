@@ -1,16 +1,18 @@
-// Changes anything about a stop: a slip in a time or a count, a change of plan, or a scratch.
+// Changes anything about a stop: a slip in a time or a count, a change of plan, a penalty or a
+// scratch.
 import icons { Icon }
+import unicode
 import ../logbook
 import ../rules/change { Change }
 import ../rules/rests { required_rest, taken_before }
-import ../rules/stop { Departure, Dog }
+import ../rules/stop { Departure, Dog, Penalty, max_penalty }
 import ../rules/team { Team }
 import ../rules/visits { Visit }
 import ./desk
 import ./drop_dog { DogFields, read_dog }
 import ./fields { DogsField, RestField, TimeField, read_dogs }
 import ./frame { FormFrame }
-import ./time_entry { TimeEntry }
+import ./time_entry { Mistake, TimeEntry }
 
 pub view Correct(team: Team, visit: Visit) {
   // The form was filled from this, and mustn't be saved over a stop that has changed since.
@@ -24,6 +26,9 @@ pub view Correct(team: Team, visit: Visit) {
   var dropped = visit.stop.dropped
   var declared = visit.stop.declared
   var has_scratched = visit.stop.has_scratched
+
+  // This is text, as a number's field wouldn't tell "ten" from a blank.
+  var penalty = if visit.stop.penalty > 0 { "{visit.stop.penalty}" } else { "" }
 
   live rules = logbook.checkpoint.rules
   live taken = taken_before(@rules, team, visit.index)
@@ -45,6 +50,7 @@ pub view Correct(team: Team, visit: Visit) {
     )
     stop.declared = @declared
     stop.has_scratched = @has_scratched
+    stop.penalty = read_penalty(@penalty)
     :correct(visit.bib, visit.index, @was, stop)
   }
 
@@ -55,6 +61,9 @@ pub view Correct(team: Team, visit: Visit) {
     on.submit={desk.submit(() => read_form())}
   >
     <RestField taken={@taken} required={required_rest(@rules, @taken)} declared={edit @declared}/>
+    <label class="whole">
+      "Penalty, in minutes" <input inputmode="numeric" autocomplete="off" value={edit @penalty}/>
+    </label>
     <TimeField label="Time in" entry={edit @time_in}/>
     <DogsField label="Dogs in" count={edit @dogs_in}/>
     if @has_left {
@@ -78,6 +87,18 @@ pub view Correct(team: Team, visit: Visit) {
       </button>
     </p>
   </FormFrame>
+}
+
+fn read_penalty(typed: Str) -> Penalty {
+  text = unicode.trim(typed)
+  if text.is_empty() { return 0 }
+  if text.parse_digits(10) is some(minutes) and Penalty.of(minutes) is some(penalty) {
+    return penalty
+  }
+
+  fail Mistake {
+    message: "Give the penalty in whole minutes, up to {max_penalty}, or leave it blank.",
+  }
 }
 
 view DroppedDogs(edit dogs: List<Dog>) {

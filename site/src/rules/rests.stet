@@ -19,6 +19,12 @@ pub data Ruling {
   earned: Taken,
 }
 
+// Whether the stop has any wait, though that may be over by now.
+pub fn Ruling.has_wait(self) -> Bool { @rest is not none or @penalty > 0 }
+
+// When the team would be free to go but for its penalty.
+pub fn Ruling.rest_ends_at(self) -> Int { @may_leave_at - @penalty }
+
 // The required rest, unless the team has it behind it already.
 pub fn required_rest(rules: Rules, taken: Taken) -> Rest? {
   claim result
