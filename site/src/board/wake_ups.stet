@@ -39,7 +39,7 @@ view SleeperCard(sleeper: Sleeper) {
       <p class="time"><BigTime at={@wake_up.at}/>" {from_now(@wake_up.at, logbook.now)}"</p>
       <h3>"{@visit.musher} " <small>"bib {@visit.bib}"</small></h3>
       if not @wake_up.place.is_empty() { <p class="place">{@wake_up.place}</p> }
-      if @visit.ruling.rest is not none {
+      if @visit.ruling.has_wait() {
         <p class="margin">{wording.before_release(@wake_up.at, @visit)}</p>
       }
     </div>

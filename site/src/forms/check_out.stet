@@ -1,7 +1,8 @@
 // Checks a team out. It warns of an early departure, and never stands in the way of one.
 import ../logbook
 import ../rules/change { Change }
-import ../rules/race { Bib }
+import ../rules/race { Bib, Rules }
+import ../rules/rests { Ruling }
 import ../rules/stop { Departure, Dog, max_dogs }
 import ../rules/visits { Visit, leaving_order, scratched_here }
 import ../wall_clock { span, when }
@@ -75,16 +76,36 @@ pub view CheckOut(visit: Visit) {
       </p>
       for i in 0..@short_by { <DogFields label="Dog {i + 1}" dog={edit @staying[i]}/> }
     }
-    if visit.ruling.rest is some(rest) {
-      name = wording.rest_name(logbook.checkpoint.rules, rest)
+    if visit.ruling.has_wait() and @time.minute(logbook.now) is some(at) {
       if @early_by > 0 {
         <p class="outlook early whole" role="status">
           <strong>"{span(@early_by)} early. "</strong>
-          "They may leave at {when(visit.ruling.may_leave_at, logbook.now)}. This departure will be flagged, and the whole {name} will still be owed."
+          "They may leave at {when(visit.ruling.may_leave_at, logbook.now)}. {cost_of_leaving(logbook.checkpoint.rules, visit.ruling, at)}"
         </p>
-      } else if @time.minute(logbook.now) is some(at) and visit.wait_left(at) == 0 {
-        <p class="outlook whole" role="status">"The {name} is complete."</p>
+      } else if visit.wait_left(at) == 0 {
+        <p class="outlook whole" role="status">
+          {all_served(logbook.checkpoint.rules, visit.ruling)}
+        </p>
       }
     }
   </FormFrame>
+}
+
+// What comes of leaving at this time, which is too soon.
+fn cost_of_leaving(rules: Rules, ruling: Ruling, at: Int) -> Text {
+  if ruling.rest is some(rest) and at < ruling.rest_ends_at() {
+    "This departure will be flagged, and the whole {wording.rest_name(rules, rest)} will still be owed."
+  } else {
+    "Their penalty isn't over, so this departure will be flagged."
+  }
+}
+
+fn all_served(rules: Rules, ruling: Ruling) -> Text {
+  rest = ruling.rest else return "The penalty is over."
+  name = wording.rest_name(rules, rest)
+  if ruling.penalty > 0 {
+    "The {name} and the penalty are over."
+  } else {
+    "The {name} is complete."
+  }
 }

@@ -48,7 +48,7 @@ pub view AskToBeWoken(visit: Visit) {
   >
     <TimeField label="Wake at" entry={edit @time} step={15}/>
     <label>"Sleeping where" <input placeholder="School gym" value={edit @place}/></label>
-    if visit.ruling.rest is not none and @time.minute(logbook.now) is some(at) {
+    if visit.ruling.has_wait() and @time.minute(logbook.now) is some(at) {
       <p class="outlook whole" class.early={at > visit.ruling.may_leave_at} role="status">
         "That's {wording.before_release(at, visit)}, at {when(visit.ruling.may_leave_at, logbook.now)}."
       </p>
