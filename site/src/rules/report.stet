@@ -4,7 +4,7 @@ import json { Json }
 import ./checkpoint { Checkpoint }
 import ./race { Bib, Minute, Rest }
 import ./rests { rulings }
-import ./stop { Dog }
+import ./stop { Dog, Penalty }
 import ./visits { Visit, all_visits }
 
 pub type Happening =
@@ -14,6 +14,8 @@ pub type Happening =
   | flown_out(name: Text)
   | scratched
   | went_out(at: Minute, dogs: Int, minutes_early: Int)
+  // A stop that's held for a penalty has this in place of `held`.
+  | penalized(rest: Rest?, penalty: Penalty, until: u32)
 
 pub data Fact { bib: Bib, what: Happening }
 
@@ -38,9 +40,14 @@ pub fn facts(visits: [Visit]) -> List<Fact> {
 fn happenings(visit: Visit) -> List<Happening> {
   claim every what: Happening { times(result, what) == times_in(visit, what) }
 
-  stop = visit.stop
+  (stop, ruling) = (visit.stop, visit.ruling)
   var found: List<Happening> = [:came_in(stop.arrived_at, stop.dogs_in)]
-  if visit.ruling.rest is some(rest) { found.push(:held(rest, u32(visit.ruling.may_leave_at))) }
+  if ruling.penalty > 0 {
+    found.push(:penalized(ruling.rest, ruling.penalty, u32(ruling.may_leave_at)))
+  } else if ruling.rest is some(rest) {
+    found.push(:held(rest, u32(ruling.may_leave_at)))
+  }
+
   spec on_arrival = found
   for done, dog in stop.dropped {
     invariant every what: Happening {
@@ -52,7 +59,7 @@ fn happenings(visit: Visit) -> List<Happening> {
 
   if stop.has_scratched { found.push(:scratched) }
   if stop.departure is some(out) {
-    found.push(:went_out(out.at, out.dogs, visit.ruling.minutes_early))
+    found.push(:went_out(out.at, out.dogs, ruling.minutes_early))
   }
 
   spec on_leaving = found
@@ -176,7 +183,9 @@ spec fn times_in(visit: Visit, what: Happening) -> Int {
   (stop, ruling) = (visit.stop, visit.ruling)
   match what {
     :came_in(at, dogs) => once_if(at == stop.arrived_at and dogs == stop.dogs_in)
-    :held(rest, until) => once_if(rest == ruling.rest and until == ruling.may_leave_at)
+    :held(rest, until) => once_if(rest == ruling.rest and until == ruling.may_leave_at and ruling.penalty == 0)
+    :penalized(rest, penalty, until) =>
+      once_if(rest == ruling.rest and until == ruling.may_leave_at and 0 < penalty and penalty == ruling.penalty)
     :dropped(_, _) => times_dropped(stop.dropped, what)
     :flown_out(_) => times_flown(stop.dropped, what)
     :scratched => once_if(stop.has_scratched)

@@ -1,5 +1,5 @@
 import test_tabs { BrowserTab, css, open_tab, wait }
-import ../helpers { check_in, open_backup, read_out, start_reading, start_takotna }
+import ../helpers { check_in, give_penalty, open_backup, read_out, start_reading, start_takotna }
 
 with test_tabs
 
@@ -270,4 +270,37 @@ test "a report that's redone while it's read again isn't heard twice" {
   wait(1s)
   for label in ["Undo", "Start reading", "Redo", "I've read this out"] { tab.click(label) }
   expect_no_reading(tab, ["Nothing new to report."])
+}
+
+test "a penalty is reported with the new time, and taken back when it's corrected" {
+  tab = open_tab("/")
+  read_out(tab)
+  tab.click("Board")
+  give_penalty(tab, 4, "60")
+  give_penalty(tab, 5, "30")
+  expect news_in(tab) == [
+    "Bib 4, Wes Tallman. Held until 02:12 for a penalty of 1 h.",
+    "Bib 5, Ingrid Moe. Disregard “Held until 04:25.” Held until 04:55 for the 8-hour rest, plus a penalty of 30 min.",
+  ]
+
+  wait(1s)
+  read_out(tab)
+  tab.click("Board")
+  give_penalty(tab, 4, "")
+  give_penalty(tab, 5, "")
+  expect news_in(tab) == [
+    "Bib 4, Wes Tallman. Disregard “Held until 02:12.”",
+    "Bib 5, Ingrid Moe. Disregard “Held until 04:55.” Held until 04:25 for the 8-hour rest.",
+  ]
+}
+
+test "a scratched team is reported as held for nothing, though it has a penalty" {
+  tab = open_tab("/")
+  read_out(tab)
+  tab.click("Board")
+  give_penalty(tab, 4, "60")
+  tab.click("Change bib 4's stop")
+  tab.click("Scratched here")
+  tab.click("Save changes")
+  expect news_in(tab) == ["Bib 4, Wes Tallman. Scratched."]
 }

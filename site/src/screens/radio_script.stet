@@ -1,6 +1,6 @@
 // The words of the radio report, a paragraph at a time.
 import ../rules/checkpoint { Checkpoint }
-import ../rules/race { Bib }
+import ../rules/race { Bib, Rules }
 import ../rules/report { Happening, News, unheard }
 import ../rules/tally { tally }
 import ../rules/trail { incoming }
@@ -24,8 +24,7 @@ fn team_paragraphs(log: Checkpoint, news: News, now: Int) -> List<Text> {
   }
 
   for fact in news.added {
-    reason = if fact.what is :held(rest, _) { " for the {rest_name(log.rules, rest)}" } else { "" }
-    words = " {sentence(fact.what, now)}{reason}."
+    words = " {sentence(fact.what, now)}{reason(fact.what, log.rules)}."
     paragraphs.get_or_insert(fact.bib, "").add(words)
   }
 
@@ -41,13 +40,23 @@ fn call_sign(log: Checkpoint, bib: Bib) -> Text {
 fn sentence(what: Happening, now: Int) -> Text {
   match what {
     :came_in(at, count) => "In at {when(at, now)} with {dogs(count)}"
-    :held(_, until) => "Held until {when(until, now)}"
+    :held(_, until) | :penalized(_, _, until) => "Held until {when(until, now)}"
     :dropped(name, "") => "Dropped {name}"
     :dropped(name, reason) => "Dropped {name} ({reason})"
     :flown_out(name) => "{name} has flown out"
     :scratched => "Scratched"
     :went_out(at, count, 0) => "Out at {when(at, now)} with {dogs(count)}"
     :went_out(at, count, early) => "Out at {when(at, now)} with {dogs(count)}, {span(early)} early"
+  }
+}
+
+fn reason(what: Happening, rules: Rules) -> Text {
+  match what {
+    :held(rest, _) => " for the {rest_name(rules, rest)}"
+    :penalized(some(rest), penalty, _) =>
+      " for the {rest_name(rules, rest)}, plus a penalty of {span(penalty)}"
+    :penalized(none, penalty, _) => " for a penalty of {span(penalty)}"
+    else => ""
   }
 }
 

@@ -2,14 +2,23 @@ import messages
 import ../practice
 import ../rules/race { Rules }
 import ../rules/report { Heard, facts }
+import ../rules/stop { Penalty }
 
 with Intl = messages.English {}
 
 const two_o_clock = 30_000_360
 
-test "every Disregard quotes words that were read out" (first: Rules, second: Rules) {
+test "every Disregard quotes words that were read out" (
+  first: Rules,
+  second: Rules,
+  penalties: [Penalty?; 7],
+) {
   var log = practice.night(two_o_clock)
   log.heard = none
+  for visit in all_visits(log) {
+    log.change_stop(visit.bib, 0, stop => stop.penalty = penalties[visit.bib - 1] else 0)
+  }
+
   log.set_rules(Rules { ..first, last_bib: max(first.last_bib, log.teams.size) })
   read_out = script(log, two_o_clock).join(" ")
   log.heard = Heard { at: two_o_clock, facts: facts(all_visits(log)) }
