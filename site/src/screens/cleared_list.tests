@@ -177,3 +177,14 @@ test "a log that was saved before there were records opens with none" {
   expect flags_in(tab) == ["Ada bib 1 10 min early, out at Jan 2 00:30"]
   expect records_in(tab) == []
 }
+
+test "a penalty that makes a flag larger leaves no record, and taking it off again leaves one" {
+  tab = open_tab("/")
+  change_stop(tab, () => tab.type("Penalty, in minutes", "30"))
+  expect flags_in(tab) == ["Tor Eriksen bib 2 42 min early, out at Sun 23:58"]
+  expect records_in(tab) == []
+  change_stop(tab, () => tab.type("Penalty, in minutes", ""))
+  expect flags_in(tab) == ["Tor Eriksen bib 2 12 min early, out at Sun 23:58"]
+  expect records_in(tab)
+    == ["Tor Eriksen bib 2 Was 42 min early, out at Sun 23:58. Changed at 02:00: a corrected stop."]
+}

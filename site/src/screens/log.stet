@@ -40,6 +40,7 @@ pub view LogTable() {
         "time_out" => if row.time_out is some(at) { {when(at, logbook.now)} }
         "dogs_in" => "{row.dogs_in} in{row.dogs_out.map(dogs => ", {dogs} out") else ""}"
         "stay" => if row.stay is some(minutes) { {span(minutes)} }
+        "rest" => <RestAndPenalty row={row}/>
         "remark" => <Remark row={row}/>
         "actions" => <button
           class="ghost icon"
@@ -53,6 +54,18 @@ pub view LogTable() {
     }
   </DataTable>
   <ClearedList/>
+}
+
+// A column of its own for the penalty would push the Change buttons off a laptop's screen.
+view RestAndPenalty(row: Row) {
+  if row.penalty is some(minutes) {
+    <div>
+      if not row.rest.is_empty() { <div>{row.rest}</div> }
+      <div>"{span(minutes)} penalty"</div>
+    </div>
+  } else {
+    {row.rest}
+  }
 }
 
 view Remark(row: Row) {

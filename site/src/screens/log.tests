@@ -1,6 +1,6 @@
 import csv
 import test_tabs { css, open_tab }
-import ../helpers { problem }
+import ../helpers { give_penalty, problem }
 
 with test_tabs
 
@@ -60,7 +60,44 @@ test "the spreadsheet has whole dates, earliest first" {
   rows = csv.rows(tab.downloads()[0].text(), ',')
   lines = rows.map(cells => cells.join(","))
   expect lines.size == 7
-  expect lines[1] == "3,June Ambrose,2027-02-28 02:26,16,,,Pepper,24 h + 26 min,Here"
+  expect lines[1] == "3,June Ambrose,2027-02-28 02:26,16,,,Pepper,24 h + 26 min,Here,"
   expect lines[4]
-    == "2,Tor Eriksen,2027-02-28 16:10,14,2027-02-28 23:58,13,Juniper,8 h,Left 12 min early"
+    == "2,Tor Eriksen,2027-02-28 16:10,14,2027-02-28 23:58,13,Juniper,8 h,Left 12 min early,"
+}
+
+test "a penalty that's added after a team has left flags it, and ends its row in the spreadsheet" {
+  tab = open_tab("/?screen=log")
+  tab.click("Change bib 1's stop of Sun 10:55")
+  tab.type("Penalty, in minutes", "20")
+  tab.click("Save changes")
+  expect tab.texts(css("tbody tr"))[4]
+    == "1 Ada Kalluk Sun 10:55 Sun 11:03 16 in, 16 out 8 min 20 min penalty Left 12 min early"
+  tab.click("Download as CSV")
+  rows = csv.rows(tab.downloads()[0].text(), ',')
+  expect rows.all(cells => cells.size == 10)
+  expect rows.map(cells => cells[9]) == ["Penalty", "", "20", "", "", "", ""]
+  expect rows[2][0] == "1"
+}
+
+test "the log keeps a scratched team's penalty, which the spreadsheet has in minutes" {
+  tab = open_tab("/")
+  give_penalty(tab, 4, "90")
+  tab.click("Change bib 4's stop")
+  tab.click("Scratched here")
+  tab.click("Save changes")
+  tab.click("Log")
+  expect tab.texts(css("tbody tr"))[0] == "4 Wes Tallman 01:12 14 in 1 h 30 min penalty Scratched"
+  tab.click("Download as CSV")
+  expect csv.rows(tab.downloads()[0].text(), ',')[6][8..] == ["Scratched", "90"]
+}
+
+test "a penalty is shown with its stop's rest, and leaves the Change buttons on a laptop's screen" {
+  tab = open_tab("/")
+  tab.resize(1280, 800)
+  give_penalty(tab, 3, "30")
+  tab.click("Log")
+  expect tab.texts(css("tbody tr"))[5]
+    == "3 June Ambrose Sun 02:26 16 in Pepper 24 h + 26 min 30 min penalty Here"
+  (table, main) = (tab.bounding_box(css("table")), tab.bounding_box(css("main")))
+  expect table.x + table.width <= main.x + main.width
 }

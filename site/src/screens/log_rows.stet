@@ -16,6 +16,7 @@ pub data Row {
   dropped: Text,
   stay: Int?,
   rest: Text,
+  penalty: Int?,
   remark: Text,
   minutes_early: Int,
 }
@@ -35,6 +36,7 @@ pub fn row_of(rules: Rules, visit: Visit) -> Row {
     dropped: stop.dropped.map(dog => dog.name).join(", "),
     stay: stop.departure.map(out => out.at - stop.arrived_at),
     rest: rest_text(rules, visit),
+    penalty: if stop.penalty > 0 { some(Int(stop.penalty)) } else { none },
     remark: remark(visit),
     minutes_early: visit.ruling.minutes_early,
   }
@@ -60,11 +62,12 @@ fn remark(visit: Visit) -> Text {
 pub fn spreadsheet(rows: [Row]) -> Text {
   var sheet = csv.Writer.for_people(',')
   sheet.write_row([
-    "Bib", "Musher", "In", "Dogs in", "Out", "Dogs out", "Dropped", "Rest", "Remark",
+    "Bib", "Musher", "In", "Dogs in", "Out", "Dogs out", "Dropped", "Rest", "Remark", "Penalty",
   ])
   for row in rows {
     time_out = row.time_out.map(stamp) else ""
     dogs_out = row.dogs_out.map(dogs => "{dogs}") else ""
+    penalty = row.penalty.map(minutes => "{minutes}") else ""
     sheet.write_row([
       "{row.bib}",
       row.musher,
@@ -75,6 +78,7 @@ pub fn spreadsheet(rows: [Row]) -> Text {
       row.dropped,
       row.rest,
       row.remark,
+      penalty,
     ])
   }
 
