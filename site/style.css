@@ -81,6 +81,11 @@ p.empty { max-width: none; min-height: 7rem; margin: 0; padding: 1.25rem; border
 .form-fields .roster { min-height: 6rem; max-height: 14rem }
 .form-fields .whole { grid-column: 1 / -1; margin: 0 }
 
+/* Toasts are drawn over a dialog, so they're hidden while one is open, unless there's room beside it. */
+@media (max-width: 77rem) {
+  :root:has(:modal) .toasts { display: none }
+}
+
 .outlook { padding: 0.7rem 1rem; border-radius: 12px; background: color-mix(in srgb, var(--ice) 12%, transparent) }
 .outlook.early { background: color-mix(in srgb, var(--flag) 14%, transparent) }
 .outlook.early strong { color: var(--flag) }

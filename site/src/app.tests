@@ -2,8 +2,8 @@ import clock { FakeClock }
 import test_tabs { BrowserTab, css, open_blank_tab, open_tab, wait }
 import time
 import ./helpers {
-  check_in, open_check_in, paste_sheet, preview_sheet, problem, release_of, sheet_from,
-  start_takotna,
+  check_in, give_penalty, open_check_in, paste_sheet, preview_sheet, problem, release_of,
+  sheet_from, start_takotna,
 }
 
 with test_tabs
@@ -171,4 +171,30 @@ test "on a phone, a button jumps past the yard to the teams that are coming in" 
   tab.click("4 coming in")
   wait(1s)
   expect 0.0 < tab.bounding_box(css("#incoming")).y < 200.0
+}
+
+test "on a small phone, the message about one entry doesn't cover the next form's buttons" {
+  tab = open_tab("/")
+  (width, height) = each((375, 667), (667, 375))
+  tab.resize(width, height)
+  start_takotna(tab)
+  for bib in 1..=2 { check_in(tab, bib) }
+  give_penalty(tab, 1, "15")
+  tab.click("Check out bib 2")
+  tab.click("Record departure")
+  expect tab.is_visible("Bib 2 is out with 14 dogs.")
+
+  // Pointing at a spot fails if anything covers it.
+  tab.click("Check out bib 1")
+  for button in [
+    "Time out: 1 min later",
+    "Dogs out: one more",
+    "Cancel",
+    "Record early departure",
+  ] {
+    for y in [4.0, 44.0] { tab.point_at(button, 24.0, y) }
+  }
+
+  tab.click("Record early departure")
+  expect tab.is_visible("Bib 1 is out with 14 dogs, and flagged as 15 min early.")
 }
