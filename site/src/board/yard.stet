@@ -144,8 +144,9 @@ view WaitBar(visit: Visit) {
         <span class="adjustment">" + {span(@adjustment)} start adjustment"</span>
       }
       if @penalty > 0 {
-        <span class="penalty">
-          if @rest > 0 { " + " }
+        if @rest > 0 { " " }
+        <span class="penalty unbroken">
+          if @rest > 0 { "+ " }
           "{span(@penalty)} penalty"
         </span>
       }
