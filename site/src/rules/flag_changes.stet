@@ -14,8 +14,9 @@ import ./visits { Visit, all_visits }
 // README.md lists these in a volunteer's words. `index` is the departed stop's.
 spec fn can_alter_flag(change: Change, rules: Rules, team: Team, index: Int) -> Bool {
   match change {
-    :correct(bib, changed, _, corrected) =>
-      bib == team.bib and changed <= index and not is_same_stay(team.stops.get(changed), corrected)
+    :correct(bib, changed, _, corrected) => bib == team.bib
+      and ((changed <= index and not is_same_stay(team.stops.get(changed), corrected))
+        or (changed == index and team.stops.get(changed)?.penalty != corrected.penalty))
     :delete_stop(bib, deleted, _) => bib == team.bib and deleted <= index
     :edit_team(bib, _, taken_earlier) => bib == team.bib and taken_earlier != team.taken_earlier
     :set_up(_, new_rules) => new_rules != rules
@@ -23,7 +24,7 @@ spec fn can_alter_flag(change: Change, rules: Rules, team: Team, index: Int) -> 
   }
 }
 
-// Dogs and wake-ups don't come into it.
+// Dogs and wake-ups don't come into it, and a penalty only matters to its own stop.
 spec fn is_same_stay(one: Stop?, other: Stop) -> Bool {
   one is some(stop)
     and stop.arrived_at == other.arrived_at
@@ -53,12 +54,14 @@ pub proof fn flags_are_kept(change: Change, before: Checkpoint, team: Team, log:
   if log.teams.get(team.bib) is some(after) {
     prove every index, stop in team.stops {
       if stop.departure is not none and not can_alter_flag(change, before.rules, team, index) {
-        log.rules == before.rules and are_alike_up_to(team, after, index + 1)
+        log.rules == before.rules
+          and are_alike_up_to(team, after, index + 1)
+          and after.stops[index].penalty == stop.penalty
       }
     }
 
-    prove every index, _ in team.stops {
-      if are_alike_up_to(team, after, index + 1) {
+    prove every index, stop in team.stops {
+      if are_alike_up_to(team, after, index + 1) and after.stops[index].penalty == stop.penalty {
         rulings(before.rules, after)[index] == rulings(before.rules, team)[index]
       }
     } by {
@@ -67,16 +70,19 @@ pub proof fn flags_are_kept(change: Change, before: Checkpoint, team: Team, log:
   }
 }
 
-spec fn are_alike_up_to(one: Team, other: Team, count: Int) -> Bool {
+pub spec fn are_alike_up_to(one: Team, other: Team, count: Int) -> Bool {
   one.bib == other.bib
     and one.taken_earlier == other.taken_earlier
     and 0 <= count <= min(one.stops.size, other.stops.size)
     and every i in 0..count { is_same_stay(one.stops[i], other.stops[i]) }
 }
 
-proof fn rulings_go_by_stays(rules: Rules, one: Team, other: Team, count: Int) {
+pub proof fn rulings_go_by_stays(rules: Rules, one: Team, other: Team, count: Int) {
   require are_alike_up_to(one, other, count)
-  claim rulings(rules, one)[..count] == rulings(rules, other)[..count]
+  claim every i in 0..count {
+    rulings(rules, one)[i].rest == rulings(rules, other)[i].rest
+      and rulings(rules, one)[i].earned == rulings(rules, other)[i].earned
+  }
 
   if count > 0 { rulings_go_by_stays(rules, one, other, count - 1) }
 }

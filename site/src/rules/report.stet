@@ -183,9 +183,14 @@ spec fn times_in(visit: Visit, what: Happening) -> Int {
   (stop, ruling) = (visit.stop, visit.ruling)
   match what {
     :came_in(at, dogs) => once_if(at == stop.arrived_at and dogs == stop.dogs_in)
-    :held(rest, until) => once_if(rest == ruling.rest and until == ruling.may_leave_at and ruling.penalty == 0)
-    :penalized(rest, penalty, until) =>
-      once_if(rest == ruling.rest and until == ruling.may_leave_at and 0 < penalty and penalty == ruling.penalty)
+    :held(rest, until) =>
+      once_if(rest == ruling.rest and until == ruling.may_leave_at and ruling.penalty == 0)
+    :penalized(rest, penalty, until) => once_if(
+      rest == ruling.rest
+        and until == ruling.may_leave_at
+        and 0 < penalty
+        and penalty == ruling.penalty
+    )
     :dropped(_, _) => times_dropped(stop.dropped, what)
     :flown_out(_) => times_flown(stop.dropped, what)
     :scratched => once_if(stop.has_scratched)
