@@ -1,6 +1,6 @@
 #!/usr/bin/env node
 // Takes the built site through a report and a change of rules with 999 teams, all of them flagged.
-// Their sheet is then pasted in at the next checkpoint.
+// Their sheet is then pasted in at the next checkpoint. Last, 999 teams are held for penalties.
 import assert from "node:assert/strict"
 import { serve_site, with_page, with_profile, with_server } from "./chromium.mjs"
 
@@ -89,6 +89,20 @@ async function paste_at_the_next_checkpoint(page, sheet) {
   await preview(page, sheet, "Nothing is new.")
 }
 
+async function hold_every_team_for_a_penalty(page) {
+  const held = bib => ({
+    ...team(bib),
+    stops: [{ ...team(bib).stops[0], departure: undefined, penalty: 1440 }],
+  })
+  await open_backup(page, "Takotna", "McGrath", held)
+  await timed(page, "Board", ".summary", "0 free to go, 999 resting")
+  await page.click("Change bib 999's stop")
+  await page.type("Penalty, in minutes", "1439")
+  await timed(page, "Save changes", ".summary", "Next off rest: bib 999")
+  await timed(page, "Radio", ".script", "plus a penalty of 23 h 59 min")
+  await timed(page, "Log", "tbody", "24 h penalty")
+}
+
 const on_a_new_device = steps => with_profile(profile => with_page(profile, "?screen=setup", steps))
 
 await with_server(serve_site, async () => {
@@ -98,4 +112,5 @@ await with_server(serve_site, async () => {
     sheet = await sheet_from(page)
   })
   await on_a_new_device(page => paste_at_the_next_checkpoint(page, sheet))
+  await on_a_new_device(hold_every_team_for_a_penalty)
 })
