@@ -81,9 +81,9 @@ p.empty { max-width: none; min-height: 7rem; margin: 0; padding: 1.25rem; border
 .form-fields .roster { min-height: 6rem; max-height: 14rem }
 .form-fields .whole { grid-column: 1 / -1; margin: 0 }
 
-/* Toasts are drawn over a dialog, so they're hidden while one is open, unless there's room beside it. */
+/* Toasts move into an open dialog and are drawn over it, so they're hidden unless there's room beside it. */
 @media (max-width: 77rem) {
-  :root:has(:modal) .toasts { display: none }
+  dialog .toasts { display: none }
 }
 
 .outlook { padding: 0.7rem 1rem; border-radius: 12px; background: color-mix(in srgb, var(--ice) 12%, transparent) }

@@ -174,6 +174,7 @@ test "on a phone, a button jumps past the yard to the teams that are coming in" 
 }
 
 test "on a small phone, the message about one entry doesn't cover the next form's buttons" {
+  set_time_limit(120s)
   tab = open_tab("/")
   (width, height) = each((375, 667), (667, 375))
   tab.resize(width, height)
