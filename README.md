@@ -20,9 +20,9 @@ log** asks for your checkpoint, the race's rules and the start list.
 
 - **Board** shows who's coming in, who may leave next and who to wake. Check teams in and out here.
   **Change** declares a rest, adds a judge's penalty, records a scratch or corrects a slip. Type
-  times as `0214` or `02:14`.
-  In a list of teams to pick from, type any part of a name, or a whole bib, which matches no other.
-  **Paste a sheet** takes in the previous checkpoint's departures, and shows what will change first.
+  times as `0214` or `02:14`. In a list of teams to pick from, type any part of a name, or a whole
+  bib, which matches no other. **Paste a sheet** takes in the previous checkpoint's departures, and
+  shows what will change first.
 - **Dogs** accounts for every dog, and lists those that are with the vets.
 - **Radio** writes a report of whatever headquarters hasn't heard yet, corrections included.
   **Start reading** fixes its words, and **I've read this out** then marks just those as heard.
@@ -46,7 +46,7 @@ your own race's. A race that lets rest be banked in pieces doesn't fit.
   a team that still owes it is held for it. A stop counts as one rest at most, with one exception.
 - Where the short rest is required, a team that owes both may declare the long one. It's then held
   for that and its adjustment, and flagged against that time. Staying the short rest's length
-  finishes the short one, and staying the long one's with the adjustment finishes that too.
+  finishes the short one, and staying for the long one and the adjustment finishes both.
 - Teams start in bib order. A team's **adjustment** is its head start on the last bib, and is added
   to its long rest. If that was finished at an earlier checkpoint, so was the adjustment.
 - Rests from earlier checkpoints are noted with a radioed time, by a sheet or at the first check-in.
@@ -58,8 +58,8 @@ your own race's. A race that lets rest be banked in pieces doesn't fit.
   carried to another stop or put on the sheet, and moves no wake-up. A scratched team isn't held
   for one, though the Log and the CSV still show it.
 - A team that leaves before its wait is over is flagged. It still owes the whole rest and the whole
-  adjustment, unless only a penalty was left. A musher who scratches isn't flagged, and nobody is
-  for a declared rest that they withdraw.
+  adjustment, unless only a penalty was left. A musher who scratches isn't flagged, and one who
+  withdraws a declared rest isn't flagged for that.
 - Flags are worked out from the log, so these changes can add, alter or clear one after the team has
   left, and no others can:
   - correcting the time in, the time out, the declared rest, **Scratched here** or **Has left**, of
@@ -75,6 +75,7 @@ your own race's. A race that lets rest be banked in pieces doesn't fit.
   place brings its own records and adds none, and one from before there were records has none.
 - "Now" in a form is the moment when the form was opened, however long it stays open. If you open a
   check-in before the team arrives, change its time.
+- The message about an entry is hidden while a dialog is open, unless there's room beside it.
 - A form is refused if it would replace something that another tab has changed since it was opened.
 - A report's fixed words stay through other screens and new entries, from any tab. Whatever is
   entered, corrected or undone meanwhile goes in the next report, even an Undo of the report before,
@@ -135,12 +136,16 @@ These hold for every log. The claims are in site/src/rules/.
 - **The adjustment is served exactly once,** by the stop that earns the long rest. Nobody is held
   again for a rest that they've finished, and two teams that have served theirs have gained nothing
   from the order of the start. (rests.stet, race.stet)
+- **A penalty adds exactly its minutes to its own stop's wait,** unless the team has scratched. It
+  alters no other stop's wait, no rest that's earned and no line of a sheet. A stop without one
+  waits for just its rest and adjustment. (penalties.stet, rests.stet)
 - **An early departure is recorded.** A team that's here can be checked out just when it leaves no
   earlier than it came and its dogs add up, counting any that it leaves with the vets. No rest comes
   into it. (change.stet, fit.stet)
-- **It's flagged,** to the minute, and no other departure is. The board's list of flags has just
-  those stops, and the next report has each departure with its flag, unless headquarters has heard
-  exactly that. A musher whose wait has run out isn't flagged. (rests.stet, visits.stet, report.stet)
+- **It's flagged,** to the minute and counting any penalty, and no other departure is. The board's
+  list of flags has just those stops, and the next report has each departure with its flag, unless
+  headquarters has heard exactly that. A musher whose wait has run out isn't flagged. (rests.stet,
+  visits.stet, report.stet)
 - **No entry can add, alter or clear the flag on a past departure,** except the first four kinds
   that are listed above. (change.stet, flag_changes.stet)
 - **No entry clears or reduces a flag without a record.** Each such departure gets exactly one, with
@@ -148,8 +153,8 @@ These hold for every log. The claims are in site/src/rules/.
   (change.stet, flag_changes.stet)
 - The log refuses an entry just when it doesn't fit, and then changes nothing. One that's
   accepted is recorded as it was given, and alters nothing else but to add those records. So a
-  wake-up, a radioed time or a dog flown out never alters a stop's times, its counts in and out, or
-  its rest. (change.stet, fit.stet, outcome.stet)
+  wake-up, a radioed time or a dog flown out never alters a stop's times, its counts in and out, its
+  rest or its penalty. (change.stet, fit.stet, outcome.stet)
 - **A check-in or a radioed departure that's taken straight back leaves its team as it was,** owing
   the same rests. (taking_back.stet)
 - **A sheet hands on just the rests that each team has finished.** It has a line for the latest stop
@@ -182,21 +187,24 @@ that panics. They take the times, counts and earlier rests that were entered as 
 
 ## What's only checked as it runs
 
-A saved log or a backup is refused as it's read if its dogs don't add up, its stops overlap or its
-bibs don't fit. A file that was edited by hand and still adds up is believed.
+A saved log or a backup is refused as it's read if its dogs don't add up, its stops overlap, its
+bibs don't fit or a penalty is out of range. A file that was edited by hand and still adds up is
+believed.
 
 ## What's only tested
 
 - **From a form to a `Change`:** reading a typed time, midnight and the nights when the clocks
-  change, the roster, finding a team in a list, the rests that are offered, the time that a change
-  is made at, that a form sends what was typed, and that each is checked for being stale.
+  change, a typed penalty, the roster, finding a team in a list, the rests that are offered, the
+  time that a change is made at, that a form sends what was typed, and that each is checked for
+  being stale.
 - **A sheet's text:** writing it, copying it, reading it, every refusal but that of an older sheet,
   and the preview with its warnings.
 - **Keeping the log:** saving, backups, asking before a backup replaces the log, Undo and Redo, two
   tabs at once, taking an entry back after others have followed it, when a report's words are
   fixed and dropped, and the line that says more news is waiting.
 - **From the lists to the screen:** all that's drawn, the log's rows and CSV, the report's words,
-  the outlook at check-in, the rules form's warning, and when a wake-up is due and the chime rings.
+  the outlook at check-in and check-out, the rules form's warning, when a wake-up is due and the
+  chime rings, and that no message covers a form on a phone.
 - **The length of a typical run** within that limit, and so each arrival estimate, and when a team
   is overdue.
 
@@ -207,8 +215,8 @@ test/offline.mjs loads the built site once in Chromium, and then restarts the br
 server gone, and with one that never answers. It starts a log, checks a team in and reads every
 screen. test/chime.mjs measures the chime's sound there, before and after it's suspended, and sees
 the wake lock taken and let go. test/largest.mjs clears the flags of 999 teams while a report is
-being read, and pastes their sheet in at the next checkpoint. Nobody has tried a real phone, a real
-text message, or another browser.
+being read, pastes their sheet in at the next checkpoint, and holds as many for penalties. Nobody
+has tried a real phone, a real text message, or another browser.
 
     stet prove --thorough && stet test --thorough --scripts    # some tests need Chromium
 
