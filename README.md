@@ -125,7 +125,14 @@ A sheet's times are in each device's zone, so **both devices must use the same t
 
 ## What's proved
 
-These hold for every log. The claims are in site/src/rules/.
+These hold for every log. An **entry** is anything that a form or a button records in the log. Undo,
+Redo, opening a backup and erasing aren't entries: they put a whole log in place, and so can clear a
+flag without leaving a record, or take a record away.
+
+The proofs cover what the log does with an entry, and the lists and numbers that it works out.
+Getting from a form to an entry, and from those lists to the screen or to words, is only tested. The
+proofs take the times, counts and earlier rests that were entered as true, and say nothing about a
+step that stops with an internal error (a panic). The files named here are in site/src/rules/.
 
 - **Dogs arriving equal dogs departing plus dogs still here,** in every stop and in the total. Each
   is counted where it is: gone in a team, flown out, here in a team or with the vets. Every dropped
@@ -134,56 +141,58 @@ These hold for every log. The claims are in site/src/rules/.
   and a stay earns both only where the short one is required. A team that leaves unflagged, and
   hasn't scratched, has had the rest that's required here. (rests.stet)
 - **The adjustment is served exactly once,** by the stop that earns the long rest. Nobody is held
-  again for a rest that they've finished, and two teams that have served theirs have gained nothing
-  from the order of the start. (rests.stet, race.stet)
-- **A penalty adds exactly its minutes to its own stop's wait,** unless the team has scratched. It
-  alters no other stop's wait, no rest that's earned and no line of a sheet. A stop without one
-  waits for just its rest and adjustment. (penalties.stet, rests.stet)
-- **An early departure is recorded.** A team that's here can be checked out just when it leaves no
-  earlier than it came and its dogs add up, counting any that it leaves with the vets. No rest comes
-  into it. (change.stet, fit.stet)
-- **It's flagged,** to the minute and counting any penalty, and no other departure is. The board's
-  list of flags has just those stops, and the next report has each departure with its flag, unless
-  headquarters has heard exactly that. A musher whose wait has run out isn't flagged. (rests.stet,
-  visits.stet, report.stet)
-- **No entry can add, alter or clear the flag on a past departure,** except the first four kinds
-  that are listed above. (change.stet, flag_changes.stet)
+  again for a rest that the log has as finished. The adjustments even out the start, provided that
+  every bib number had its own starting slot, even a number that no team wore. (rests.stet,
+  race.stet)
+- **A penalty adds exactly its minutes to its own stop's wait,** unless the team has scratched. The
+  wait runs from the arrival, and not from when the penalty is entered. A penalty alters no other
+  stop's wait, no rest that's earned and no line of a sheet. A stop without one waits for just its
+  rest and adjustment. (penalties.stet, rests.stet)
+- **An early departure is recorded.** The log accepts any check-out of a team that's here, as long
+  as it isn't before the arrival and the dogs add up, counting any left with the vets. (change.stet,
+  fit.stet)
+- **A team that leaves before its wait is over is flagged,** to the minute and counting any penalty,
+  and no other is. A stop that's marked as scratched has no wait. The board lists just those flags,
+  and the next report has each departure with its flag, unless that's already marked as heard.
+  (rests.stet, visits.stet, report.stet)
+- **Only four kinds of entry can add, alter or clear a past departure's flag:** correcting a stop,
+  deleting one, changing a team's earlier rests on the roster, and changing the rules. (change.stet,
+  flag_changes.stet)
 - **No entry clears or reduces a flag without a record.** Each such departure gets exactly one, with
   the details as they stood, and no other does. No entry alters or removes an older record.
   (change.stet, flag_changes.stet)
-- The log refuses an entry just when it doesn't fit, and then changes nothing. One that's
-  accepted is recorded as it was given, and alters nothing else but to add those records. So a
-  wake-up, a radioed time or a dog flown out never alters a stop's times, its counts in and out, its
-  rest or its penalty. (change.stet, fit.stet, outcome.stet)
-- **A check-in or a radioed departure that's taken straight back leaves its team as it was,** owing
-  the same rests. (taking_back.stet)
+- **An entry is recorded as it was given, or is refused and changes nothing.** The log refuses only
+  one that conflicts with it, such as a stop that overlaps another. An entry alters nothing else but
+  to add those records. So a wake-up, a radioed time or a dog flown out never alters a stop's times,
+  its counts in and out, its rest or its penalty. (change.stet, fit.stet, outcome.stet)
+- **A check-in or a new radioed departure that's taken straight back leaves its team as it was,**
+  owing the same rests. (taking_back.stet)
 - **A sheet hands on just the rests that each team has finished.** It has a line for the latest stop
-  of each team that has been here, in bib order, and no other. Take a team with no stop whose "out"
-  line isn't skipped, and that's then checked in with its rests as the paste left them. It isn't
-  held again for a finished rest or its adjustment, and it still owes any other that isn't on the
-  roster. Writing the sheet as text and reading it back are only tested. (sheet.stet,
-  handing_on.stet)
+  of each team that has been here, in bib order, and no other. A team that's checked in after its
+  "out" line was taken in isn't held again for those rests or their adjustment. It still owes any
+  other, unless that's ticked on the roster or at the check-in. (sheet.stet, handing_on.stet)
 - **A paste never alters a stop, a wait, a flag or the count of dogs.** It's saved whole or not at
-  all, and does to each team just what's listed above. The log refuses a sheet that's older than one
-  it has, and the same sheet straight again changes nothing. (change.stet, outcome.stet,
-  handing_on.stet)
-- A form that was left open can't undo a newer change to the place, the rules, a musher's name, a
-  radioed time or a team's earlier rests, except by deleting the check-in that noted those rests.
-  That's checked before an entry reaches the log, and never stops a departure, or any form if the log
-  hasn't changed since it was opened. (stale_forms.stet)
-- The yard has each team that's here, the wake-up list each musher here who asked, and the incoming
-  list each radioed team that has yet to come in. None has anybody else, or anybody twice, and each
-  is in order of time, with scratched teams apart. (visits.stet, trail.stet)
-- No team is expected to come in at over twice the usual speed. (trail.stet)
+  all, and does to each team just what "Handing teams on" says. So a team whose line is missing from
+  a newer sheet keeps the rests that an older one gave it. The log refuses a sheet from an earlier
+  minute than one it has, and the same sheet straight again changes nothing. (change.stet,
+  outcome.stet, handing_on.stet)
+- **A form that was left open can't undo a newer change** to the place, the rules, a musher's name,
+  a radioed time or a team's earlier rests, except by deleting the check-in that noted those rests.
+  This check never stops a departure, and stops no form if the log hasn't changed since it was
+  opened. (stale_forms.stet)
+- **The board's lists have just who they should,** once each and in order of time: the teams that
+  are here, with scratched ones apart, the mushers here who asked to be woken, and the radioed teams
+  that have yet to come in. (visits.stet, trail.stet)
+- **No team is expected to come in at over twice the usual speed.** There's no limit the other way,
+  so one slow run can put off the time at which other teams count as overdue. (trail.stet)
 - **Nothing is marked as heard that wasn't in the report being read,** whatever has become of the
-  log since. All of that report is, unless an earlier one was undone or redone meanwhile.
+  log since. All of that report is marked, unless an earlier one was undone or redone meanwhile.
   (report.stet)
-- What has been marked as read, plus the next report, is just what's in the log. An older backup
-  brings back its own record of what was read. (report.stet)
-- **Erase this log** takes a yes. That rests on Stet's experimental model of a page. (app.stet)
-
-The proofs begin with a `Change` and end with lists and numbers, and they say nothing about a call
-that panics. They take the times, counts and earlier rests that were entered as true.
+- **The next report brings what's marked as heard up to date** with every arrival, hold, dropped or
+  flown-out dog, scratch and departure in the log. An older backup brings back its own record of
+  what was heard, so nothing that was read out after it was made is taken back. (report.stet)
+- **Erase this log** erases nothing until you confirm it. That rests on Stet's experimental model of
+  a page. (site/src/app.stet)
 
 ## What's only checked as it runs
 
@@ -193,7 +202,7 @@ believed.
 
 ## What's only tested
 
-- **From a form to a `Change`:** reading a typed time, midnight and the nights when the clocks
+- **From a form to an entry:** reading a typed time, midnight and the nights when the clocks
   change, a typed penalty, the roster, finding a team in a list, the rests that are offered, the
   time that a change is made at, that a form sends what was typed, and that each is checked for
   being stale.
