@@ -69,3 +69,97 @@ I saw each of these. They may be deliberate, but could hurt somebody.
   second. No message covered a form, at five widths.
 
 I didn't try a real phone, another browser or the chime's sound.
+
+## 2027-01-09, second review, at e6e0f2a
+
+I drove the built page in Chromium, on Alaska time, and looked where the review above didn't. I
+found three small bugs, and nothing wrong in the proved rules. The code is the same, so that
+review's two bugs are still open.
+
+"Takotna" is a new real log, 18 miles from McGrath, with the default rules and teams 1 Ada, 2 Tor,
+3 June, 4 Wes and 16 Ravi. Its time is Mon 2027-03-01 09:00 unless another is given.
+
+### Bugs, worst first
+
+**1. A sheet that says "had none" can let a team off its required 24 hours.**
+
+- Input: Takotna, with the long rest required. Tick June's **Had their 24 hours** on the roster by
+  mistake. Enter her as radioed out at 08:00 with 15 dogs, and untick it in that form. The roster
+  now has no tick, and her check-in would hold her until Tue 09:26. Then paste this, and check her
+  in:
+
+      From McGrath at 2027-03-01 08:30
+      3 out 2027-03-01 08:00, 15 dogs, had none
+
+- Right answer: nothing is new, and she's held until Tue 09:26. The log and the sheet both say that
+  she has had no rest. README.md lets a roster's tick stay, but this one had been taken off.
+- What it did: the paste gave her the rest. She was "Free to go", left unflagged, and went on the
+  next sheet as "had long", so her adjustment is never served. The preview does say "Has had the
+  24-hour rest", but its warning puts that down to the roster, which shows no tick.
+
+**2. On a small phone, a double tap removes two dropped dogs.**
+
+- Input: the practice night, at 375 by 667. Drop a second dog, Moose, from bib 5. Open her
+  **Change** form, scroll until Bandit's row is in the middle of the screen, and double-tap its ×.
+  Taps 120 ms and 300 ms apart both do it. Save.
+- Right answer: only Bandit goes, and Moose is still with the vets. The page drops the second half
+  of a double tap on its other lists.
+- What it did: both rows went. Moose is off the vets' list and is counted as in the team, and the
+  message says only "Bib 5's stop was changed." It depends on where the form is scrolled to: I also
+  saw it once at 1366 by 650, and not at 390 by 844.
+
+**3. The day before the clocks go forward, a wake-up is set a day early.**
+
+- Input: Takotna, on Sat 2027-03-13 at 12:00. Check Ada in for the 24-hour rest, so she may leave on
+  Sun at 13:30. Open **Wake-up**, which offers Sun 12:30, type `1300` and save.
+- Right answer: Sun 13:00, 30 minutes before she may leave. A week earlier, every time that I typed
+  in the last hour of her rest was taken for Sunday.
+- What it did: it saved Sat 13:00, and called for her to be woken an hour into her rest. There's
+  then no wake-up for Sunday. Each time that I tried from `1231` to `1330` went to Saturday. The
+  form does say "23 h 30 min before they may leave", but the message is "will be woken at 13:00".
+
+### For the owner to decide
+
+I saw each of these. They may be deliberate, but could hurt somebody.
+
+1. **A wait that grows by 2 minutes costs a finished 24 hours.** On the practice night, check June
+   out on time at 02:52. Then raise the last bib from 16 to 17, for a team that was left off. She's
+   flagged 2 min early, and her line on the sheet becomes "had none". The form warns of flags, but
+   not that a rest will be owed again.
+2. **So does a check-out that's opened a minute too soon.** At Takotna, Ravi may leave on Tue at
+   09:00. Open his check-out at 08:59, and record it at 09:02 as he goes. He's 1 min early, and "had
+   none". The form warns of that, and "now" in a form is as you settled it.
+3. **Undo after a report forgets what headquarters heard.** Check Ada in by mistake, and read that
+   out. Tap **Undo** to take her back, which undoes the report instead, and says so. Delete her
+   stop. The next report has no "Disregard", so headquarters still has her here.
+4. **A team can come in before it left the last checkpoint.** On the practice night, Otto was
+   radioed out at 01:16. Checked in at `2000` for the 8 hours, he's in on Sun at 20:00 and may leave
+   at 04:00. Nothing warns that the two times disagree.
+5. **A new radioed time over 12 hours after the old one goes back a day.** On the practice night,
+   Sam left on Sun at 20:12. Say he turned back, and sets out again on Mon at 10:50. Typed over the
+   old time at 11:00, that's saved as Sun 10:50, and he's at once 18 h 4 min overdue.
+6. **A team that quits on the trail comes back with the next sheet.** After "They aren't on the
+   trail after all", a newer sheet with the same line puts it back, as the preview says, and the
+   report calls it overdue.
+7. **A scratched musher can't leave every dog with the vets.** A check-out with 0 dogs is refused.
+8. **A heading in a start list can become a team.** "38 teams signed up", above bibs 1 to 8, became
+   bib 38 and the last to start. Bib 1's adjustment was 1 h 14 min and not 14 min.
+9. **Two copies of the site on one host share one log.** A log that was started in one folder opened
+   in the other, so a copy that's put up for training would write in the real one.
+
+### Tried, and nothing found
+
+- 1,200 random steps through the page, with 98 reports, some with an entry made during the reading.
+  A listener of my own wrote down the words, and struck out each of 186 "Disregard"s. Every one
+  quoted something that had been said, and the listener ended up with just what was in the log.
+- A new build put on the server during a reading, with the old and the new open in two tabs. The
+  log, the report's words and the chime's switch were all kept.
+- A change of time zone while the page is open, four other locales, storage that's blocked
+  outright, and one backup chosen twice.
+- Typos in counts and miles, dates typed by keyboard, half an emoji in a dog's name, the pickers by
+  keyboard, and sorting and searching the Log.
+- Double taps on a button that closes a form, at four sizes. No screen spills sideways at 320 by
+  568, or on a phone that's on its side.
+- 999 teams with 4,995 dropped dogs and 999 wake-ups due. The slowest step took about a second.
+
+I didn't try a real phone, another browser or a screen reader.
