@@ -99,3 +99,26 @@ test "one wrong radioed time doesn't make the next team overdue" {
   check_in(tab, 1)
   expect tab.texts(css(".due")) == [tor_is_due]
 }
+
+// At half the usual speed, the leg takes 4 h 30 min.
+test "a team that camped on the way doesn't hide one that's overdue" {
+  (ada_left, tor_is_due, is_reported) = each(
+    ("2300", "07:15 1 h 45 min overdue", true),
+    ("0429", "07:15 1 h 45 min overdue", true),
+    ("0430", "09:30 in 30 min", false),
+  )
+  tab = open_tab("/")
+  start_takotna(tab)
+  radio(tab, 1, ada_left)
+  radio(tab, 2, "0500")
+  expect tab.texts(css(".due"))[1] == "07:15 1 h 45 min overdue"
+  check_in(tab, 1)
+  expect tab.texts(css(".due")) == [tor_is_due]
+  tab.click("Radio")
+  expect tab.has_text(css(".script"), "Bib 2 is overdue, and left McGrath at 05:00.") == is_reported
+
+  // Her stop is still in the log, and so is the radioed time under it.
+  for label in ["Board", "Change bib 1's stop", "Wrong team? Delete this stop"] { tab.click(label) }
+  tab.click("Change bib 1's radioed time")
+  expect tab.value("Time out").replace(":", "") == ada_left
+}
