@@ -1,6 +1,6 @@
 // Estimates when teams will come in, from the departures that the previous checkpoint radios.
 import ./checkpoint { Checkpoint, Place }
-import ./race { Bib }
+import ./race { Bib, Minute }
 import ./team { Radioed, Team }
 
 // The trail changes through a night, so only this many of the latest runs set the pace.
@@ -39,8 +39,10 @@ fn median(minutes: [Int]) -> Int? {
 }
 
 pub fn pace(checkpoint: Checkpoint) -> Pace {
-  // Whatever times were entered, no team is expected to come at over twice the usual speed.
+  // Whatever times were entered, no team is expected to come at over twice the usual speed, or at
+  // under half of it.
   claim result.minutes * 2 * checkpoint.place.usual_speed >= checkpoint.place.miles * 60
+  claim result.minutes * checkpoint.place.usual_speed <= 2 * checkpoint.place.miles * 60
 
   place = checkpoint.place
   var runs = checkpoint.teams_by_bib().filter_map(run_of).filter(run => run.is_possible(place))
@@ -92,6 +94,17 @@ spec fn is_on_the_trail(listed: Incoming, checkpoint: Checkpoint) -> Bool {
 }
 
 pub fn Incoming.is_overdue(self, now: Int) -> Bool { now - @due_at >= overdue_after }
+
+// However the other teams ran, one that would have been in an hour ago at half the usual speed is
+// overdue.
+pub proof fn no_run_hides_a_missing_team(checkpoint: Checkpoint, now: Minute) {
+  spec place = checkpoint.place
+  claim every team in incoming(checkpoint) {
+    if (now - 60 - team.radioed.left_at) * place.usual_speed >= 2 * place.miles * 60 {
+      team.is_overdue(now)
+    }
+  }
+}
 
 // How far along the leg the team should be, from 0 to 100.
 pub fn Incoming.percent_done(self, now: Int) -> Int {

@@ -1,5 +1,5 @@
 import ./checkpoint { Miles, MilesAnHour }
-import ./race { Minute, Rules }
+import ./race { Rules }
 import ./stop { Stop }
 
 // Teams leave the previous checkpoint at the first time, and arrive at the second if there is one.
@@ -48,7 +48,7 @@ test "a team moves along the leg, waits at its end, and is overdue after an hour
 
 type RunMinutes = Int where -5 <= it <= 200
 
-test "the pace is the middle of the last five runs that a team could have made" (
+test "the pace is the middle of the last five runs at from half to twice the usual speed" (
   miles: Miles,
   usual_speed: MilesAnHour,
   runs: [RunMinutes],
@@ -58,8 +58,9 @@ test "the pace is the middle of the last five runs that a team could have made" 
     after(List.filled_by(count, i => (Minute(1000 + i - runs[i]), some(Minute(1000 + i)))))
   checkpoint.place = Place { ..checkpoint.place, miles, usual_speed }
 
+  usual = F64(usual_speed)
   possible =
-    runs[..count].filter(it => it > 0 and F64(miles * 60) / F64(it) <= F64(2 * usual_speed))
+    runs[..count].filter(it => it > 0 and usual / 2.0 <= F64(miles * 60) / F64(it) <= usual * 2.0)
   latest = possible[max(possible.size - 5, 0)..].sorted()
   expect pace(checkpoint).runs == latest.size
   if not latest.is_empty() {
