@@ -86,8 +86,8 @@ your own race's. A race that lets rest be banked in pieces doesn't fit.
   stop, and its dogs are counted in again.
 - An incoming team is due one typical run after its radioed departure. That's the median of the last
   five runs, or the distance at the usual speed until there's been one. An hour later it's overdue.
-  A run that's faster than twice the usual speed is left out before the last five are taken, and
-  its times stay in the log. Exactly twice counts.
+  A run at over twice the usual speed, or at under half of it, is left out before the last five are
+  taken, and its times stay in the log. Exactly twice counts, and so does exactly half.
 
 ## Handing teams on
 
@@ -183,8 +183,9 @@ step that stops with an internal error (a panic). The files named here are in si
 - **The board's lists have just who they should,** once each and in order of time: the teams that
   are here, with scratched ones apart, the mushers here who asked to be woken, and the radioed teams
   that have yet to come in. (visits.stet, trail.stet)
-- **No team is expected to come in at over twice the usual speed.** There's no limit the other way,
-  so one slow run can put off the time at which other teams count as overdue. (trail.stet)
+- **No team is expected to come in at over twice the usual speed, or at under half of it.** So a
+  team on the trail that would have been in an hour ago at half that speed is overdue, however the
+  others ran. (trail.stet)
 - **Nothing is marked as heard that wasn't in the report being read,** whatever has become of the
   log since. All of that report is marked, unless an earlier one was undone or redone meanwhile.
   (report.stet)
@@ -214,8 +215,8 @@ believed.
 - **From the lists to the screen:** all that's drawn, the log's rows and CSV, the report's words,
   the outlook at check-in and check-out, the rules form's warning, when a wake-up is due and the
   chime rings, and that no message covers a form on a phone.
-- **The length of a typical run** within that limit, and so each arrival estimate, and when a team
-  is overdue.
+- **The length of a typical run** within those limits, and so each arrival estimate, and the exact
+  minute at which a team is overdue.
 
 The page tests read back the figures and compare them with answers worked out by hand. The rules
 are also run against a plain model with a stopwatch, and generated logs are saved and read back.

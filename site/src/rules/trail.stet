@@ -24,11 +24,13 @@ fn run_of(team: Team) -> Run? {
 }
 
 // A run at over twice the usual speed, or in no time at all, comes from a slip in one of its times.
-fn Run.is_possible(self, place: Place) -> Bool {
+// One at under half of it had a camp or a mishap. Neither says how long the next team will take.
+fn Run.sets_the_pace(self, place: Place) -> Bool {
   @minutes * 2 * place.usual_speed >= place.miles * 60
+    and @minutes * place.usual_speed <= 2 * place.miles * 60
 }
 
-// A musher who camps on the trail would drag a mean a long way, and doesn't move a median. Of two
+// A musher who rests on the trail would drag a mean a long way, and doesn't move a median. Of two
 // middle values this takes the quicker, as it's better to be outside too soon than too late.
 fn median(minutes: [Int]) -> Int? {
   claim (result is none) == minutes.is_empty()
@@ -45,7 +47,7 @@ pub fn pace(checkpoint: Checkpoint) -> Pace {
   claim result.minutes * checkpoint.place.usual_speed <= 2 * checkpoint.place.miles * 60
 
   place = checkpoint.place
-  var runs = checkpoint.teams_by_bib().filter_map(run_of).filter(run => run.is_possible(place))
+  var runs = checkpoint.teams_by_bib().filter_map(run_of).filter(run => run.sets_the_pace(place))
   runs.sort_by(run => -run.arrived_at)
   runs.truncate(runs_considered)
   usual = (place.miles * 60).ceil_div(place.usual_speed)

@@ -23,10 +23,11 @@ test "before anyone is in, the estimate uses the usual speed" {
   expect incoming(checkpoint).map(it => (it.bib, it.due_at)) == [(2, 145), (1, 185)]
 }
 
-test "a team that camped on the way doesn't throw off the estimate" {
-  checkpoint = after([(0, 150), (0, 600), (0, 160), (700, none)])
-  expect incoming(checkpoint).map(it => (it.bib, it.due_at)) == [(4, 860)]
-  expect pace(after([(0, 150), (0, 600)])).minutes == 150
+test "a team that rested or camped on the way doesn't throw off the estimate" {
+  (slow_run, due_at) = each((270, 860), (600, 850))
+  checkpoint = after([(0, 150), (0, slow_run), (0, 160), (700, none)])
+  expect incoming(checkpoint).map(it => (it.bib, it.due_at)) == [(4, due_at)]
+  expect pace(after([(0, 150), (0, slow_run)])).minutes == 150
 }
 
 test "only the five latest runs count" {
@@ -74,7 +75,12 @@ test "a run at exactly twice the usual speed counts" {
   expect pace(checkpoint) == Pace { minutes: 60, runs: 1 }
 }
 
-test "a run that's too fast doesn't take one of the five places" {
-  runs: List<(Minute, Minute?)> = [(0, 140), (50, 150), (50, 160), (50, 170), (50, 180), (200, 205)]
+test "a run at exactly half the usual speed counts, and a slower one doesn't" {
+  expect pace(after([(0, 270), (0, 271)])) == Pace { minutes: 270, runs: 1 }
+}
+
+test "a run that's too fast or too slow doesn't take one of the five places" {
+  latest: (Minute, Minute?) = each((200, 205), (200, 471))
+  runs: List<(Minute, Minute?)> = [(0, 140), (50, 150), (50, 160), (50, 170), (50, 180), latest]
   expect pace(after(runs)) == Pace { minutes: 120, runs: 5 }
 }
