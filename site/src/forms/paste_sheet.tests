@@ -113,6 +113,52 @@ test "a sheet doesn't take away a rest that was ticked on the roster, and says s
   expect june_on_the_roster(tab) == "3 June 26 min, served 8 h"
 }
 
+// June's long rest is ticked on the roster, and she's then radioed out at 08:00.
+fn radio_june_after_a_tick(is_unticked: Bool) -> BrowserTab {
+  tab = open_long_rest_takotna()
+  tick_junes_long_rest(tab)
+  tab.click("Add a radioed departure")
+  pick_team(tab, 3)
+  tab.type("Time out", "0800")
+  tab.type("Dogs out", "15")
+  if is_unticked { tab.click("Had their 24 hours") }
+  tab.click("Put on the trail")
+  tab
+}
+
+const june_had_none = "From McGrath at 2027-03-01 08:30\n3 out 2027-03-01 08:00, 15 dogs, had none"
+
+test "a sheet doesn't bring back a roster's tick that the radioed form took off" {
+  (is_unticked, had, said, release) = each(
+    (true, "none", "Nothing is new. No change for bib 3.", "Tue 09:26 may leave in 24 h 26 min"),
+    (
+      true,
+      "long",
+      "1 team will change. June bib 3 Has had the 24-hour rest.",
+      "Free to go no rest due",
+    ),
+    (
+      false,
+      "none",
+      "Nothing is new. June bib 3 Had neither rest by this sheet, but the 24-hour rest by the roster. Only the roster in Setup can change that.",
+      "Free to go no rest due",
+    ),
+  )
+  tab = radio_june_after_a_tick(is_unticked)
+  preview_sheet(tab, june_had_none.replace("none", had))
+  expect preview(tab).join(" ") == said
+  tab.click("Save the sheet")
+  tab.click("Check in bib 3")
+  tab.click("Record arrival")
+  expect release_of(tab, "June") == release
+}
+
+test "a line that takes a team off the trail doesn't bring that tick back either" {
+  tab = radio_june_after_a_tick(true)
+  paste_sheet(tab, "From McGrath at 2027-03-01 08:30\n3 {each("here", "scratched")}")
+  expect due(tab) == [] and june_on_the_roster(tab) == "3 June 26 min 24 h and 8 h"
+}
+
 test "a newer sheet with nothing new keeps out an older one, in a backup too, until it's undone" {
   tab = open_long_rest_takotna()
   preview_sheet(tab, "From McGrath at 2027-03-01 03:01\n3 scratched")
