@@ -146,7 +146,9 @@ test "a team's earlier rests are what the entries that still stand say" (entries
       :delete_first_stop => ticks.retain(it => it.source != :check_in)
       :paste(_) if has_been_here => {}
       :paste(line) => {
-        ticks.retain(it => it.source != :radio)
+        // A tick that has been taken off since is gone for good.
+        had_before = Rest.all.filter(rest => last_word(ticks, rest))
+        ticks.retain(it => it.source != :radio and had_before.has(it.rest))
         for rest in Rest.all {
           if line is :out(_, had) and had.has(rest) {
             ticks.push(Tick { source: :radio, rest, is_taken: true })

@@ -59,6 +59,19 @@ pub proof fn finished_rests_are_handed_on(
   }
 }
 
+// A team can't be let off a rest by a sheet that doesn't say it has had it.
+pub proof fn a_paste_gives_no_rest_unsaid(sheet: Sheet, before: Checkpoint, after: Checkpoint) {
+  require is_pasted(sheet, before, after)
+  claim every bib, team in before.teams {
+    every rest: Rest {
+      if has_finished(after.rules, after.teams[bib], rest) {
+        has_finished(before.rules, team, rest)
+          or (sheet.lines.get(bib) is some(:out(_, had)) and had.has(rest))
+      }
+    }
+  }
+}
+
 // A ruling has a stop's wait and its flag.
 pub proof fn a_paste_alters_no_stop(sheet: Sheet, before: Checkpoint, after: Checkpoint) {
   require is_pasted(sheet, before, after)
