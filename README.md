@@ -102,9 +102,11 @@ A sheet's times are in each device's zone, so **both devices must use the same t
   bib order. A scratched team is "scratched" even once it has left. "had" is none, short, long or
   both: the rests that the team has finished, here or earlier. It marks nothing as heard.
 - For a team with no stop here, an "out" line makes or replaces its radioed departure, rests
-  included. A rest that was ticked on the roster stays, and the preview warns if the line lacks it.
-  So does one whose source isn't known, as in a log from before rests could be taken back. "here"
-  or "scratched" takes the team off the trail.
+  included. A rest that's still ticked on the roster stays, and the preview warns if the line lacks
+  it. So does one whose source isn't known, as in a log from before rests could be taken back.
+  "here" or "scratched" takes the team off the trail. No line brings back a roster's tick that was
+  taken off in the radioed form, and once a line has been taken in, nor does taking the team off the
+  trail.
 - For a team that has a stop here, an "out" line sets only its radioed time and dogs. The preview
   warns if the dogs differ from its first check-in, or the rests from its earlier ones. "here" and
   "scratched" change nothing. If that stop was under the wrong bib, delete it and paste the latest
@@ -171,6 +173,8 @@ step that stops with an internal error (a panic). The files named here are in si
   of each team that has been here, in bib order, and no other. A team that's checked in after its
   "out" line was taken in isn't held again for those rests or their adjustment. It still owes any
   other, unless that's ticked on the roster or at the check-in. (sheet.stet, handing_on.stet)
+- **A paste never gives a team a rest that it didn't have just before,** unless its line says so.
+  (handing_on.stet)
 - **A paste never alters a stop, a wait, a flag or the count of dogs.** It's saved whole or not at
   all, and does to each team just what "Handing teams on" says. So a team whose line is missing from
   a newer sheet keeps the rests that an older one gave it. The log refuses a sheet from an earlier

@@ -80,10 +80,12 @@ pub spec fn is_team_after_sheet(sheet: Sheet, before: Team, after: Team) -> Bool
     and after.taken_without_check_in == before.taken_without_check_in
 }
 
-// The earlier rests of a team with no stop, without any that its radioed departure noted.
+// The earlier rests that a team with no stop has now, without any that its radioed departure noted.
 pub spec fn rests_on_roster(team: Team) -> Taken {
-  if team.radioed is none { return team.taken_earlier }
-  team.taken_without_radio else team.taken_earlier
+  has = team.taken_earlier
+  if team.radioed is none { return has }
+  ticked = team.taken_without_radio else has
+  Taken { long: has.long and ticked.long, short: has.short and ticked.short }
 }
 
 spec fn team_named(change: Change) -> Bib? {

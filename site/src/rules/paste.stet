@@ -15,8 +15,14 @@ pub fn follow_sheet(edit team: Team, sheet: Sheet) {
   line = sheet.lines.get(team.bib) else return
   if is_out_of_date(sheet, team) { return }
 
-  // The rests that an earlier departure noted go with it, which leaves those from the roster.
-  if team.stops.is_empty() and team.radioed is not none { take_off_trail(edit team) }
+  // The rests that an earlier departure noted go with it, which leaves those from the roster. One
+  // that was unticked with that departure doesn't come back.
+  if team.stops.is_empty() and team.radioed is not none {
+    still_ticked = copy team.taken_earlier
+    take_off_trail(edit team)
+    team.taken_earlier.keep_only(still_ticked)
+  }
+
   if line is :out(departure, had) {
     var taken = copy team.taken_earlier
     taken.add_all(had)

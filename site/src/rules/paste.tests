@@ -45,6 +45,16 @@ test "a rest that was ticked on the roster stays, whichever came first" {
   expect after([sheet, tick, paste(110, line)]).teams[1].taken_earlier == long
 }
 
+test "a tick that the radioed form took off is gone for good once a sheet has been pasted" {
+  unticked: List<Change> = [
+    :edit_team(1, "Musher", long),
+    :radio(1, Radioed { left_at: 90 }, Taken {}),
+  ]
+  first = paste(100, out(90, had: each(Taken {}, long)))
+  second = each(paste(110, out(90)), paste(110, :here), :take_off_trail(1))
+  expect after(unticked + [first, second]).teams[1].taken_earlier == Taken {}
+}
+
 test "a line is skipped if the team was radioed out after the sheet's time, and only then" {
   line = each(out(90, had: long), :here, :scratched)
   radio = Change.radio(1, Radioed { left_at: 101 }, Taken {})

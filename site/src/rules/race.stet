@@ -73,6 +73,10 @@ pub fn Taken.add_all(edit self, more: Taken) {
   self = Taken { long: @long or more.long, short: @short or more.short }
 }
 
+pub fn Taken.keep_only(edit self, kept: Taken) {
+  self = Taken { long: @long and kept.long, short: @short and kept.short }
+}
+
 // These rests, but with each one that changed from `before` to `after` as it is in `after`.
 pub fn Taken.following(self, before: Taken, after: Taken) -> Taken {
   claim every rest: Rest {
