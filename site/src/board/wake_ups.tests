@@ -1,5 +1,5 @@
-import test_tabs { css, open_tab, wait }
-import ../helpers { problem }
+import test_tabs { BrowserTab, css, open_tab, wait }
+import ../helpers { check_in, give_penalty, problem }
 
 with test_tabs
 
@@ -49,6 +49,69 @@ test "a wake-up can't be before the arrival, and one after the release is pointe
   tab.type("Wake at: day", "2027-02-28")
   tab.click("Set wake-up")
   expect problem(tab) == "That's before the team came in."
+}
+
+fn wake(tab: BrowserTab, bib: Int, typed: Str) {
+  tab.click("Wake-up for bib {bib}")
+  tab.type("Wake at", typed)
+  tab.click("Set wake-up")
+}
+
+fn wake_up_of(tab: BrowserTab, bib: Int) -> Text? {
+  place = try tab.texts(css(".sleeper h3 small")).find_where(it => it == "bib {bib}")
+  tab.texts(css(".sleeper .time"))[place]
+}
+
+test "a wake-up that's moved by a few minutes stays on its day, however far off the release is" {
+  tab = open_tab("/")
+  check_in(tab, 6, rest: "24-hour rest")
+  wake(tab, 6, "0400")
+  give_penalty(tab, 6, "120")
+  wake(tab, 6, "0415")
+  expect wake_up_of(tab, 6) == "04:15 in 2 h 15 min"
+  expect tab.is_visible("Bib 6 will be woken at 04:15.")
+
+  give_penalty(tab, 5, "1440")
+  wake(tab, 5, "0330")
+  expect wake_up_of(tab, 5) == "03:30 in 1 h 30 min"
+
+  wait(134m)
+  expect tab.title() == "Wake bibs 3, 5 · McGrath checkpoint"
+  wait(1m)
+  expect tab.title() == "Wake bibs 3, 5, 6 · McGrath checkpoint"
+  wake(tab, 6, "2200")
+  expect wake_up_of(tab, 6) == "22:00 in 17 h 45 min"
+}
+
+test "a wake-up is moved to the nearest such time that isn't an hour past, or the earlier of two" {
+  (bib, typed, moved) = each(
+    (5, "2200", "22:00 in 20 h"),
+    (3, "0155", "01:55 5 min ago"),
+    (3, "0101", "01:01 59 min ago"),
+    (3, "0100", "Tue 01:00 in 23 h"),
+    (6, "0130", "Tue 01:30 in 23 h 30 min"),
+    (6, "0300", "Tue 03:00 in 25 h"),
+    (6, "1320", "13:20 in 11 h 20 min"),
+    (6, "1319", "Tue 13:19 in 35 h 19 min"),
+  )
+  tab = open_tab("/")
+  check_in(tab, 6, rest: "24-hour rest")
+  tab.click("Wake-up for bib 6")
+  tab.click("Set wake-up")
+  expect tab.is_visible("Bib 6 will be woken at Tue 01:20.")
+  wake(tab, bib, typed)
+  expect wake_up_of(tab, bib) == moved
+  expect tab.texts(css(".ringing .time")).has(moved) == moved.ends_with("ago")
+}
+
+test "a day that's picked for a wake-up stays, and the message names it" {
+  tab = open_tab("/")
+  tab.click("Wake-up for bib 5")
+  tab.type("Wake at: day", "2027-03-02")
+  tab.type("Wake at", "0330")
+  tab.click("Set wake-up")
+  expect wake_up_of(tab, 5) == "Tue 03:30 in 25 h 30 min"
+  expect tab.is_visible("Bib 5 will be woken at Tue 03:30.")
 }
 
 test "a musher comes off the list by asking, or by leaving" {
