@@ -130,7 +130,7 @@ pub fn record(change: Change) {
   }
 
   @history.record(before)
-  @last_note = wording.describe(change, @checkpoint)
+  @last_note = wording.describe(change, @checkpoint, at)
 }
 
 pub fn undo_change() {

@@ -84,10 +84,30 @@ pub fn nearest_day(shown: TimeOfDay, anchor: Int) -> Date {
   day(anchor).plus_days(shift) else day(anchor)
 }
 
+// Of the day of `around` and the two beside it, the one on which this time has the lowest rank. A
+// time that the clocks skip is ranked too, so that it can be refused and not put on another day.
+pub fn best_day<Rank: Ordered + Copy>(
+  shown: TimeOfDay,
+  around: Int,
+  rank: fn(Int) -> Rank,
+) -> Date {
+  days = [-1, 0, 1].filter_map(shift => day(around).plus_days(shift))
+  best = days.min_by(date => {
+    ranks = minutes_at(date, shown).map(it => rank(it))
+    ranks.min() else rank(first_minute_at(date, shown))
+  })
+
+  best else panic("the day itself is one of them")
+}
+
+// For a time that the clocks skip, this is when they would have shown it.
+fn first_minute_at(date: Date, shown: TimeOfDay) -> Int {
+  (locale.moment_at(date, shown) else date.at(shown)).seconds().floor_div(60)
+}
+
 // The minutes at which the clock shows this day and time. There are none in the hour that's skipped
 // in spring, and two in the hour that's repeated in the fall.
 pub fn minutes_at(date: Date, shown: TimeOfDay) -> List<Minute> {
-  moment = locale.moment_at(date, shown) else date.at(shown)
-  first = moment.seconds().floor_div(60)
+  first = first_minute_at(date, shown)
   [first, first + 60].filter_map(it => Minute.of(it)).filter(it => time_of_day(it) == shown)
 }

@@ -4,7 +4,7 @@ import ./rules/checkpoint { Checkpoint }
 import ./rules/race { Bib, Rest, Rules }
 import ./rules/refusal { Refusal }
 import ./rules/visits { Visit, visits_of }
-import ./wall_clock { clock, span }
+import ./wall_clock { clock, span, when }
 
 pub fn rest_name(rules: Rules, rest: Rest) -> Text { "{rules.hours(rest)}-hour rest" }
 
@@ -18,7 +18,7 @@ pub fn before_release(at: Int, visit: Visit) -> Text {
 }
 
 // Says what a change did, given the log that it left.
-pub fn describe(change: Change, log: Checkpoint) -> Text {
+pub fn describe(change: Change, log: Checkpoint, now: Int) -> Text {
   match change {
     :set_up(_, _) => "The setup was changed."
     :add_teams(starters) => "{starters.size.with_noun("team", "teams")} added."
@@ -36,7 +36,7 @@ pub fn describe(change: Change, log: Checkpoint) -> Text {
     :report(reading) => "The {clock(reading.at)} report has been read."
     :correct(bib, _, _, _) => "Bib {bib}'s stop was changed."
     :delete_stop(bib, _, _) => "Bib {bib}'s stop was deleted."
-    :set_wake_up(bib, _, wake_up) => "Bib {bib} will be woken at {clock(wake_up.at)}."
+    :set_wake_up(bib, _, wake_up) => "Bib {bib} will be woken at {when(wake_up.at, now)}."
     :clear_wake_up(bib, _) => "Bib {bib} is off the wake-up list."
     :leave(bib, index, departure, _) => {
       early = visit_in(log, bib, index).ruling.minutes_early

@@ -1,10 +1,17 @@
 // A time as it's being typed. The day follows the time by itself, until someone picks one.
-import time { Date }
+import time { Date, TimeOfDay }
 import ../rules/race { Minute }
 import ../wall_clock
 
 // Something in a form that has to be put right before the log is even asked.
 pub data Mistake { message: Text }
+
+// What the time is of, which decides the day that a typed one falls on.
+pub type Subject =
+  // For these two, it's within twelve hours of the anchor.
+  | past(anchor: Int)
+  | new_wake_up(anchor: Int)
+  | saved_wake_up(at: Int, opened_at: Int)
 
 pub type TimeEntry {
   pub readonly text: Text,
@@ -13,9 +20,7 @@ pub type TimeEntry {
   // The minute that's meant, until something is typed. The clock shows some times twice in the
   // fall.
   exact: Minute?,
-  // A typed time is taken to be within twelve hours of this.
-  anchor: Int,
-  is_upcoming: Bool = false,
+  subject: Subject,
 }
 
 // For something that has already happened.
@@ -24,20 +29,36 @@ pub fn TimeEntry.new(minute: Int) -> TimeEntry {
     text: wall_clock.clock(minute),
     day: wall_clock.day(minute),
     exact: Minute.of(minute),
-    anchor: minute,
+    subject: :past(minute),
   }
 }
 
-pub fn TimeEntry.upcoming(minute: Int, anchor: Int) -> TimeEntry {
-  TimeEntry { ..TimeEntry(minute), anchor, is_upcoming: true }
+pub fn TimeEntry.about(subject: Subject, minute: Int) -> TimeEntry {
+  TimeEntry { ..TimeEntry(minute), subject }
 }
 
 pub fn TimeEntry.set_text(edit self, text: Str) {
   @text = text
   @exact = none
   if not @is_day_picked and wall_clock.read_clock(text) is some(shown) {
-    @day = wall_clock.nearest_day(shown, @anchor)
+    @day = @subject.day_meant(shown)
   }
+}
+
+fn Subject.day_meant(self, shown: TimeOfDay) -> Date {
+  match self {
+    :past(anchor) | :new_wake_up(anchor) => wall_clock.nearest_day(shown, anchor)
+    :saved_wake_up(at, opened_at) =>
+      wall_clock.best_day(shown, max(at, opened_at), it => rank_of_move(it, at, opened_at))
+  }
+}
+
+// A wake-up that's less than an hour past is meant to be due at once.
+fn is_long_past(minute: Int, now: Int) -> Bool { now - minute >= 60 }
+
+// The lowest is the nearest to the saved wake-up, or the earlier of two, that isn't long past.
+fn rank_of_move(minute: Int, saved: Int, now: Int) -> (Bool, Int, Int) {
+  (is_long_past(minute, now), (minute - saved).abs(), minute)
 }
 
 pub fn TimeEntry.pick_day(edit self, day: Date) {
@@ -57,10 +78,10 @@ pub fn TimeEntry.nudge(edit self, minutes: Int, now: Minute) {
 pub fn TimeEntry.minute(self, now: Minute) -> Minute? {
   if @exact is not none { return @exact }
   minutes = wall_clock.minutes_at(@day, try wall_clock.read_clock(@text))
-  if @is_upcoming {
-    minutes.min_by(it => (it < now, (it - now).abs()))
-  } else {
-    minutes.min_by(it => (it > now, (it - @anchor).abs()))
+  match @subject {
+    :past(anchor) => minutes.min_by(it => (it > now, (it - anchor).abs()))
+    :new_wake_up(_) => minutes.min_by(it => (it < now, (it - now).abs()))
+    :saved_wake_up(at, opened_at) => minutes.min_by(it => rank_of_move(it, at, opened_at))
   }
 }
 

@@ -16,6 +16,10 @@ const time_to_get_ready = 60
 const usual_nap = 120
 
 fn first_entry(visit: Visit, now: Int) -> TimeEntry {
+  if visit.stop.wake_up is some(saved) {
+    return TimeEntry.about(:saved_wake_up(saved.at, now), saved.at)
+  }
+
   in_good_time = visit.ruling.may_leave_at - time_to_get_ready
   suggested = if in_good_time > now {
     in_good_time
@@ -27,7 +31,7 @@ fn first_entry(visit: Visit, now: Int) -> TimeEntry {
 
   // A typed time means the next time that the clock shows it, or the last before a distant release.
   anchor = max(now + 11 * 60, visit.ruling.may_leave_at - 12 * 60)
-  TimeEntry.upcoming(visit.stop.wake_up?.at else suggested, anchor)
+  TimeEntry.about(:new_wake_up(anchor), suggested)
 }
 
 pub view AskToBeWoken(visit: Visit) {
