@@ -52,6 +52,17 @@ test "a wake-up is an hour before the release, though the clock shows one time f
   expect tab.texts(css(".sleeper .margin")) == ["1 h before they may leave"]
 }
 
+test "a first wake-up in the last hour of a rest isn't a day early when the clocks go forward"
+    with Clock = clock_at("2027-03-13T21:00:00Z") {
+  tab = real_log_in_alaska()
+  check_in(tab, 1, rest: "24-hour rest")
+  expect release_of(tab, "Ada") == "Sun 13:20 may leave in 24 h 20 min"
+  tab.click("Wake-up for bib 1")
+  tab.type("Wake at", "1300")
+  tab.click("Set wake-up")
+  expect tab.texts(css(".sleeper .time")) == ["Sun 13:00 in 24 h"]
+}
+
 test "an arrival just before the clocks went back can be entered just after"
     with Clock = clock_at("2027-11-07T10:25:00Z") {
   tab = real_log_in_alaska()
