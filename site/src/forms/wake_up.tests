@@ -53,14 +53,11 @@ fn Time.on(self, night: Night) -> Minute { night.at + @half_hours * 30 + @nudge 
 fn shown_at(minute: Int) -> Int { (minute + offset_at(minute)) % 1440 }
 
 // Each minute at which the clock shows this, of those that aren't an hour past. A time that it
-// skips has a place in the list too, an hour on.
+// skips has a place in the list too, at the moment when it jumps.
 fn times_to_come(shown: Int, now: Int) -> List<Int> {
   List
     .filled_by(5 * 1440, i => now - 59 + i)
-    .filter(
-      it => shown_at(it) == shown
-        or (0 <= it - clocks_go_forward < 60 and shown_at(it) - 60 == shown)
-    )
+    .filter(it => shown_at(it) == shown or (it == clocks_go_forward and shown / 60 == 2))
 }
 
 // What the form makes of a time that's typed for a team that may leave at `release`.
@@ -89,4 +86,20 @@ test "a time typed over a wake-up is the nearest to it that isn't an hour past" 
   (shown, was) = (shown_at(typed.on(:ordinary)), saved.on(night))
   nearest = times_to_come(shown, now.on(night)).min_by(it => ((it - was).abs(), it))
   expect typed_in(shown, now.on(night), release.on(night), was) == unless_skipped(nearest, shown)
+}
+
+test "a first wake-up is the last such time by the release, or else the next that isn't an hour past" (
+  night: Night,
+  opened: Time,
+  free: Time,
+  typed: Time,
+) with Intl = Alaska {} {
+  (shown, now, release) = (shown_at(typed.on(:ordinary)), opened.on(night), free.on(night))
+  times = times_to_come(shown, now)
+  meant = times.last_where(it => it <= release) else times[0]
+
+  // In the hour that's repeated, it's the first of the two that's still to come.
+  alike = times.filter(it => (it - meant).abs() <= 60)
+  next = alike.first_where(it => it >= now) else alike[alike.size - 1]
+  expect typed_in(shown, now, release, none) == unless_skipped(next, shown)
 }
