@@ -75,10 +75,14 @@ your own race's. A race that lets rest be banked in pieces doesn't fit.
   place brings its own records and adds none, and one from before there were records has none.
 - "Now" in a form is the moment when the form was opened, however long it stays open. If you open a
   check-in before the team arrives, change its time.
-- A time that's typed over a saved **wake-up** means the nearest such time to that wake-up, leaving
-  out any that's an hour or more past. Of two that are as near, it's the earlier.
-- A day that's picked by hand stays, whatever is typed. A time that the clocks skip on the day that
-  it would fall on is refused. The message about a wake-up names its day unless that's today.
+- A typed **wake-up** is never put at a time that was an hour or more past when its form was opened.
+  One that's less far past is due at once. The message names the day unless it's today.
+  - A first one falls on the day of the last such time at or before the team may leave. If there's
+    none, it's the next such time. So early in a long wait, it can be tomorrow's.
+  - One that's typed over a saved wake-up is the nearest such time to that wake-up, or the earlier
+    of two that are as near.
+  - A day that's picked by hand stays, whatever is typed.
+  - A time that the clocks skip in spring is refused, and not moved to another day.
 - The message about an entry is hidden while a dialog is open, unless there's room beside it.
 - A form is refused if it would replace something that another tab has changed since it was opened.
 - A report's fixed words stay through other screens and new entries, from any tab. Whatever is

@@ -85,7 +85,8 @@ pub fn nearest_day(shown: TimeOfDay, anchor: Int) -> Date {
 }
 
 // Of the day of `around` and the two beside it, the one on which this time has the lowest rank. A
-// time that the clocks skip is ranked too, so that it can be refused and not put on another day.
+// time that the clocks skip is ranked as the start of the next hour, when they jump, so that it can
+// be refused and not put on another day.
 pub fn best_day<Rank: Ordered + Copy>(
   shown: TimeOfDay,
   around: Int,
@@ -94,7 +95,7 @@ pub fn best_day<Rank: Ordered + Copy>(
   days = [-1, 0, 1].filter_map(shift => day(around).plus_days(shift))
   best = days.min_by(date => {
     ranks = minutes_at(date, shown).map(it => rank(it))
-    ranks.min() else rank(first_minute_at(date, shown))
+    ranks.min() else rank(first_minute_at(date, shown) - shown.minute)
   })
 
   best else panic("the day itself is one of them")

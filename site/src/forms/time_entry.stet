@@ -8,9 +8,8 @@ pub data Mistake { message: Text }
 
 // What the time is of, which decides the day that a typed one falls on.
 pub type Subject =
-  // For these two, it's within twelve hours of the anchor.
   | past(anchor: Int)
-  | new_wake_up(anchor: Int)
+  | new_wake_up(release: Int, opened_at: Int)
   | saved_wake_up(at: Int, opened_at: Int)
 
 pub type TimeEntry {
@@ -47,7 +46,9 @@ pub fn TimeEntry.set_text(edit self, text: Str) {
 
 fn Subject.day_meant(self, shown: TimeOfDay) -> Date {
   match self {
-    :past(anchor) | :new_wake_up(anchor) => wall_clock.nearest_day(shown, anchor)
+    :past(anchor) => wall_clock.nearest_day(shown, anchor)
+    :new_wake_up(release, opened_at) =>
+      wall_clock.best_day(shown, max(release, opened_at), it => rank_of_new(it, release, opened_at))
     :saved_wake_up(at, opened_at) =>
       wall_clock.best_day(shown, max(at, opened_at), it => rank_of_move(it, at, opened_at))
   }
@@ -55,6 +56,11 @@ fn Subject.day_meant(self, shown: TimeOfDay) -> Date {
 
 // A wake-up that's less than an hour past is meant to be due at once.
 fn is_long_past(minute: Int, now: Int) -> Bool { now - minute >= 60 }
+
+// The lowest is the last by the release, or else the first after it, that isn't long past.
+fn rank_of_new(minute: Int, release: Int, now: Int) -> (Bool, Bool, Int) {
+  (is_long_past(minute, now), minute > release, (minute - release).abs())
+}
 
 // The lowest is the nearest to the saved wake-up, or the earlier of two, that isn't long past.
 fn rank_of_move(minute: Int, saved: Int, now: Int) -> (Bool, Int, Int) {
@@ -80,7 +86,7 @@ pub fn TimeEntry.minute(self, now: Minute) -> Minute? {
   minutes = wall_clock.minutes_at(@day, try wall_clock.read_clock(@text))
   match @subject {
     :past(anchor) => minutes.min_by(it => (it > now, (it - anchor).abs()))
-    :new_wake_up(_) => minutes.min_by(it => (it < now, (it - now).abs()))
+    :new_wake_up(_, _) => minutes.min_by(it => (it < now, (it - now).abs()))
     :saved_wake_up(at, opened_at) => minutes.min_by(it => rank_of_move(it, at, opened_at))
   }
 }

@@ -29,9 +29,7 @@ fn first_entry(visit: Visit, now: Int) -> TimeEntry {
     now + usual_nap
   }
 
-  // A typed time means the next time that the clock shows it, or the last before a distant release.
-  anchor = max(now + 11 * 60, visit.ruling.may_leave_at - 12 * 60)
-  TimeEntry.about(:new_wake_up(anchor), suggested)
+  TimeEntry.about(:new_wake_up(visit.ruling.may_leave_at, now), suggested)
 }
 
 pub view AskToBeWoken(visit: Visit) {
