@@ -1,4 +1,4 @@
-import test_tabs { css, open_tab }
+import test_tabs { BrowserTab, css, open_blank_tab, open_tab, wait }
 import ../helpers { fill_in_takotna, open_check_in, problem, release_of }
 
 with test_tabs
@@ -49,6 +49,45 @@ test "a dog that wasn't dropped after all goes back in its team" {
   tab.click("Dog 1 wasn't dropped")
   tab.click("Save changes")
   expect tab.texts(css(".team .facts"))[2] == "In Sun 20:25 · 15 dogs"
+}
+
+fn drop_dog(tab: BrowserTab, bib: Int, name: Str) {
+  tab.click("Drop a dog from bib {bib}")
+  tab.type("Dog: name or tag", name)
+  tab.click("Leave with the vets")
+}
+
+// The second tap is on the same spot of the screen, whatever has come to be there.
+fn tap_twice(tab: BrowserTab, target: Str, gap: Duration) {
+  box = tab.bounding_box(target)
+  for pause in [gap, 1s] {
+    form = tab.bounding_box(css("dialog"))
+    (x, y) = (box.x + box.width / 2.0 - form.x, box.y + box.height / 2.0 - form.y)
+    tab.finger_down(css("dialog"), x, y)
+    tab.finger_up()
+    wait(pause)
+  }
+}
+
+test "on a small phone, a double tap puts just one dropped dog back in its team" {
+  set_time_limit(120s)
+  (gap, with_vets, facts) = each(
+    (120ms, "Juniper, Moose, Pepper", "In Sun 20:25 · 15 dogs · 1 dropped"),
+    (300ms, "Juniper, Moose, Pepper", "In Sun 20:25 · 15 dogs · 1 dropped"),
+    (1s, "Juniper, Pepper", "In Sun 20:25 · 16 dogs"),
+  )
+  tab = open_blank_tab()
+  tab.add_touch_screen()
+  tab.resize(375, 667)
+  tab.visit("/")
+  drop_dog(tab, 5, "Moose")
+  tab.click("Change bib 5's stop")
+  wait(1s)
+  tap_twice(tab, "Dog 1 wasn't dropped", gap)
+  tab.click("Save changes")
+  expect tab.texts(css(".team .facts"))[2] == facts
+  tab.click("Dogs")
+  expect tab.texts(css("[aria-label='With the vets'] h3")).sorted().join(", ") == with_vets
 }
 
 test "deleting a check-in under the wrong bib puts that team back on the trail" {
