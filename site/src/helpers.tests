@@ -1,5 +1,5 @@
 // Steps that the page tests share.
-import test_tabs { BrowserTab, css, open_tab }
+import test_tabs { BrowserTab, css, open_blank_tab, open_tab, wait }
 
 pub fn pick_team(tab: BrowserTab, bib: Int) {
   tab.type("Bib or name", "{bib}")
@@ -44,6 +44,39 @@ pub fn give_penalty(tab: BrowserTab, bib: Int, minutes: Str) {
   tab.click("Change bib {bib}'s stop")
   tab.type("Penalty, in minutes", minutes)
   tab.click("Save changes")
+}
+
+pub fn wake(tab: BrowserTab, bib: Int, typed: Str) {
+  tab.click("Wake-up for bib {bib}")
+  tab.type("Wake at", typed)
+  tab.click("Set wake-up")
+}
+
+pub fn drop_dog(tab: BrowserTab, bib: Int, name: Str) {
+  tab.click("Drop a dog from bib {bib}")
+  tab.type("Dog: name or tag", name)
+  tab.click("Leave with the vets")
+}
+
+pub fn open_on_touch_screen(width: Int, height: Int) -> BrowserTab {
+  tab = open_blank_tab()
+  tab.add_touch_screen()
+  tab.resize(width, height)
+  tab.visit("/")
+  tab
+}
+
+// The second tap is on the same spot of the screen, whatever has come to be there.
+pub fn tap_twice(tab: BrowserTab, target: Str, gap: Duration) {
+  surface = css(if tab.count(css("dialog")) > 0 { "dialog" } else { "html" })
+  box = tab.bounding_box(target)
+  for pause in [gap, 1s] {
+    origin = tab.bounding_box(surface)
+    (x, y) = (box.x + box.width / 2.0 - origin.x, box.y + box.height / 2.0 - origin.y)
+    tab.finger_down(surface, x, y)
+    tab.finger_up()
+    wait(pause)
+  }
 }
 
 pub fn start_reading(tab: BrowserTab) {

@@ -1,5 +1,5 @@
 import test_tabs { BrowserTab, css, open_tab, wait }
-import ../helpers { check_in, give_penalty, problem }
+import ../helpers { check_in, give_penalty, problem, wake }
 
 with test_tabs
 
@@ -49,12 +49,6 @@ test "a wake-up can't be before the arrival, and one after the release is pointe
   tab.type("Wake at: day", "2027-02-28")
   tab.click("Set wake-up")
   expect problem(tab) == "That's before the team came in."
-}
-
-fn wake(tab: BrowserTab, bib: Int, typed: Str) {
-  tab.click("Wake-up for bib {bib}")
-  tab.type("Wake at", typed)
-  tab.click("Set wake-up")
 }
 
 fn wake_up_of(tab: BrowserTab, bib: Int) -> Text? {

@@ -1,5 +1,7 @@
-import test_tabs { BrowserTab, css, open_blank_tab, open_tab, wait }
-import ../helpers { fill_in_takotna, open_check_in, problem, release_of }
+import test_tabs { css, open_tab, wait }
+import ../helpers {
+  drop_dog, fill_in_takotna, open_check_in, open_on_touch_screen, problem, release_of, tap_twice,
+}
 
 with test_tabs
 
@@ -51,24 +53,6 @@ test "a dog that wasn't dropped after all goes back in its team" {
   expect tab.texts(css(".team .facts"))[2] == "In Sun 20:25 · 15 dogs"
 }
 
-fn drop_dog(tab: BrowserTab, bib: Int, name: Str) {
-  tab.click("Drop a dog from bib {bib}")
-  tab.type("Dog: name or tag", name)
-  tab.click("Leave with the vets")
-}
-
-// The second tap is on the same spot of the screen, whatever has come to be there.
-fn tap_twice(tab: BrowserTab, target: Str, gap: Duration) {
-  box = tab.bounding_box(target)
-  for pause in [gap, 1s] {
-    form = tab.bounding_box(css("dialog"))
-    (x, y) = (box.x + box.width / 2.0 - form.x, box.y + box.height / 2.0 - form.y)
-    tab.finger_down(css("dialog"), x, y)
-    tab.finger_up()
-    wait(pause)
-  }
-}
-
 test "on a small phone, a double tap puts just one dropped dog back in its team" {
   set_time_limit(120s)
   (gap, with_vets, facts) = each(
@@ -76,10 +60,7 @@ test "on a small phone, a double tap puts just one dropped dog back in its team"
     (300ms, "Juniper, Moose, Pepper", "In Sun 20:25 · 15 dogs · 1 dropped"),
     (1s, "Juniper, Pepper", "In Sun 20:25 · 16 dogs"),
   )
-  tab = open_blank_tab()
-  tab.add_touch_screen()
-  tab.resize(375, 667)
-  tab.visit("/")
+  tab = open_on_touch_screen(375, 667)
   drop_dog(tab, 5, "Moose")
   tab.click("Change bib 5's stop")
   wait(1s)

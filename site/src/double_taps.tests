@@ -1,0 +1,64 @@
+// When a tap takes a row off a list, another slides under the finger. A double tap has to leave the
+// page just as one tap does, on every such list.
+import test_tabs { BrowserTab, css, wait }
+import ./helpers { drop_dog, open_on_touch_screen, tap_twice, wake }
+
+with test_tabs
+
+type Rows = dogs_in_the_form | with_the_vets | flown_out | wake_ups | wake_calls
+type Row = Int where 0 <= it <= 2
+type Gap = Int where 50 <= it <= 350
+
+table Device  | width: Int | height: Int {
+  small_phone | 375        | 667
+  large_phone | 390        | 844
+  laptop      | 1366       | 650
+}
+
+const dogs: List<Text> = ["Bandit", "Moose", "Sky"]
+const sleepers: List<(Int, Text)> = [(3, "June Ambrose"), (5, "Ingrid Moe"), (7, "Marta Reyes")]
+
+// Shows a list of at least three rows, and gives the label of the button that takes this one off.
+fn show(tab: BrowserTab, rows: Rows, row: Row) -> Text {
+  if rows is :wake_ups | :wake_calls {
+    for bib in [5, 7] { wake(tab, bib, "0200") }
+  } else {
+    for name in dogs[1..] { drop_dog(tab, 5, name) }
+  }
+
+  if rows is :with_the_vets | :flown_out | :wake_calls { tab.click("Dogs") }
+  match rows {
+    :dogs_in_the_form => {
+      tab.click("Change bib 5's stop")
+      "Dog {row + 1} wasn't dropped"
+    }
+    :with_the_vets => "Fly out {dogs[row]}"
+    :flown_out => {
+      for name in dogs {
+        tab.click("Fly out {name}")
+        wait(1s)
+      }
+
+      "{dogs[row]} is still here"
+    }
+    :wake_ups => "Bib {sleepers[row].0} is up"
+    :wake_calls => "{sleepers[row].1} is up"
+  }
+}
+
+test "a double tap takes just its own row off a list" (row: Row, device: Device, gap: Gap) {
+  set_time_limit(120s)
+  rows = each(Rows.all)
+  once = open_on_touch_screen(device.width, device.height)
+  twice = open_on_touch_screen(device.width, device.height)
+  button = show(once, rows, row)
+  _ = show(twice, rows, row)
+  wait(10s)
+  before = once.screen()
+
+  once.tap(button)
+  twice.hover(button)
+  tap_twice(twice, button, Duration.from_ms(gap))
+  wait(10s)
+  expect twice.screen() == once.screen() and once.screen() != before
+}
