@@ -83,6 +83,7 @@ your own race's. A race that lets rest be banked in pieces doesn't fit.
     of two that are as near.
   - A day that's picked by hand stays, whatever is typed.
   - A time that the clocks skip in spring is refused, and not moved to another day.
+- A double tap on a button that takes a row off a list counts as one tap.
 - The message about an entry is hidden while a dialog is open, unless there's room beside it.
 - A form is refused if it would replace something that another tab has changed since it was opened.
 - A report's fixed words stay through other screens and new entries, from any tab. Whatever is

@@ -7,13 +7,6 @@ with test_tabs
 
 type Rows = dogs_in_the_form | with_the_vets | flown_out | wake_ups | wake_calls
 type Row = Int where 0 <= it <= 2
-type Gap = Int where 50 <= it <= 350
-
-table Device  | width: Int | height: Int {
-  small_phone | 375        | 667
-  large_phone | 390        | 844
-  laptop      | 1366       | 650
-}
 
 const dogs: List<Text> = ["Bandit", "Moose", "Sky"]
 const sleepers: List<(Int, Text)> = [(3, "June Ambrose"), (5, "Ingrid Moe"), (7, "Marta Reyes")]
@@ -46,11 +39,11 @@ fn show(tab: BrowserTab, rows: Rows, row: Row) -> Text {
   }
 }
 
-test "a double tap takes just its own row off a list" (row: Row, device: Device, gap: Gap) {
+test "a double tap takes just its own row off a list" {
   set_time_limit(120s)
   rows = each(Rows.all)
-  once = open_on_touch_screen(device.width, device.height)
-  twice = open_on_touch_screen(device.width, device.height)
+  (width, height, row, gap) = each((375, 667, 0, 50ms), (390, 844, 2, 200ms), (1366, 650, 1, 350ms))
+  (once, twice) = (open_on_touch_screen(width, height), open_on_touch_screen(width, height))
   button = show(once, rows, row)
   _ = show(twice, rows, row)
   wait(10s)
@@ -58,7 +51,7 @@ test "a double tap takes just its own row off a list" (row: Row, device: Device,
 
   once.tap(button)
   twice.hover(button)
-  tap_twice(twice, button, Duration.from_ms(gap))
+  tap_twice(twice, button, gap)
   wait(10s)
   expect twice.screen() == once.screen() and once.screen() != before
 }

@@ -14,6 +14,9 @@ import ./fields { DogsField, RestField, TimeField, read_dogs }
 import ./frame { FormFrame }
 import ./time_entry { Mistake, TimeEntry }
 
+// A row has its own key, so that its button goes with it and isn't handed to the next dog.
+data DogRow { key id: Int, dog: Dog }
+
 pub view Correct(team: Team, visit: Visit) {
   // The form was filled from this, and mustn't be saved over a stop that has changed since.
   var was = visit.stop
@@ -23,7 +26,8 @@ pub view Correct(team: Team, visit: Visit) {
   var has_left = not visit.stop.is_open()
   var time_out = TimeEntry(visit.stop.departure?.at else logbook.now)
   var dogs_out: Int? = visit.stop.dogs_in_team()
-  var dropped = visit.stop.dropped
+  var dropped =
+    List.filled_by(visit.stop.dropped.size, id => DogRow { id, dog: visit.stop.dropped[id] })
   var declared = visit.stop.declared
   var has_scratched = visit.stop.has_scratched
 
@@ -45,7 +49,7 @@ pub view Correct(team: Team, visit: Visit) {
     stop.correct(
       @time_in.read_past(now),
       read_dogs(@dogs_in),
-      @dropped.map(dog => read_dog(dog)),
+      @dropped.map(row => read_dog(row.dog)),
       departure,
     )
     stop.declared = @declared
@@ -70,7 +74,7 @@ pub view Correct(team: Team, visit: Visit) {
       <TimeField label="Time out" entry={edit @time_out}/>
       <DogsField label="Dogs out" count={edit @dogs_out}/>
     }
-    <DroppedDogs dogs={edit @dropped}/>
+    <DroppedDogs rows={edit @dropped}/>
     <div class="row whole">
       <label><input type="checkbox" checked={edit @has_scratched}/>"Scratched here"</label>
       if not @was.is_open() {
@@ -101,22 +105,36 @@ fn read_penalty(typed: Str) -> Penalty {
   }
 }
 
-view DroppedDogs(edit dogs: List<Dog>) {
-  for i, _ in @dogs key i {
+view DroppedDogs(edit rows: List<DogRow>) {
+  var next_id = @rows.size
+
+  fn add_row() {
+    @rows.push(DogRow { id: @next_id, dog: Dog { name: "" } })
+    @next_id += 1
+  }
+
+  action remove_row(id: Int) {
+    skip if running
+
+    @rows.retain(row => row.id != id)
+    await sleep(desk.double_tap_time)
+  }
+
+  for i, row in @rows {
     <div class="dog-row whole">
-      <DogFields label="Dog {i + 1}" dog={edit @dogs[i]}/>
+      <DogFields label="Dog {i + 1}" dog={edit @rows[i].dog}/>
       <button
         type="button"
         class="icon"
         aria-label="Dog {i + 1} wasn't dropped"
-        on.click={_ = @dogs.remove(i)}
+        on.click={remove_row(row.id)}
       >
         <Icon name={icons.x}/>
       </button>
     </div>
   }
   <p class="whole">
-    <button type="button" on.click={@dogs.push(Dog { name: "" })}>
+    <button type="button" on.click={add_row()}>
       <Icon name={icons.plus}/>"Add a dropped dog"
     </button>
   </p>

@@ -53,6 +53,33 @@ test "a dog that wasn't dropped after all goes back in its team" {
   expect tab.texts(css(".team .facts"))[2] == "In Sun 20:25 · 15 dogs"
 }
 
+test "dogs can be added and removed in any order, and each keeps what was typed for it" {
+  tab = open_tab("/")
+  tab.click("Change bib 5's stop")
+  for name in ["Moose", "Sky", "Rook"] {
+    tab.click("Add a dropped dog")
+    tab.type("Dog 2: name or tag", name)
+    if name != "Rook" { tab.click("Dog 1 wasn't dropped") }
+    wait(1s)
+  }
+
+  tab.type("Dog 1: reason", "Tired")
+  tab.click("Save changes")
+  tab.click("Dogs")
+  expect tab.texts(css(".dog", showing: "Bib 5"))
+    == ["Sky Tired Bib 5, Ingrid Moe Fly out", "Rook Bib 5, Ingrid Moe Fly out"]
+}
+
+test "two quick presses remove one dog, even if the browser doesn't take them for a double click" {
+  tab = open_tab("/")
+  drop_dog(tab, 5, "Moose")
+  tab.click("Change bib 5's stop")
+  tab.click("Dog 1 wasn't dropped")
+  wait(300ms)
+  tab.click("Dog 1 wasn't dropped")
+  expect tab.count(css(".dog-row")) == 1 and tab.value("Dog 1: name or tag") == "Moose"
+}
+
 test "on a small phone, a double tap puts just one dropped dog back in its team" {
   set_time_limit(120s)
   (gap, with_vets, facts) = each(

@@ -89,14 +89,15 @@ pub fn attempt(steps: fn() fails Mistake | Refusal) {
   close()
 }
 
+// When a row goes, the next moves up under the finger, so another tap is ignored for this long.
+pub const double_tap_time = 400ms
+
 // Records a change that takes just one tap, and so has no form to show a refusal in.
 pub action record_at_once(change: Change) {
   skip if running
 
   record(change) catch refusal { toasts.show(wording.explain(refusal), kind: :error) }
-
-  // The next row moves up under the finger, so the second half of a double tap is ignored.
-  await sleep(400ms)
+  await sleep(double_tap_time)
 }
 
 fn record(change: Change) {
