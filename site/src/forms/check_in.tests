@@ -26,6 +26,34 @@ test "a rest that was finished up the trail isn't offered, and drops its adjustm
   expect release_of(tab, "Sam Nickoli") == "Free to go no rest due"
 }
 
+fn toggle_on_roster(tab: BrowserTab, bib: Int, tick: Str) {
+  for label in ["Setup", "Change team {bib}", tick, "Save changes", "Board"] { tab.click(label) }
+}
+
+const tors_flag = "Tor Eriksen bib 2 12 min early, out at Sun 23:58"
+
+test "a rest that was tapped, and then hidden by a tick, isn't saved" {
+  tab = open_tab("/")
+  open_check_in(tab, 6)
+  tab.click("24-hour rest")
+  tab.click("Had their 24 hours")
+  expect tab.texts(css(".choices [aria-pressed=true]")) == ["None"]
+  for label in ["Record arrival", "Check out bib 6", "Record departure"] { tab.click(label) }
+  toggle_on_roster(tab, 6, "Had their 24 hours")
+  expect tab.texts(css(".flag")) == [tors_flag]
+  tab.click("Setup")
+  expect tab.texts(css("tbody tr"))[5] == "6 Sam Nickoli 20 min 24 h and 8 h"
+}
+
+test "a stop that's already saved keeps its declared rest while a tick hides it" {
+  tab = open_tab("/")
+  toggle_on_roster(tab, 2, "Had their 8 hours")
+  expect tab.count(css(".flag")) == 0
+  for label in ["Log", "Change bib 2's stop of Sun 16:10", "Save changes"] { tab.click(label) }
+  toggle_on_roster(tab, 2, "Had their 8 hours")
+  expect tab.texts(css(".flag")) == [tors_flag]
+}
+
 test "a team that left early and turns back starts its rest over" {
   tab = open_tab("/")
   open_check_in(tab, 2)
