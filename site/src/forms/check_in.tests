@@ -1,5 +1,7 @@
+import json { Json }
 import test_tabs { BrowserTab, css, open_tab, wait }
 import ../helpers { check_in, fill_in_takotna, open_check_in, pick_team, problem, release_of }
+import ../rules/checkpoint { Checkpoint }
 
 with test_tabs
 
@@ -190,4 +192,40 @@ test "a long rest that's taken for the short one is flagged against its own time
   expect tab.texts(css("tbody tr"))[0].ends_with("24 h + 20 min {remark}")
   tab.click("Setup")
   expect tab.texts(css("tbody tr"))[0] == "1 Ada {standing}"
+}
+
+table Tap   | label: Str {
+  no_rest   | "None"
+  short     | "8-hour rest"
+  long      | "24-hour rest"
+  had_short | "Had their 8 hours"
+  had_long  | "Had their 24 hours"
+}
+
+type Taps = List<Tap> where it.size <= 6
+data Saved { log: Checkpoint }
+Saved is Json
+
+// A rest that's required here is owed with no declaring, so that one needn't be saved.
+test "whatever is tapped, a check-in saves just the rest that it shows" (
+  required: Rest?,
+  taps: Taps,
+) {
+  tab = open_tab("/")
+  fill_in_takotna(tab)
+  if required is some(rest) { tab.type("Required here", "The {rest.name} rest") }
+  tab.click("Start the log")
+  open_check_in(tab, 1)
+  tab.type("Dogs in", "14")
+  for tap in taps {
+    if tab.texts(css("dialog button, dialog label")).has(tap.label) { tab.click(tap.label) }
+  }
+
+  shown = Rest.all.first_where(
+    rest => tab.has_text(css(".outlook"), if rest == :long { "24-hour" } else { "8-hour" })
+  )
+  tab.click("Record arrival")
+  saved = json.decode<Saved>(tab.stored(:unsent, "checkpoint") else panic("nothing was saved"))
+  declared = saved.log.teams[1].stops[0].declared
+  expect declared == shown or (declared is none and shown == required)
 }
