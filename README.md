@@ -47,6 +47,9 @@ your own race's. A race that lets rest be banked in pieces doesn't fit.
 - Where the short rest is required, a team that owes both may declare the long one. It's then held
   for that and its adjustment, and flagged against that time. Staying the short rest's length
   finishes the short one, and staying for the long one and the adjustment finishes both.
+- A check-in saves just the rest that it shows, and not one that was tapped and then hidden by a
+  tick. A stop that's already saved keeps its declared rest, even while a tick on the roster hides
+  it, until another choice is tapped in its **Change** form.
 - Teams start in bib order. A team's **adjustment** is its head start on the last bib, and is added
   to its long rest. If that was finished at an earlier checkpoint, so was the adjustment.
 - Rests from earlier checkpoints are noted with a radioed time, by a sheet or at the first check-in.

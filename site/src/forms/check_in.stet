@@ -50,7 +50,10 @@ pub view CheckIn(team: Team) {
   }
 
   fn read_form() -> Change {
-    stop = Stop(@time.read_past(logbook.read_clock()), read_dogs(@dogs), declared: @declared)
+    var stop = Stop(@time.read_past(logbook.read_clock()), read_dogs(@dogs), declared: @declared)
+
+    // A tick can hide a rest that was tapped before it, which would come back if the tick went.
+    if rule_on(@rules, team.bib, @taken, stop).rest != @declared { stop.declared = none }
     :arrive(team.bib, stop, @taken_earlier)
   }
 

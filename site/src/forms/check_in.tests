@@ -172,6 +172,17 @@ test "there's no choice if the long rest is required, or is behind the team" {
     == ["May leave Tue 09:20 24-hour rest + 20 min start adjustment"]
 }
 
+test "a short rest that was tapped isn't saved if the required long one has hidden it" {
+  tab = takotna_requiring("The long rest")
+  open_check_in(tab, 1)
+  tab.type("Dogs in", "14")
+  for label in ["Had their 24 hours", "8-hour rest", "Had their 24 hours"] { tab.click(label) }
+  tab.click("Record arrival")
+  expect release_of(tab, "Ada") == "Tue 09:20 may leave in 24 h 20 min"
+  toggle_on_roster(tab, 1, "Had their 24 hours")
+  expect release_of(tab, "Ada") == "Free to go no rest due"
+}
+
 test "a long rest that's taken for the short one is flagged against its own time" {
   set_time_limit(120s)
   (stay, remark, offered, standing) = each(
