@@ -1,6 +1,7 @@
 #!/usr/bin/env node
 // Takes the built site through a report and a change of rules with 999 teams, all of them flagged.
-// Their sheet is then pasted in at the next checkpoint. Last, 999 teams are held for penalties.
+// Their sheet is then pasted in at the next checkpoint. Last, 999 teams are held for penalties, and
+// one's wake-up is moved.
 import assert from "node:assert/strict"
 import { serve_site, with_page, with_profile, with_server } from "./chromium.mjs"
 
@@ -99,6 +100,11 @@ async function hold_every_team_for_a_penalty(page) {
   await page.click("Change bib 999's stop")
   await page.type("Penalty, in minutes", "1439")
   await timed(page, "Save changes", ".summary", "Next off rest: bib 999")
+  await page.click("Wake-up for bib 999")
+  await timed(page, "Set wake-up", ".sleeper", "1 h before they may leave")
+  await page.click("Wake-up for bib 999")
+  await page.type("Wake at", "0415")
+  await timed(page, "Set wake-up", ".sleeper .time", "04:15")
   await timed(page, "Radio", ".script", "plus a penalty of 23 h 59 min")
   await timed(page, "Log", "tbody", "24 h penalty")
 }

@@ -90,6 +90,25 @@ test "a backup from an earlier release keeps its flag, and what headquarters has
   expect unheard(log).added.map(it => it.what) == [:came_in(2500, 13)]
 }
 
+// Ada's tick hides a declared rest. Tor's tick on the roster was taken off in the radioed form.
+const backup_with_hidden_rests = `
+  {"place":{"name":"Takotna","previous":"McGrath","miles":18,"usual_speed":8},
+  "rules":{"long_hours":24,"short_hours":8,"start_gap":2,"last_bib":2},
+  "teams":[[1,{"bib":1,"musher":"Ada","taken_earlier":{"long":true,"short":false},"stops":[
+    {"arrived_at":1000,"dogs_in":14,"dropped":[],"declared":"long","has_scratched":false,
+      "wake_up":{"at":2700,"place":""}}]}],
+  [2,{"bib":2,"musher":"Tor","taken_earlier":{"long":false,"short":false},"stops":[],
+    "taken_without_radio":{"long":true,"short":false},"radioed":{"left_at":900}}]]}
+  `
+
+test "a backup keeps a hidden rest and a wake-up as they were, and a sheet revives no tick in it" {
+  var log = json.decode<Checkpoint>(backup_with_hidden_rests)
+  ada = copy all_visits(log)[0]
+  expect ada.stop.declared == :long and ada.stop.wake_up?.at == 2700 and not ada.ruling.has_wait()
+  Change.paste(Sheet { at: 1000, lines: Map.of_pairs([(2, :here)]) }).apply(edit log, 1000)
+  expect log.teams[2] == Team(2, "Tor")
+}
+
 test "a backup that breaks a rule which the proofs rely on can't be read" {
   (sound, broken) = each(
     (`"arrived_at":2500`, `"arrived_at":2458`),
