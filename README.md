@@ -7,12 +7,6 @@ has been loaded it opens without a connection. It's written in Stet, whose pages
     stet run --watch    # serves it at http://127.0.0.1:8080
     stet release        # writes the site to site/dist, for any static host with HTTPS
 
-## A question for the owner
-
-Does a team keep its rest if it stays for all of that, and its adjustment, but leaves during a
-penalty? For now it does, and is only flagged. Otherwise a penalty would follow it to the next
-checkpoint as a rest that's still owed, and its adjustment would be served twice.
-
 ## Using it
 
 It opens on a practice night, which isn't saved, and whose clock you can skip ahead. **Start a real
@@ -61,8 +55,8 @@ your own race's. A race that lets rest be banked in pieces doesn't fit.
   carried to another stop or put on the sheet, and moves no wake-up. A scratched team isn't held
   for one, though the Log and the CSV still show it.
 - A team that leaves before its wait is over is flagged. It still owes the whole rest and the whole
-  adjustment, unless only a penalty was left. A musher who scratches isn't flagged, and one who
-  withdraws a declared rest isn't flagged for that.
+  adjustment, but keeps both if only a penalty was left. A musher who scratches isn't flagged, and
+  one who withdraws a declared rest isn't flagged for that.
 - Flags are worked out from the log, so these changes can add, alter or clear one after the team has
   left, and no others can:
   - correcting the time in, the time out, the declared rest, **Scratched here** or **Has left**, of
@@ -78,8 +72,8 @@ your own race's. A race that lets rest be banked in pieces doesn't fit.
   place brings its own records and adds none, and one from before there were records has none.
 - "Now" in a form is the moment when the form was opened, however long it stays open. If you open a
   check-in before the team arrives, change its time.
-- A typed **wake-up** is never put at a time that was an hour or more past when its form was opened.
-  One that's less far past is due at once. The message names the day unless it's today.
+- A typed **wake-up** leaves out any such time that was an hour or more past when its form was
+  opened. One that's less far past is due at once. The message names the day unless it's today.
   - A first one falls on the day of the last such time at or before the team may leave. If there's
     none, it's the next such time. So early in a long wait, it can be tomorrow's.
   - One that's typed over a saved wake-up is the nearest such time to that wake-up, or the earlier
@@ -116,9 +110,9 @@ A sheet's times are in each device's zone, so **both devices must use the same t
 - For a team with no stop here, an "out" line makes or replaces its radioed departure, rests
   included. A rest that's still ticked on the roster stays, and the preview warns if the line lacks
   it. So does one whose source isn't known, as in a log from before rests could be taken back.
-  "here" or "scratched" takes the team off the trail. No line brings back a roster's tick that was
-  taken off in the radioed form, and once a line has been taken in, nor does taking the team off the
-  trail.
+  "here" or "scratched" takes the team off the trail. A roster's tick that was taken off in the
+  radioed form is gone for good once the team's line is saved. Until then, **They aren't on the
+  trail after all** puts it back.
 - For a team that has a stop here, an "out" line sets only its radioed time and dogs. The preview
   warns if the dogs differ from its first check-in, or the rests from its earlier ones. "here" and
   "scratched" change nothing. If that stop was under the wrong bib, delete it and paste the latest
@@ -220,9 +214,9 @@ believed.
 ## What's only tested
 
 - **From a form to an entry:** reading a typed time, midnight and the nights when the clocks
-  change, a typed penalty, the roster, finding a team in a list, the rests that are offered, the
-  time that a change is made at, that a form sends what was typed, and that each is checked for
-  being stale.
+  change, the day of a typed wake-up, a typed penalty, the roster, finding a team in a list, the
+  rests that are offered, that a check-in saves the one it shows, double taps, the time that a
+  change is made at, that a form sends what was typed, and that each is checked for being stale.
 - **A sheet's text:** writing it, copying it, reading it, every refusal but that of an older sheet,
   and the preview with its warnings.
 - **Keeping the log:** saving, backups, asking before a backup replaces the log, Undo and Redo, two
@@ -236,6 +230,7 @@ believed.
 
 The page tests read back the figures and compare them with answers worked out by hand. The rules
 are also run against a plain model with a stopwatch, and generated logs are saved and read back.
+Typed wake-ups are compared with a model that reads Alaska's clocks a minute at a time.
 
 test/offline.mjs loads the built site once in Chromium, and then restarts the browser with the
 server gone, and with one that never answers. It starts a log, checks a team in and reads every
