@@ -39,6 +39,15 @@ fn show(tab: BrowserTab, rows: Rows, row: Row) -> Text {
   }
 }
 
+// A message stays for as long as the test's mouse rests on it, so that's moved to the top.
+fn wait_for_messages_to_go(tabs: [BrowserTab]) {
+  for tab in tabs {
+    tab.hover(css(if tab.count(css("dialog")) > 0 { "dialog h2" } else { "#now" }))
+  }
+
+  wait(10s)
+}
+
 test "a double tap takes just its own row off a list" {
   set_time_limit(120s)
   rows = each(Rows.all)
@@ -46,12 +55,12 @@ test "a double tap takes just its own row off a list" {
   (once, twice) = (open_on_touch_screen(width, height), open_on_touch_screen(width, height))
   button = show(once, rows, row)
   _ = show(twice, rows, row)
-  wait(10s)
+  wait_for_messages_to_go([once, twice])
   before = once.screen()
 
   once.tap(button)
   twice.hover(button)
   tap_twice(twice, button, gap)
-  wait(10s)
+  wait_for_messages_to_go([once, twice])
   expect twice.screen() == once.screen() and once.screen() != before
 }
