@@ -72,8 +72,9 @@ your own race's. A race that lets rest be banked in pieces doesn't fit.
   place brings its own records and adds none, and one from before there were records has none.
 - "Now" in a form is the moment when the form was opened, however long it stays open. If you open a
   check-in before the team arrives, change its time.
-- A typed **wake-up** leaves out any such time that was an hour or more past when its form was
-  opened. One that's less far past is due at once. The message names the day unless it's today.
+- The page finds the day for a typed **wake-up**, and the message names it unless it's today. It
+  leaves out a day on which that time was an hour or more past when the form was opened. A wake-up
+  that's less far past is due at once.
   - A first one falls on the day of the last such time at or before the team may leave. If there's
     none, it's the next such time. So early in a long wait, it can be tomorrow's.
   - One that's typed over a saved wake-up is the nearest such time to that wake-up, or the earlier
