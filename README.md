@@ -30,6 +30,43 @@ in the device's zone. The chime has to be turned on each time that the page open
 while the page is open and the device is awake. If a tab says that it couldn't save, keep to that
 tab and download a backup, since its entries can't be merged with another tab's.
 
+## Limits to know before a race
+
+The page won't stop you in any of these cases, or won't let you do what you might expect.
+
+**The start list**
+
+- Unused bib numbers count as starts. With bibs 1, 2 and 20 starting 2 minutes apart, bib 1's
+  adjustment is 38 minutes and not 4.
+- Raising the last bib can undo a finished long rest. A team that left right on time is then
+  flagged, and owes the whole rest again.
+- A heading that begins with a number becomes a team. "38 teams signed up" is read as bib 38, so
+  leave the heading out.
+
+**Times and dogs**
+
+- A typed time in or out falls within 12 hours of the one that the form opened with, unless you pick
+  its day.
+- Nothing warns you of an arrival that's before the team's radioed departure.
+- A penalty can be over before it's given. If a team came in at 01:12 with no rest due, a penalty of
+  30 minutes that you enter at 02:00 ended at 01:42.
+- A wake-up can't be before the team's arrival.
+- A check-out needs at least one dog, even for a musher who has scratched.
+
+**Sheets from the previous checkpoint**
+
+- A later sheet doesn't take back a stop that its sender has deleted. It has no line for that team,
+  which stays on the trail with its rests until you take it off.
+- A later sheet can put a team that quit back on the trail, if it still has that team's "out" line.
+- Of two sheets from one minute, the last one pasted wins, even if it was written first.
+
+**Reports and saving**
+
+- Opening an older backup, or using Undo on a report, forgets what headquarters heard. The next
+  report may repeat it, and won't take back any of it that was wrong.
+- Two copies of the site on one host share a log, so don't put a copy for training beside the real
+  one.
+
 ## The rules that it keeps
 
 The brief leaves the race's rules open, so these are modeled on the Iditarod's. Check them against
