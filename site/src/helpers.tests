@@ -1,5 +1,6 @@
 // Steps that the page tests share.
 import test_tabs { BrowserTab, css, open_blank_tab, open_tab, wait }
+import ./rules/race { Rest }
 
 pub fn pick_team(tab: BrowserTab, bib: Int) {
   tab.type("Bib or name", "{bib}")
@@ -19,13 +20,19 @@ pub fn release_of(tab: BrowserTab, musher: Str) -> Text? {
 
 pub fn problem(tab: BrowserTab) -> Text { tab.texts(css("dialog .alert.danger")).join(" ") }
 
-// Fills in the form for a real log. Its leg takes 135 minutes, and bib 1 started 20 before bib 11.
-pub fn fill_in_takotna(tab: BrowserTab) {
+// Ada started 20 minutes before the last of these.
+pub const three_teams = "1 Ada\n2 Tor\n11 Bea"
+
+// Ada started 30 minutes before the last of these, and June 26.
+pub const five_teams = "1 Ada\n2 Tor\n3 June\n4 Wes\n16 Ravi"
+
+// Fills in the form for a real log, whose leg takes 135 minutes.
+pub fn fill_in_takotna(tab: BrowserTab, teams: Str = three_teams) {
   tab.click("Start a real log")
   tab.type("This checkpoint", "Takotna")
   tab.type("Previous checkpoint", "McGrath")
   tab.type("Miles between them", "18")
-  tab.paste("Teams", "1 Ada\n2 Tor\n11 Bea")
+  tab.paste("Teams", teams)
 }
 
 pub fn start_takotna(tab: BrowserTab) {
@@ -33,11 +40,35 @@ pub fn start_takotna(tab: BrowserTab) {
   tab.click("Start the log")
 }
 
+pub fn open_takotna(teams: Str, required: Rest? = none) -> BrowserTab {
+  tab = open_tab("/")
+  fill_in_takotna(tab, teams: teams)
+  if required is some(rest) { tab.type("Required here", "The {rest.name} rest") }
+  tab.click("Start the log")
+  tab
+}
+
+pub fn toggle_on_roster(tab: BrowserTab, bib: Int, tick: Str) {
+  for label in ["Setup", "Change team {bib}", tick, "Save changes", "Board"] { tab.click(label) }
+}
+
 pub fn check_in(tab: BrowserTab, bib: Int, rest: Str = "None") {
   open_check_in(tab, bib)
   tab.type("Dogs in", "14")
   tab.click(rest)
   tab.click("Record arrival")
+}
+
+// On the practice night Tor, bib 2, left 12 minutes before the end of his 8-hour rest.
+pub fn open_tors_stop(tab: BrowserTab) {
+  tab.click("Log")
+  tab.click("Change bib 2's stop of Sun 16:10")
+}
+
+pub fn change_tors_stop(tab: BrowserTab, steps: fn()) {
+  open_tors_stop(tab)
+  steps()
+  tab.click("Save changes")
 }
 
 pub fn give_penalty(tab: BrowserTab, bib: Int, minutes: Str) {
@@ -115,16 +146,6 @@ pub fn sheet_from(tab: BrowserTab) -> List<Text> {
   tab.click("Done")
   tab.click("Board")
   lines
-}
-
-// A real log in which the long rest is required. Bib 3 started 26 minutes before the last.
-pub fn open_long_rest_takotna() -> BrowserTab {
-  tab = open_tab("/")
-  fill_in_takotna(tab)
-  tab.type("Required here", "The long rest")
-  tab.type("Teams", "1 Ada\n2 Tor\n3 June\n4 Wes\n16 Ravi")
-  tab.click("Start the log")
-  tab
 }
 
 pub fn preview_sheet(tab: BrowserTab, text: Str) {

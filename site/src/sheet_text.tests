@@ -1,6 +1,7 @@
 import messages
 import ./helpers { sheet_a }
 import ./rules/checkpoint { Place }
+import ./rules/fixtures { takotna }
 import ./rules/race { Rules }
 
 with Intl = messages.English {}
@@ -10,7 +11,7 @@ fn at(text: Str) -> Minute {
 }
 
 fn log_after(previous: Str = "McGrath") -> Checkpoint {
-  Checkpoint(Place { name: "Takotna", previous, miles: 18 }, Rules { last_bib: 16 })
+  Checkpoint(Place { ..takotna, previous }, Rules { last_bib: 16 })
 }
 
 fn read(text: Str) -> Sheet { read_sheet(text, log_after(), at("03-01T09:00")) }

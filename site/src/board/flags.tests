@@ -1,6 +1,8 @@
 // In the practice night, bib 2 left 12 minutes before the end of its 8-hour rest.
 import test_tabs { BrowserTab, css, open_tab, wait }
-import ../helpers { check_in, read_out, start_takotna }
+import ../helpers {
+  change_tors_stop, check_in, open_tors_stop, read_out, start_takotna, toggle_on_roster,
+}
 
 with test_tabs
 
@@ -15,12 +17,6 @@ fn flagged_on(tab: BrowserTab) -> List<Text> {
   }
 
   screens
-}
-
-fn change_stop(tab: BrowserTab, steps: fn()) {
-  tab.click("Log")
-  tab.click("Change bib 2's stop of Sun 16:10")
-  steps()
 }
 
 type Clearing =
@@ -38,25 +34,24 @@ test "each change that README.md lists can clear a flag and leaves a record, and
   clearing = each(Clearing.all)
   tab = open_tab("/")
   match clearing {
-    :time_in => change_stop(tab, () => tab.type("Time in", "1558"))
-    :time_out => change_stop(tab, () => tab.type("Time out", "0010"))
-    :no_rest => change_stop(tab, () => tab.click("None"))
-    :scratched => change_stop(tab, () => tab.click("Scratched here"))
-    :not_left => change_stop(tab, () => tab.click("Has left"))
-    :deleted => change_stop(tab, () => tab.click("Wrong team? Delete this stop"))
-    :had_rest_earlier => {
-      tab.click("Setup")
-      tab.click("Change team 2")
-      tab.click("Had their 8 hours")
+    :time_in => change_tors_stop(tab, () => tab.type("Time in", "1558"))
+    :time_out => change_tors_stop(tab, () => tab.type("Time out", "0010"))
+    :no_rest => change_tors_stop(tab, () => tab.click("None"))
+    :scratched => change_tors_stop(tab, () => tab.click("Scratched here"))
+    :not_left => change_tors_stop(tab, () => tab.click("Has left"))
+    :deleted => {
+      open_tors_stop(tab)
+      tab.click("Wrong team? Delete this stop")
     }
+    :had_rest_earlier => toggle_on_roster(tab, 2, "Had their 8 hours")
     :shorter_rest => {
       tab.click("Setup")
       tab.click("Change the rules")
       tab.type("Short rest, in hours", "7")
+      tab.click("Save changes")
     }
   }
 
-  if clearing != :deleted { tab.click("Save changes") }
   expect flagged_on(tab) == []
   tab.click("Log")
   expect tab.texts(css(".cleared strong")) == ["12 min early"]
@@ -69,10 +64,9 @@ test "each change that README.md lists can clear a flag and leaves a record, and
 // The claims say which changes keep a flag. This checks that the forms send no more than was typed.
 test "forms that are saved with other things changed leave a flag alone" {
   tab = open_tab("/")
-  change_stop(tab, () => {
+  change_tors_stop(tab, () => {
     tab.click("Dog 1 wasn't dropped")
     tab.click("Dogs out: one more")
-    tab.click("Save changes")
   })
 
   expect tab.is_visible("Bib 2's stop was changed.")
@@ -102,8 +96,7 @@ test "a team that comes back and takes its whole rest is still flagged for leavi
 test "a flag that headquarters has heard of is taken back over the radio when it's cleared" {
   tab = open_tab("/")
   read_out(tab)
-  change_stop(tab, () => tab.click("None"))
-  tab.click("Save changes")
+  change_tors_stop(tab, () => tab.click("None"))
   tab.click("Radio")
   expect tab.texts(css(".script p"))[1]
     == "Bib 2, Tor Eriksen. Disregard “Held until 00:10.” Disregard “Out at Sun 23:58 with 13 dogs, 12 min early.” Out at Sun 23:58 with 13 dogs."

@@ -1,6 +1,9 @@
 import json { Json }
 import test_tabs { BrowserTab, css, open_tab, wait }
-import ../helpers { check_in, fill_in_takotna, open_check_in, pick_team, problem, release_of }
+import ../helpers {
+  check_in, open_check_in, open_takotna, open_tors_stop, pick_team, problem, release_of,
+  three_teams, toggle_on_roster,
+}
 import ../rules/checkpoint { Checkpoint }
 
 with test_tabs
@@ -28,10 +31,6 @@ test "a rest that was finished up the trail isn't offered, and drops its adjustm
   expect release_of(tab, "Sam Nickoli") == "Free to go no rest due"
 }
 
-fn toggle_on_roster(tab: BrowserTab, bib: Int, tick: Str) {
-  for label in ["Setup", "Change team {bib}", tick, "Save changes", "Board"] { tab.click(label) }
-}
-
 const tors_flag = "Tor Eriksen bib 2 12 min early, out at Sun 23:58"
 
 test "a rest that was tapped, and then hidden by a tick, isn't saved" {
@@ -51,7 +50,8 @@ test "a stop that's already saved keeps its declared rest while a tick hides it"
   tab = open_tab("/")
   toggle_on_roster(tab, 2, "Had their 8 hours")
   expect tab.count(css(".flag")) == 0
-  for label in ["Log", "Change bib 2's stop of Sun 16:10", "Save changes"] { tab.click(label) }
+  open_tors_stop(tab)
+  tab.click("Save changes")
   toggle_on_roster(tab, 2, "Had their 8 hours")
   expect tab.texts(css(".flag")) == [tors_flag]
 }
@@ -130,16 +130,8 @@ test "a form's time stays the moment when it was opened" {
   expect release_of(tab, "Sam Nickoli") == "10:00 may leave in 7 h 50 min"
 }
 
-fn takotna_requiring(rest: Str) -> BrowserTab {
-  tab = open_tab("/")
-  fill_in_takotna(tab)
-  tab.type("Required here", rest)
-  tab.click("Start the log")
-  tab
-}
-
 test "where the short rest is required, a team that owes both is offered both" {
-  tab = takotna_requiring("The short rest")
+  tab = open_takotna(three_teams, required: :short)
   open_check_in(tab, 1)
   expect tab.texts(css(".choices button")) == ["8-hour rest", "24-hour rest"]
   expect tab.texts(css(".choices [aria-pressed=true]")) == ["8-hour rest"]
@@ -156,7 +148,7 @@ test "where the short rest is required, a team that owes both is offered both" {
 }
 
 test "there's no choice if the long rest is required, or is behind the team" {
-  tab = takotna_requiring("The short rest")
+  tab = open_takotna(three_teams, required: :short)
   open_check_in(tab, 1)
   tab.click("24-hour rest")
   tab.click("Had their 24 hours")
@@ -173,7 +165,7 @@ test "there's no choice if the long rest is required, or is behind the team" {
 }
 
 test "a short rest that was tapped isn't saved if the required long one has hidden it" {
-  tab = takotna_requiring("The long rest")
+  tab = open_takotna(three_teams, required: :long)
   open_check_in(tab, 1)
   tab.type("Dogs in", "14")
   for label in ["Had their 24 hours", "8-hour rest", "Had their 24 hours"] { tab.click(label) }
@@ -190,7 +182,7 @@ test "a long rest that's taken for the short one is flagged against its own time
     (1459m, "Left 1 min early", "None, 24-hour rest", "20 min 24 h"),
     (479m, "Left 16 h 21 min early", "8-hour rest, 24-hour rest", "20 min 24 h and 8 h"),
   )
-  tab = takotna_requiring("The short rest")
+  tab = open_takotna(three_teams, required: :short)
   check_in(tab, 1, rest: "24-hour rest")
   expect release_of(tab, "Ada") == "Tue 09:20 may leave in 24 h 20 min"
   wait(stay)
@@ -222,10 +214,7 @@ test "whatever is tapped, a check-in saves just the rest that it shows" (
   required: Rest?,
   taps: Taps,
 ) {
-  tab = open_tab("/")
-  fill_in_takotna(tab)
-  if required is some(rest) { tab.type("Required here", "The {rest.name} rest") }
-  tab.click("Start the log")
+  tab = open_takotna(three_teams, required: required)
   open_check_in(tab, 1)
   tab.type("Dogs in", "14")
   for tap in taps {

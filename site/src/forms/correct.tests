@@ -1,6 +1,7 @@
 import test_tabs { css, open_tab, wait }
 import ../helpers {
-  drop_dog, fill_in_takotna, open_check_in, open_on_touch_screen, problem, release_of, tap_twice,
+  drop_dog, open_check_in, open_on_touch_screen, open_takotna, problem, release_of, tap_twice,
+  three_teams,
 }
 
 with test_tabs
@@ -110,10 +111,7 @@ test "deleting a check-in under the wrong bib puts that team back on the trail" 
 }
 
 test "a check-in under the wrong bib doesn't let that team off its rest and its adjustment" {
-  tab = open_tab("/")
-  fill_in_takotna(tab)
-  tab.type("Required here", "The long rest")
-  tab.click("Start the log")
+  tab = open_takotna(three_teams, required: :long)
   open_check_in(tab, 1)
   tab.type("Dogs in", "14")
   tab.click("Had their 24 hours")

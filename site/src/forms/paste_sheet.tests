@@ -1,7 +1,7 @@
 import test_tabs { BrowserTab, css, open_tab, wait }
 import ../helpers {
-  open_backup, open_check_in, open_long_rest_takotna, paste_sheet, pick_team, preview_sheet,
-  problem, release_of, sheet_a, sheet_from,
+  five_teams, open_backup, open_check_in, open_takotna, paste_sheet, pick_team, preview_sheet,
+  problem, release_of, sheet_a, sheet_from, toggle_on_roster,
 }
 
 with test_tabs
@@ -23,7 +23,7 @@ fn june_on_the_roster(tab: BrowserTab) -> Text {
 }
 
 test "a sheet puts teams on the trail, and June isn't held again for her rest" {
-  tab = open_long_rest_takotna()
+  tab = open_takotna(five_teams, required: :long)
   preview_sheet(tab, sheet_a)
   expect preview(tab) == [
     "3 teams will change. 2 lines are skipped.",
@@ -48,7 +48,7 @@ test "a sheet puts teams on the trail, and June isn't held again for her rest" {
 }
 
 test "a paste is one step of Undo, and the same sheet again is none" {
-  tab = open_long_rest_takotna()
+  tab = open_takotna(five_teams, required: :long)
   paste_sheet(tab, sheet_a)
   saved = tab.stored(:unsent, "checkpoint")
   expect june_on_the_roster(tab) == "3 June 26 min, served 8 h"
@@ -74,16 +74,8 @@ const correction =
 const too_old =
   "Line 1, “From McGrath at 2027-03-01 03:00”: It's older than a sheet that has already been saved."
 
-fn tick_junes_long_rest(tab: BrowserTab) {
-  tab.click("Setup")
-  tab.click("Change team 3")
-  tab.click("Had their 24 hours")
-  tab.click("Save changes")
-  tab.click("Board")
-}
-
 test "a later sheet corrects an earlier one, which is then refused" {
-  tab = open_long_rest_takotna()
+  tab = open_takotna(five_teams, required: :long)
   paste_sheet(tab, sheet_a)
   preview_sheet(tab, correction)
   expect preview(tab) == [
@@ -102,8 +94,8 @@ test "a later sheet corrects an earlier one, which is then refused" {
 }
 
 test "a sheet doesn't take away a rest that was ticked on the roster, and says so" {
-  tab = open_long_rest_takotna()
-  tick_junes_long_rest(tab)
+  tab = open_takotna(five_teams, required: :long)
+  toggle_on_roster(tab, 3, "Had their 24 hours")
   paste_sheet(tab, sheet_a)
   preview_sheet(tab, correction)
   expect tab.texts(css(".effect .warning")) == [
@@ -115,8 +107,8 @@ test "a sheet doesn't take away a rest that was ticked on the roster, and says s
 
 // June's long rest is ticked on the roster, and she's then radioed out at 08:00.
 fn radio_june_after_a_tick(is_unticked: Bool) -> BrowserTab {
-  tab = open_long_rest_takotna()
-  tick_junes_long_rest(tab)
+  tab = open_takotna(five_teams, required: :long)
+  toggle_on_roster(tab, 3, "Had their 24 hours")
   tab.click("Add a radioed departure")
   pick_team(tab, 3)
   tab.type("Time out", "0800")
@@ -160,7 +152,7 @@ test "a line that takes a team off the trail doesn't bring that tick back either
 }
 
 test "a newer sheet with nothing new keeps out an older one, in a backup too, until it's undone" {
-  tab = open_long_rest_takotna()
+  tab = open_takotna(five_teams, required: :long)
   preview_sheet(tab, "From McGrath at 2027-03-01 03:01\n3 scratched")
   expect preview(tab) == ["Nothing is new.", "No change for bib 3."]
   tab.click("Save the sheet")
@@ -184,7 +176,7 @@ test "a team that was radioed out after the sheet was written is skipped" {
     ("0301", "Wes bib 4 Skipped: radioed out at 03:01, after this sheet was written.", "Wes 05:16"),
     ("0300", "Wes bib 4 Comes off the trail: still at McGrath.", ""),
   )
-  tab = open_long_rest_takotna()
+  tab = open_takotna(five_teams, required: :long)
   tab.click("Add a radioed departure")
   pick_team(tab, 4)
   tab.type("Time out", left)
@@ -196,7 +188,7 @@ test "a team that was radioed out after the sheet was written is skipped" {
 }
 
 test "a sheet that comes late warns of what differs, and only times the run" {
-  tab = open_long_rest_takotna()
+  tab = open_takotna(five_teams, required: :long)
   open_check_in(tab, 3)
   tab.type("Time in", "0522")
   tab.type("Dogs in", "14")
@@ -215,12 +207,12 @@ test "a sheet that comes late warns of what differs, and only times the run" {
   expect release_of(tab, "June") == "Tue 05:48 may leave in 20 h 48 min"
   expect due(tab) == ["Ada Sun 13:33", "Tor 02:28"]
 
-  tick_junes_long_rest(tab)
+  toggle_on_roster(tab, 3, "Had their 24 hours")
   expect release_of(tab, "June") == "Free to go no rest due"
 }
 
 test "a late line is compared with the first check-in, and the rests from before it" {
-  tab = open_long_rest_takotna()
+  tab = open_takotna(five_teams, required: :long)
   paste_sheet(tab, sheet_a)
   tab.click("Check in bib 3")
   tab.click("8-hour rest")
@@ -259,7 +251,7 @@ test "a sheet with one fault puts nobody on the trail" {
     ("had long", "had", "Line 4, “3 out 2027-03-01 02:52, 15 dogs, had”: It can't be read."),
     ("7 here", "7 here\n3 here", "Line 8, “3 here”: Bib 3 already has a line."),
   )
-  tab = open_long_rest_takotna()
+  tab = open_takotna(five_teams, required: :long)
   preview_sheet(tab, sheet_a.replace(sound, broken))
   before_saving = problem(tab)
   tab.click("Save the sheet")
@@ -274,7 +266,7 @@ test "the rests that were handed in are handed on, with one that's finished here
     (480m, "Record departure", "3 out 2027-03-01 17:00, 15 dogs, had both"),
     (479m, "Record early departure", "3 out 2027-03-01 16:59, 15 dogs, had long"),
   )
-  tab = open_long_rest_takotna()
+  tab = open_takotna(five_teams, required: :long)
   paste_sheet(tab, sheet_a)
   tab.click("Check in bib 3")
   tab.click("8-hour rest")

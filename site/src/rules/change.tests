@@ -1,13 +1,12 @@
 // The claims stop at the log in memory. These follow it into saved text and back, since a reload or
 // a backup mustn't alter a flag or a count either.
 import json
+import ./fixtures { takotna }
 import ./race { Rest }
 import ./report { unheard }
 import ./sheet { Line }
 import ./stop { Penalty }
 import ./visits { all_visits, early_departures }
-
-const takotna = Place { name: "Takotna", previous: "McGrath", miles: 18, usual_speed: 7 }
 
 type TeamNumber = Int where 1 <= it <= 2
 type Pause = Int where 0 <= it <= 150
@@ -57,7 +56,7 @@ fn change_for(step: Step, log: Checkpoint, bib: Bib, now: Minute) -> Change? {
 
 test "a log reads back as it was saved" (required_here: Rest?, steps: [(TeamNumber, Pause, Step)]) {
   rules = Rules { long_hours: 2, short_hours: 1, required_here, start_gap: 3, last_bib: 5 }
-  var log = Checkpoint(takotna, rules), now: Minute = 30_000_000
+  var log = Checkpoint(Place { ..takotna, usual_speed: 7 }, rules), now: Minute = 30_000_000
   for bib in 1..=2 { log.add_team(bib, "Åse “{bib}”") }
   for (bib, pause, step) in steps {
     now += pause

@@ -1,3 +1,4 @@
+import ./fixtures { takotna }
 import ./race { Minute, Rest, Taken }
 import ./rests { taken_before }
 import ./stop { Departure, Dog, WakeUp }
@@ -5,7 +6,7 @@ import ./tally { Tally, tally }
 import ./visits { all_visits, leaving_order, wake_up_list }
 
 fn three_teams(rules: Rules = Rules { last_bib: 3 }) -> Checkpoint {
-  var checkpoint = Checkpoint(Place { name: "Takotna", previous: "McGrath", miles: 18 }, rules)
+  var checkpoint = Checkpoint(takotna, rules)
   for bib in 1..=3 { checkpoint.add_team(bib, "Musher {bib}") }
   checkpoint
 }

@@ -1,9 +1,7 @@
 import json
-import ./checkpoint { Place }
+import ./fixtures { takotna }
 import ./race { Rest, Rules, Taken }
 import ./stop { Departure, Stop }
-
-const takotna = Place { name: "Takotna", previous: "McGrath", miles: 18 }
 
 type TeamNumber = Int where 1 <= it <= 2
 type StopNumber = Int where 0 <= it <= 2

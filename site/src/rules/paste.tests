@@ -1,5 +1,6 @@
 import ./change { Change }
-import ./checkpoint { Checkpoint, Place }
+import ./checkpoint { Checkpoint }
+import ./fixtures { takotna }
 import ./race { Minute, Rules, Taken }
 import ./refusal { Refusal }
 import ./sheet { Line }
@@ -15,8 +16,7 @@ fn paste(at: Minute, line: Line) -> Change {
 
 // Bib 2 never has a line, and bib 3 isn't on the roster.
 fn after(changes: [Change]) -> Checkpoint {
-  place = Place { name: "Takotna", previous: "McGrath", miles: 18 }
-  var log = Checkpoint(place, Rules { last_bib: 3 })
+  var log = Checkpoint(takotna, Rules { last_bib: 3 })
   for bib in 1..=2 { log.add_team(bib, "Musher") }
   for change in changes { change.apply(edit log, 999) }
 

@@ -1,11 +1,11 @@
 import ./checkpoint { Miles, MilesAnHour }
+import ./fixtures { takotna }
 import ./race { Rules }
 import ./stop { Stop }
 
 // Teams leave the previous checkpoint at the first time, and arrive at the second if there is one.
 fn after(runs: [(Minute, Minute?)]) -> Checkpoint {
-  place = Place { name: "Takotna", previous: "McGrath", miles: 18, usual_speed: 8 }
-  var checkpoint = Checkpoint(place, Rules { last_bib: 99 })
+  var checkpoint = Checkpoint(takotna, Rules { last_bib: 99 })
   for i, (left_at, arrived_at) in runs {
     checkpoint.add_team(i + 1, "Musher")
     checkpoint.change_team(i + 1, team => {

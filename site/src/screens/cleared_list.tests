@@ -1,6 +1,8 @@
 // In the practice night, bib 2 left 12 minutes before the end of its 8-hour rest.
 import test_tabs { BrowserTab, css, open_tab, wait }
-import ../helpers { check_in, open_backup, open_check_in, start_takotna }
+import ../helpers {
+  change_tors_stop, check_in, open_backup, open_check_in, start_takotna, toggle_on_roster,
+}
 
 with test_tabs
 
@@ -16,17 +18,10 @@ fn flags_in(tab: BrowserTab) -> List<Text> {
   tab.texts(css(".flag"))
 }
 
-fn change_stop(tab: BrowserTab, steps: fn()) {
-  tab.click("Log")
-  tab.click("Change bib 2's stop of Sun 16:10")
-  steps()
-  tab.click("Save changes")
-}
-
 test "a cleared flag leaves a record, which Undo takes away and Redo brings back as it was" {
   tab = open_tab("/")
   expect records_in(tab) == [] and not tab.is_visible(heading)
-  change_stop(tab, () => tab.click("None"))
+  change_tors_stop(tab, () => tab.click("None"))
   record =
     "Tor Eriksen bib 2 Was 12 min early, out at Sun 23:58. Changed at 02:00: a corrected stop."
   expect flags_in(tab) == []
@@ -41,7 +36,7 @@ test "a cleared flag leaves a record, which Undo takes away and Redo brings back
 
 test "only the Log screen shows a record" {
   tab = open_tab("/")
-  change_stop(tab, () => tab.click("None"))
+  change_tors_stop(tab, () => tab.click("None"))
   tab.click("Download as CSV")
   expect tab.has_text(css("main"), "12 min early")
   expect not tab.downloads()[0].text().contains("early")
@@ -53,7 +48,7 @@ test "only the Log screen shows a record" {
 
 test "a flag that's reduced and then deleted leaves two records, newest first" {
   tab = open_tab("/")
-  change_stop(tab, () => tab.type("Time out", "0005"))
+  change_tors_stop(tab, () => tab.type("Time out", "0005"))
   first =
     "Tor Eriksen bib 2 Was 12 min early, out at Sun 23:58. Changed at 02:00: a corrected stop."
   expect flags_in(tab) == ["Tor Eriksen bib 2 5 min early, out at 00:05"]
@@ -69,7 +64,7 @@ test "a flag that's reduced and then deleted leaves two records, newest first" {
 
 test "a flag that grows leaves no record" {
   tab = open_tab("/")
-  change_stop(tab, () => tab.type("Time out", "2350"))
+  change_tors_stop(tab, () => tab.type("Time out", "2350"))
   expect flags_in(tab) == ["Tor Eriksen bib 2 20 min early, out at Sun 23:50"]
   expect records_in(tab) == []
 }
@@ -101,7 +96,7 @@ fn clear_tors_flag(tab: BrowserTab) {
     tab.click(label)
   }
 
-  for label in ["Setup", "Change team 2", "Had their 8 hours", "Save changes"] { tab.click(label) }
+  toggle_on_roster(tab, 2, "Had their 8 hours")
 }
 
 test "a record outlasts its stop, its team and a reload, and goes in a backup" {
@@ -142,7 +137,7 @@ test "a log that's put in place of another brings its own records, and adds none
     open_backup(tab, tab.downloads()[0].text())
     tab.click("Replace")
   } else {
-    for label in ["Erase this log", "Erase"] { tab.click(label) }
+    for label in ["Setup", "Erase this log", "Erase"] { tab.click(label) }
   }
 
   expect records_in(tab) == []
@@ -180,10 +175,10 @@ test "a log that was saved before there were records opens with none" {
 
 test "a penalty that makes a flag larger leaves no record, and taking it off again leaves one" {
   tab = open_tab("/")
-  change_stop(tab, () => tab.type("Penalty, in minutes", "30"))
+  change_tors_stop(tab, () => tab.type("Penalty, in minutes", "30"))
   expect flags_in(tab) == ["Tor Eriksen bib 2 42 min early, out at Sun 23:58"]
   expect records_in(tab) == []
-  change_stop(tab, () => tab.type("Penalty, in minutes", ""))
+  change_tors_stop(tab, () => tab.type("Penalty, in minutes", ""))
   expect flags_in(tab) == ["Tor Eriksen bib 2 12 min early, out at Sun 23:58"]
   expect records_in(tab)
     == ["Tor Eriksen bib 2 Was 42 min early, out at Sun 23:58. Changed at 02:00: a corrected stop."]
