@@ -2,7 +2,7 @@ import clock { FakeClock }
 import test_tabs { BrowserTab, css, open_blank_tab, open_tab, wait }
 import time
 import ./helpers {
-  check_in, give_penalty, open_check_in, paste_sheet, preview_sheet, problem, release_of,
+  check_in, check_out, give_penalty, open_check_in, paste_sheet, preview_sheet, problem, release_of,
   sheet_from, start_takotna,
 }
 
@@ -192,8 +192,7 @@ test "on a small phone, the message about one entry doesn't cover the next form'
   start_takotna(tab)
   for bib in 1..=2 { check_in(tab, bib) }
   give_penalty(tab, 1, "15")
-  tab.click("Check out bib 2")
-  tab.click("Record departure")
+  check_out(tab, 2)
   expect tab.is_visible("Bib 2 is out with 14 dogs.")
 
   // Pointing at a spot fails if anything covers it.

@@ -59,6 +59,38 @@ pub fn check_in(tab: BrowserTab, bib: Int, rest: Str = "None") {
   tab.click("Record arrival")
 }
 
+// A check-out's button says whether it's early, so each of these two fails on the other kind.
+pub fn check_out(tab: BrowserTab, bib: Int, time_out: Str? = none) {
+  tab.click("Check out bib {bib}")
+  if time_out is some(typed) { tab.type("Time out", typed) }
+  tab.click("Record departure")
+}
+
+pub fn check_out_early(tab: BrowserTab, bib: Int) {
+  tab.click("Check out bib {bib}")
+  tab.click("Record early departure")
+}
+
+pub fn open_radioed(tab: BrowserTab, bib: Int) {
+  tab.click("Add a radioed departure")
+  pick_team(tab, bib)
+}
+
+// `toggle` is the label of an earlier rest to tick or untick.
+pub fn radio(
+  tab: BrowserTab,
+  bib: Int,
+  time_out: Str? = none,
+  dogs: Int? = none,
+  toggle: Str? = none,
+) {
+  open_radioed(tab, bib)
+  if time_out is some(typed) { tab.type("Time out", typed) }
+  if dogs is some(count) { tab.type("Dogs out", "{count}") }
+  if toggle is some(tick) { tab.click(tick) }
+  tab.click("Put on the trail")
+}
+
 // On the practice night Tor, bib 2, left 12 minutes before the end of his 8-hour rest.
 pub fn open_tors_stop(tab: BrowserTab) {
   tab.click("Log")
@@ -83,9 +115,10 @@ pub fn wake(tab: BrowserTab, bib: Int, typed: Str) {
   tab.click("Set wake-up")
 }
 
-pub fn drop_dog(tab: BrowserTab, bib: Int, name: Str) {
+pub fn drop_dog(tab: BrowserTab, bib: Int, name: Str, reason: Str? = none) {
   tab.click("Drop a dog from bib {bib}")
   tab.type("Dog: name or tag", name)
+  if reason is some(usual) { tab.click(usual) }
   tab.click("Leave with the vets")
 }
 

@@ -1,6 +1,7 @@
 import test_tabs { css, open_tab, wait }
 import ./helpers {
-  check_in, open_check_in, pick_team, problem, read_out, release_of, start_takotna,
+  check_in, check_out_early, drop_dog, open_check_in, open_radioed, problem, read_out, release_of,
+  start_takotna,
 }
 
 with test_tabs
@@ -10,8 +11,7 @@ test "Undo takes back one change at a time, says which, and can be redone" {
   expect tab.is_disabled("Undo")
   tab.click("Check in bib 6")
   tab.click("Record arrival")
-  tab.click("Check out bib 3")
-  tab.click("Record early departure")
+  check_out_early(tab, 3)
 
   tab.click("Undo")
   expect tab.is_visible("Undone: Bib 3 is out with 15 dogs, and flagged as 52 min early.")
@@ -78,9 +78,7 @@ test "two tabs can't both check a team in, check it out, or save over each other
 
   other.click("Cancel")
   other.click("Change bib 1's stop")
-  one.click("Drop a dog from bib 1")
-  one.type("Dog: name or tag", "Moose")
-  one.click("Leave with the vets")
+  drop_dog(one, 1, "Moose")
   other.click("Save changes")
   expect problem(other) == "This was changed in another tab. Cancel, and open it again."
 
@@ -138,8 +136,7 @@ test "an Undo in a real log is saved too" {
 test "a radioed time from a form that was left open doesn't undo the rests given at check-in" {
   (one, other) = (open_tab("/"), open_tab("/"))
   start_takotna(one)
-  other.click("Add a radioed departure")
-  pick_team(other, 1)
+  open_radioed(other, 1)
   expect other.is_visible("Had their 24 hours")
 
   open_check_in(one, 1)
@@ -160,8 +157,7 @@ test "a check-in from a form that was left open doesn't clear the flag on an ear
   other.click("Had their 8 hours")
 
   check_in(one, 1, rest: "8-hour rest")
-  one.click("Check out bib 1")
-  one.click("Record early departure")
+  check_out_early(one, 1)
   other.click("Record arrival")
   expect one.texts(css(".team h3")) == ["Ada"]
   expect one.texts(css(".flag")) == ["Ada bib 1 8 h early, out at 09:00"]

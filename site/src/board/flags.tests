@@ -1,7 +1,8 @@
 // In the practice night, bib 2 left 12 minutes before the end of its 8-hour rest.
 import test_tabs { BrowserTab, css, open_tab, wait }
 import ../helpers {
-  change_tors_stop, check_in, open_tors_stop, read_out, start_takotna, toggle_on_roster,
+  change_tors_stop, check_in, check_out, check_out_early, open_tors_stop, read_out, start_takotna,
+  toggle_on_roster,
 }
 
 with test_tabs
@@ -86,8 +87,7 @@ test "a team that comes back and takes its whole rest is still flagged for leavi
   tab = open_tab("/")
   check_in(tab, 2, rest: "8-hour rest")
   wait(8h)
-  tab.click("Check out bib 2")
-  tab.click("Record departure")
+  check_out(tab, 2)
   tab.click("Log")
   expect tab.texts(css("tbody tr"))[0].ends_with("Rest complete")
   expect flagged_on(tab) == ["Board", "Log", "Radio"]
@@ -107,11 +107,9 @@ test "correcting or deleting an earlier stop can clear or add the flag on a late
   start_takotna(tab)
   check_in(tab, 1)
   wait(8h)
-  tab.click("Check out bib 1")
-  tab.click("Record departure")
+  check_out(tab, 1)
   check_in(tab, 1, rest: "8-hour rest")
-  tab.click("Check out bib 1")
-  tab.click("Record early departure")
+  check_out_early(tab, 1)
   expect tab.texts(css(".flag")) == ["Ada bib 1 8 h early, out at 17:00"]
 
   tab.click("Log")

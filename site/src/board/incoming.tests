@@ -1,5 +1,5 @@
 import test_tabs { BrowserTab, css, open_tab, wait }
-import ../helpers { check_in, pick_team, problem, start_takotna }
+import ../helpers { check_in, open_radioed, problem, radio, start_takotna }
 
 with test_tabs
 
@@ -28,8 +28,7 @@ test "a team is overdue an hour after its estimate, and its slow run then moves 
 
 test "what the radio said is there when the team is checked in" {
   tab = open_tab("/")
-  tab.click("Add a radioed departure")
-  pick_team(tab, 10)
+  open_radioed(tab, 10)
   tab.type("Time out", "0230")
   tab.click("Put on the trail")
   expect problem(tab) == "02:30 hasn't come yet. Check the time and the day."
@@ -59,10 +58,7 @@ test "a misheard departure can be changed or taken back" {
 
 test "a departure radioed under the wrong bib takes its rests with it when it's taken back" {
   tab = open_tab("/")
-  tab.click("Add a radioed departure")
-  pick_team(tab, 10)
-  tab.click("Had their 24 hours")
-  tab.click("Put on the trail")
+  radio(tab, 10, toggle: "Had their 24 hours")
   tab.click("Change bib 10's radioed time")
   tab.click("They aren't on the trail after all")
   tab.click("Setup")
@@ -77,13 +73,6 @@ test "the picture puts each team as far along as its time says" {
   expect tab.texts(css(".sled")) == ["Bib 6", "Bib 9", "Bib 8", "Bib 12"]
 }
 
-fn radio(tab: BrowserTab, bib: Int, time_out: Str) {
-  tab.click("Add a radioed departure")
-  pick_team(tab, bib)
-  tab.type("Time out", time_out)
-  tab.click("Put on the trail")
-}
-
 // At twice the usual speed, the leg takes 67 and a half minutes.
 test "one wrong radioed time doesn't make the next team overdue" {
   (ada_left, tor_is_due) = each(
@@ -93,9 +82,9 @@ test "one wrong radioed time doesn't make the next team overdue" {
   )
   tab = open_tab("/")
   start_takotna(tab)
-  radio(tab, 2, "0750")
+  radio(tab, 2, time_out: "0750")
   expect tab.texts(css(".due")) == ["10:05 in 1 h 5 min"]
-  radio(tab, 1, ada_left)
+  radio(tab, 1, time_out: ada_left)
   check_in(tab, 1)
   expect tab.texts(css(".due")) == [tor_is_due]
 }
@@ -109,8 +98,8 @@ test "a team that camped on the way doesn't hide one that's overdue" {
   )
   tab = open_tab("/")
   start_takotna(tab)
-  radio(tab, 1, ada_left)
-  radio(tab, 2, "0500")
+  radio(tab, 1, time_out: ada_left)
+  radio(tab, 2, time_out: "0500")
   expect tab.texts(css(".due"))[1] == "07:15 1 h 45 min overdue"
   check_in(tab, 1)
   expect tab.texts(css(".due")) == [tor_is_due]

@@ -1,5 +1,5 @@
 import test_tabs { BrowserTab, css, open_tab, wait }
-import ../helpers { check_in, give_penalty, problem, wake }
+import ../helpers { check_in, check_out_early, give_penalty, problem, wake }
 
 with test_tabs
 
@@ -112,8 +112,7 @@ test "a musher comes off the list by asking, or by leaving" {
   tab = open_tab("/")
   tab.click("Wake-up for bib 5")
   tab.click("Take them off the list")
-  tab.click("Check out bib 3")
-  tab.click("Record early departure")
+  check_out_early(tab, 3)
   expect tab.texts(css(".sleeper h3")) == ["Marta Reyes bib 7"]
 }
 

@@ -1,7 +1,7 @@
 import json { Json }
 import test_tabs { BrowserTab, css, open_tab, wait }
 import ../helpers {
-  check_in, open_check_in, open_takotna, open_tors_stop, pick_team, problem, release_of,
+  check_in, check_out, open_check_in, open_takotna, open_tors_stop, pick_team, problem, release_of,
   three_teams, toggle_on_roster,
 }
 import ../rules/checkpoint { Checkpoint }
@@ -39,7 +39,8 @@ test "a rest that was tapped, and then hidden by a tick, isn't saved" {
   tab.click("24-hour rest")
   tab.click("Had their 24 hours")
   expect tab.texts(css(".choices [aria-pressed=true]")) == ["None"]
-  for label in ["Record arrival", "Check out bib 6", "Record departure"] { tab.click(label) }
+  tab.click("Record arrival")
+  check_out(tab, 6)
   toggle_on_roster(tab, 6, "Had their 24 hours")
   expect tab.texts(css(".flag")) == [tors_flag]
   tab.click("Setup")

@@ -1,5 +1,5 @@
 import test_tabs { css, open_tab, wait }
-import ../helpers { open_check_in, pick_team, problem, release_of }
+import ../helpers { check_out, open_check_in, pick_team, problem, release_of }
 
 with test_tabs
 
@@ -23,8 +23,7 @@ test "a departure in the last minute of the adjustment is early, and the rest is
 test "a team that served its long rest and turns back can't be held for it again" {
   tab = open_tab("/")
   wait(52m)
-  tab.click("Check out bib 3")
-  tab.click("Record departure")
+  check_out(tab, 3)
   open_check_in(tab, 3)
   expect tab.texts(css(".choices button")) == ["None", "8-hour rest"]
 }

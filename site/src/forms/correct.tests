@@ -1,7 +1,7 @@
 import test_tabs { css, open_tab, wait }
 import ../helpers {
-  drop_dog, open_check_in, open_on_touch_screen, open_takotna, problem, release_of, tap_twice,
-  three_teams,
+  check_out, drop_dog, open_check_in, open_on_touch_screen, open_takotna, problem, release_of,
+  tap_twice, three_teams,
 }
 
 with test_tabs
@@ -35,8 +35,7 @@ test "a scratched team goes to the end of the yard, isn't held, and isn't expect
   tab.click("Scratched here")
   tab.click("Save changes")
   expect tab.texts(css(".team .release")).last() == "Scratched"
-  tab.click("Check out bib 3")
-  tab.click("Record departure")
+  check_out(tab, 3)
   tab.click("Check in a team")
   tab.type("Bib or name", "June")
   expect tab.is_visible("No team on this list matches.")

@@ -1,6 +1,6 @@
 // A form can be left open in one tab while the work goes on in another.
 import test_tabs { BrowserTab, css, open_tab }
-import ../helpers { check_in, paste_sheet, pick_team, preview_sheet, problem, start_takotna }
+import ../helpers { check_in, paste_sheet, preview_sheet, problem, radio, start_takotna }
 
 with test_tabs
 
@@ -19,10 +19,7 @@ fn begin_night() -> BrowserTab {
   tab = open_tab("/")
   start_takotna(tab)
   check_in(tab, 1)
-  tab.click("Add a radioed departure")
-  pick_team(tab, 2)
-  tab.type("Dogs out", "12")
-  tab.click("Put on the trail")
+  radio(tab, 2, dogs: 12)
   tab
 }
 

@@ -1,7 +1,7 @@
 import test_tabs { BrowserTab, css, open_tab, wait }
 import ../helpers {
-  five_teams, open_backup, open_check_in, open_takotna, paste_sheet, pick_team, preview_sheet,
-  problem, release_of, sheet_a, sheet_from, toggle_on_roster,
+  check_out, five_teams, open_backup, open_check_in, open_takotna, paste_sheet, preview_sheet,
+  problem, radio, release_of, sheet_a, sheet_from, toggle_on_roster,
 }
 
 with test_tabs
@@ -109,12 +109,13 @@ test "a sheet doesn't take away a rest that was ticked on the roster, and says s
 fn radio_june_after_a_tick(is_unticked: Bool) -> BrowserTab {
   tab = open_takotna(five_teams, required: :long)
   toggle_on_roster(tab, 3, "Had their 24 hours")
-  tab.click("Add a radioed departure")
-  pick_team(tab, 3)
-  tab.type("Time out", "0800")
-  tab.type("Dogs out", "15")
-  if is_unticked { tab.click("Had their 24 hours") }
-  tab.click("Put on the trail")
+  radio(
+    tab,
+    3,
+    time_out: "0800",
+    dogs: 15,
+    toggle: if is_unticked { "Had their 24 hours" } else { none },
+  )
   tab
 }
 
@@ -177,10 +178,7 @@ test "a team that was radioed out after the sheet was written is skipped" {
     ("0300", "Wes bib 4 Comes off the trail: still at McGrath.", ""),
   )
   tab = open_takotna(five_teams, required: :long)
-  tab.click("Add a radioed departure")
-  pick_team(tab, 4)
-  tab.type("Time out", left)
-  tab.click("Put on the trail")
+  radio(tab, 4, time_out: left)
   preview_sheet(tab, sheet_a)
   expect preview(tab)[4] == said
   tab.click("Save the sheet")
@@ -218,8 +216,7 @@ test "a late line is compared with the first check-in, and the rests from before
   tab.click("8-hour rest")
   tab.click("Record arrival")
   wait(8h)
-  tab.click("Check out bib 3")
-  tab.click("Record departure")
+  check_out(tab, 3)
   open_check_in(tab, 3)
   tab.type("Dogs in", "14")
   tab.click("Record arrival")

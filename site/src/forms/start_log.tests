@@ -1,5 +1,5 @@
 import test_tabs { css, open_tab }
-import ../helpers { fill_in_takotna, open_check_in, pick_team, problem, release_of, start_takotna }
+import ../helpers { fill_in_takotna, open_check_in, problem, radio, release_of, start_takotna }
 
 with test_tabs
 
@@ -11,9 +11,7 @@ test "a real log starts empty, on the device's clock, with nothing of the practi
   expect tab.texts(css("#now")) == ["Mon 09:00"] and tab.is_disabled("Undo")
   expect tab.count(css(".practice")) == 0 and tab.count(css(".empty")) == 3
 
-  tab.click("Add a radioed departure")
-  pick_team(tab, 2)
-  tab.click("Put on the trail")
+  radio(tab, 2)
   expect tab.texts(css(".due")) == ["11:15 in 2 h 15 min"]
 }
 

@@ -1,5 +1,5 @@
 import test_tabs { css, open_tab }
-import ../helpers { check_in, open_backup, release_of, start_takotna }
+import ../helpers { check_in, check_out, open_backup, release_of, start_takotna }
 
 with test_tabs
 
@@ -9,8 +9,7 @@ fn a_backup() -> Text {
   start_takotna(tab)
   check_in(tab, 1, rest: "24-hour rest")
   check_in(tab, 2)
-  tab.click("Check out bib 2")
-  tab.click("Record departure")
+  check_out(tab, 2)
   tab.click("Setup")
   tab.click("Download a backup")
   expect tab.downloads()[0].name == "Takotna 2027-03-01 0900.json"

@@ -1,7 +1,8 @@
 // In the practice night, bib 2 left 12 minutes before the end of its 8-hour rest.
 import test_tabs { BrowserTab, css, open_tab, wait }
 import ../helpers {
-  change_tors_stop, check_in, open_backup, open_check_in, start_takotna, toggle_on_roster,
+  change_tors_stop, check_in, check_out_early, open_backup, open_check_in, start_takotna,
+  toggle_on_roster,
 }
 
 with test_tabs
@@ -71,11 +72,7 @@ test "a flag that grows leaves no record" {
 
 test "a change of rules leaves a record for each flag that it lowers, and for no other" {
   tab = open_tab("/")
-  for bib in [3, 5] {
-    tab.click("Check out bib {bib}")
-    tab.click("Record early departure")
-  }
-
+  for bib in [3, 5] { check_out_early(tab, bib) }
   tab.click("Setup")
   tab.click("Change the rules")
   tab.type("Short rest, in hours", "7")
@@ -92,10 +89,9 @@ fn clear_tors_flag(tab: BrowserTab) {
   open_check_in(tab, 2)
   tab.type("Time in", "0800")
   tab.type("Dogs in", "14")
-  for label in ["8-hour rest", "Record arrival", "Check out bib 2", "Record early departure"] {
-    tab.click(label)
-  }
-
+  tab.click("8-hour rest")
+  tab.click("Record arrival")
+  check_out_early(tab, 2)
   toggle_on_roster(tab, 2, "Had their 8 hours")
 }
 
@@ -130,7 +126,7 @@ test "a log that's put in place of another brings its own records, and adds none
   start_takotna(tab)
   for label in ["Setup", "Download a backup", "Board"] { tab.click(label) }
   check_in(tab, 1, rest: "8-hour rest")
-  for label in ["Check out bib 1", "Record early departure"] { tab.click(label) }
+  check_out_early(tab, 1)
   clear_tors_flag(tab)
 
   if each(true, false) {
@@ -148,7 +144,7 @@ test "a flag that was added in one tab is recorded when another tab's open form 
   start_takotna(one)
   other.click("Change team 1")
   check_in(one, 1, rest: "8-hour rest")
-  for label in ["Check out bib 1", "Record early departure"] { one.click(label) }
+  check_out_early(one, 1)
   other.type("Musher", "Ada Kalluk")
   for label in ["Had their 8 hours", "Save changes"] { other.click(label) }
   expect records_in(one)

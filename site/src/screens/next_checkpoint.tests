@@ -1,14 +1,15 @@
 import test_tabs { css, open_tab, wait }
-import ../helpers { check_in, open_check_in, sheet_a, sheet_from, start_reading, start_takotna }
+import ../helpers {
+  check_in, check_out, check_out_early, open_check_in, sheet_a, sheet_from, start_reading,
+  start_takotna,
+}
 
 with test_tabs
 
 test "the sheet has each team that has been here, and takes no news from the report" {
   tab = open_tab("/")
   tab.click("Skip 1 h")
-  tab.click("Check out bib 3")
-  tab.type("Time out", "0252")
-  tab.click("Record departure")
+  check_out(tab, 3, time_out: "0252")
   tab.click("Radio")
   report = tab.texts(css(".script p"))
   expect report.has("Bib 3, June Ambrose. Out at 02:52 with 15 dogs.")
@@ -24,13 +25,11 @@ test "a line is for the latest stop, with the rests that were finished here or e
   tab.type("Required here", "The short rest")
   tab.click("Save changes")
   tab.click("Board")
-  tab.click("Check out bib 7")
-  tab.click("Record early departure")
+  check_out_early(tab, 7)
   tab.click("Check in bib 12")
   tab.type("Dogs in", "14")
   tab.click("Record arrival")
-  tab.click("Check out bib 12")
-  tab.click("Record early departure")
+  check_out_early(tab, 12)
   tab.click("Change bib 4's stop")
   tab.click("Scratched here")
   tab.click("Save changes")
@@ -44,8 +43,7 @@ test "a line is for the latest stop, with the rests that were finished here or e
 
   open_check_in(tab, 7)
   tab.click("Record arrival")
-  tab.click("Check out bib 4")
-  tab.click("Record departure")
+  check_out(tab, 4)
   expect sheet_from(tab)[4..7] == ["4 scratched", "5 here", "7 here"]
 }
 

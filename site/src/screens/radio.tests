@@ -1,5 +1,8 @@
 import test_tabs { BrowserTab, css, open_tab, wait }
-import ../helpers { check_in, give_penalty, open_backup, read_out, start_reading, start_takotna }
+import ../helpers {
+  check_in, check_out, check_out_early, drop_dog, give_penalty, open_backup, read_out,
+  start_reading, start_takotna,
+}
 
 with test_tabs
 
@@ -34,9 +37,7 @@ test "an entry that's dated before the last report is still in the next" {
   tab = open_tab("/")
   read_out(tab)
   tab.click("Board")
-  tab.click("Check out bib 4")
-  tab.type("Time out", "0130")
-  tab.click("Record departure")
+  check_out(tab, 4, time_out: "0130")
   expect news_in(tab) == ["Bib 4, Wes Tallman. Out at 01:30 with 14 dogs."]
 }
 
@@ -59,10 +60,7 @@ test "a second dog of the same name is reported too" {
   tab = open_tab("/")
   read_out(tab)
   tab.click("Board")
-  tab.click("Drop a dog from bib 3")
-  tab.type("Dog: name or tag", "Pepper")
-  tab.click("Sore wrist")
-  tab.click("Leave with the vets")
+  drop_dog(tab, 3, "Pepper", reason: "Sore wrist")
   expect news_in(tab) == ["Bib 3, June Ambrose. Dropped Pepper (Sore wrist)."]
 }
 
@@ -106,8 +104,7 @@ test "a team that leaves early while the report is being read is in the next one
   words = tab.texts(css(".script p"))
   expect not tab.is_visible(more_news)
   tab.click("Board")
-  tab.click("Check out bib 5")
-  tab.click("Record early departure")
+  check_out_early(tab, 5)
   tab.click("Radio")
   expect tab.texts(css(".script p")) == words and tab.is_visible(more_news)
   tab.click("I've read this out")
@@ -130,12 +127,8 @@ fn Meanwhile.enter(self, tab: BrowserTab) {
   tab.click(if self is :roster | :rules { "Setup" } else { "Board" })
   match self {
     :arrival => check_in(tab, 11)
-    :departure => for label in ["Check out bib 1", "Record early departure"] { tab.click(label) }
-    :dropped_dog => {
-      tab.click("Drop a dog from bib 2")
-      tab.type("Dog: name or tag", "Moose")
-      tab.click("Leave with the vets")
-    }
+    :departure => check_out_early(tab, 1)
+    :dropped_dog => drop_dog(tab, 2, "Moose")
     :correction => for label in ["Change bib 2's stop", "Dogs in: one more", "Save changes"] {
       tab.click(label)
     }
@@ -188,8 +181,7 @@ test "after Cancel, the report has what it had, and what was entered meanwhile" 
   tab = open_tab("/")
   start_reading(tab)
   tab.click("Board")
-  tab.click("Check out bib 5")
-  tab.click("Record early departure")
+  check_out_early(tab, 5)
   tab.click("Radio")
   tab.click("Cancel")
   expect news_in(tab) == [

@@ -1,5 +1,5 @@
 import test_tabs { css, open_tab, wait }
-import ../helpers { open_check_in, problem, release_of, start_takotna }
+import ../helpers { check_out, check_out_early, open_check_in, problem, release_of, start_takotna }
 
 with test_tabs
 
@@ -15,10 +15,8 @@ test "the roster shows each adjustment, and that it's served once the long rest 
   }
 
   wait(19m)
-  tab.click("Check out bib 1")
-  tab.click("Record early departure")
-  tab.click("Check out bib 2")
-  tab.click("Record departure")
+  check_out_early(tab, 1)
+  check_out(tab, 2)
   tab.click("Setup")
   expect tab.texts(css("tbody tr"))
     == ["1 Ada 20 min 24 h and 8 h", "2 Tor 18 min, served 8 h", "11 Bea 0 min 24 h and 8 h"]
@@ -97,10 +95,9 @@ test "requiring the short rest doesn't free a team that declared the long one" {
 
 test "the rules' warning doesn't count a stop that only comes to finish a second rest" {
   tab = open_tab("/")
-  for label in ["Check out bib 3", "Record early departure", "Setup", "Change the rules"] {
-    tab.click(label)
-  }
-
+  check_out_early(tab, 3)
+  tab.click("Setup")
+  tab.click("Change the rules")
   tab.type("Required here", "The short rest")
 
   // These are bibs 1 and 4, which declared no rest.
