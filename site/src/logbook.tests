@@ -1,8 +1,5 @@
 import test_tabs { css, open_tab, wait }
-import ./helpers {
-  check_in, check_out_early, drop_dog, open_check_in, open_radioed, problem, read_out, release_of,
-  start_takotna,
-}
+import ./helpers { check_in, check_out_early, open_check_in, read_out, release_of, start_takotna }
 
 with test_tabs
 
@@ -67,27 +64,6 @@ test "two tabs keep one log, and neither can undo the other's work" {
   expect one.texts(css(".team h3")) == ["Ada", "Tor"] and one.is_disabled("Undo")
 }
 
-test "two tabs can't both check a team in, check it out, or save over each other" {
-  (one, other) = (open_tab("/"), open_tab("/"))
-  start_takotna(one)
-  open_check_in(other, 1)
-  check_in(one, 1)
-  other.click("Dogs in: one more")
-  other.click("Record arrival")
-  expect problem(other) == "This team is already checked in."
-
-  other.click("Cancel")
-  other.click("Change bib 1's stop")
-  drop_dog(one, 1, "Moose")
-  other.click("Save changes")
-  expect problem(other) == "This was changed in another tab. Cancel, and open it again."
-
-  other.click("Cancel")
-  for tab in [one, other] { tab.click("Check out bib 1") }
-  for tab in [one, other] { tab.click("Record departure") }
-  expect problem(other) == "This team has already been checked out."
-}
-
 test "the page says so when it can't save, and goes on working" {
   tab = open_tab("/")
   start_takotna(tab)
@@ -131,68 +107,4 @@ test "an Undo in a real log is saved too" {
   tab.click("Undo")
   tab.reload()
   expect tab.texts(css(".team h3")) == ["Ada"]
-}
-
-test "a radioed time from a form that was left open doesn't undo the rests given at check-in" {
-  (one, other) = (open_tab("/"), open_tab("/"))
-  start_takotna(one)
-  open_radioed(other, 1)
-  expect other.is_visible("Had their 24 hours")
-
-  open_check_in(one, 1)
-  one.type("Dogs in", "14")
-  one.click("Had their 24 hours")
-  one.click("Record arrival")
-  expect not other.is_visible("Had their 24 hours")
-  other.click("Put on the trail")
-  one.click("Setup")
-  expect one.texts(css("tbody tr"))[0] == "1 Ada 20 min, served 8 h"
-}
-
-test "a check-in from a form that was left open doesn't clear the flag on an earlier stop" {
-  (one, other) = (open_tab("/"), open_tab("/"))
-  start_takotna(one)
-  open_check_in(other, 1)
-  other.type("Dogs in", "14")
-  other.click("Had their 8 hours")
-
-  check_in(one, 1, rest: "8-hour rest")
-  check_out_early(one, 1)
-  other.click("Record arrival")
-  expect one.texts(css(".team h3")) == ["Ada"]
-  expect one.texts(css(".flag")) == ["Ada bib 1 8 h early, out at 09:00"]
-}
-
-test "a name that's mended in a form that was left open doesn't undo the rests given at check-in" {
-  (one, other) = (open_tab("/"), open_tab("/?screen=setup"))
-  start_takotna(one)
-  other.click("Change team 1")
-  open_check_in(one, 1)
-  one.type("Dogs in", "14")
-  one.click("Had their 24 hours")
-  one.click("Record arrival")
-
-  other.type("Musher", "Ada Kalluk")
-  other.click("Save changes")
-  one.click("Setup")
-  expect one.texts(css("tbody tr"))[0].ends_with(" 20 min, served 8 h")
-}
-
-test "a distance that's mended in a form that was left open doesn't undo a change of the rules" {
-  (one, other) = (open_tab("/?screen=setup"), open_tab("/?screen=setup"))
-  start_takotna(one)
-  for tab in [one, other] { tab.click("Change the rules") }
-  one.type("Last bib to start", "20")
-  one.click("Save changes")
-
-  other.type("Miles between them", "19")
-  other.click("Save changes")
-  expect one.texts(css("tbody tr"))[0] == "1 Ada 38 min 24 h and 8 h"
-  expect problem(other) == "This was changed in another tab. Cancel, and open it again."
-
-  other.click("Cancel")
-  other.click("Change the rules")
-  other.type("Miles between them", "19")
-  other.click("Save changes")
-  expect one.is_visible("Takotna, 19 miles from McGrath")
 }

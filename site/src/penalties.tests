@@ -90,18 +90,6 @@ test "a penalty outlasts a reload, and goes in a backup" {
   expect release_of(other, "Tor") == "Free to go no rest due"
 }
 
-test "a Change form that was left open can't drop a penalty from another tab" {
-  tab = open_tab("/")
-  start_takotna(tab)
-  check_in(tab, 1)
-  tab.click("Change bib 1's stop")
-  give_penalty(open_tab("/"), 1, "15")
-  tab.click("Save changes")
-  expect problem(tab) == "This was changed in another tab. Cancel, and open it again."
-  tab.click("Cancel")
-  expect release_of(tab, "Ada") == "09:15 may leave in 15 min"
-}
-
 test "a team that leaves during its penalty is warned, and flagged by the minutes that were left" {
   tab = open_tab("/")
   give_penalty(tab, 4, "60")

@@ -1,9 +1,6 @@
 import json { Json }
 import test_tabs { BrowserTab, css, open_tab, wait }
-import ../helpers {
-  check_in, check_out, open_check_in, open_takotna, open_tors_stop, pick_team, problem, release_of,
-  three_teams, toggle_on_roster,
-}
+import ../helpers { check_in, check_out, open_check_in, open_takotna, open_tors_stop, pick_team, problem, release_of, three_teams, toggle_on_roster }
 import ../rules/checkpoint { Checkpoint }
 
 with test_tabs

@@ -1,8 +1,13 @@
 // A form can be left open in one tab while the work goes on in another.
 import test_tabs { BrowserTab, css, open_tab }
-import ../helpers { check_in, paste_sheet, preview_sheet, problem, radio, start_takotna }
+import ../helpers {
+  check_in, check_out_early, drop_dog, give_penalty, open_check_in, open_radioed, paste_sheet,
+  preview_sheet, problem, radio, release_of, start_takotna,
+}
 
 with test_tabs
+
+const changed_meanwhile = "This was changed in another tab. Cancel, and open it again."
 
 table LeftOpen | screen: Str | opener: Str                   | accept: Str {
   rules        | "setup"     | "Change the rules"            | "Save changes"
@@ -83,7 +88,103 @@ test "a form closes for good when what it's about goes, and only then" {
   expect left_open.map(tab => tab.count(css("dialog"))) == [1, 0, 0, 0, 0, 0, 0]
 }
 
-const changed_meanwhile = "This was changed in another tab. Cancel, and open it again."
+test "two tabs can't both check a team in, check it out, or save over each other" {
+  (one, other) = (open_tab("/"), open_tab("/"))
+  start_takotna(one)
+  open_check_in(other, 1)
+  check_in(one, 1)
+  other.click("Dogs in: one more")
+  other.click("Record arrival")
+  expect problem(other) == "This team is already checked in."
+
+  other.click("Cancel")
+  other.click("Change bib 1's stop")
+  drop_dog(one, 1, "Moose")
+  other.click("Save changes")
+  expect problem(other) == changed_meanwhile
+
+  other.click("Cancel")
+  for tab in [one, other] { tab.click("Check out bib 1") }
+  for tab in [one, other] { tab.click("Record departure") }
+  expect problem(other) == "This team has already been checked out."
+}
+
+test "a radioed time from a form that was left open doesn't undo the rests given at check-in" {
+  (one, other) = (open_tab("/"), open_tab("/"))
+  start_takotna(one)
+  open_radioed(other, 1)
+  expect other.is_visible("Had their 24 hours")
+
+  open_check_in(one, 1)
+  one.type("Dogs in", "14")
+  one.click("Had their 24 hours")
+  one.click("Record arrival")
+  expect not other.is_visible("Had their 24 hours")
+  other.click("Put on the trail")
+  one.click("Setup")
+  expect one.texts(css("tbody tr"))[0] == "1 Ada 20 min, served 8 h"
+}
+
+test "a check-in from a form that was left open doesn't clear the flag on an earlier stop" {
+  (one, other) = (open_tab("/"), open_tab("/"))
+  start_takotna(one)
+  open_check_in(other, 1)
+  other.type("Dogs in", "14")
+  other.click("Had their 8 hours")
+
+  check_in(one, 1, rest: "8-hour rest")
+  check_out_early(one, 1)
+  other.click("Record arrival")
+  expect one.texts(css(".team h3")) == ["Ada"]
+  expect one.texts(css(".flag")) == ["Ada bib 1 8 h early, out at 09:00"]
+}
+
+test "a name that's mended in a form that was left open doesn't undo the rests given at check-in" {
+  (one, other) = (open_tab("/"), open_tab("/?screen=setup"))
+  start_takotna(one)
+  other.click("Change team 1")
+  open_check_in(one, 1)
+  one.type("Dogs in", "14")
+  one.click("Had their 24 hours")
+  one.click("Record arrival")
+
+  other.type("Musher", "Ada Kalluk")
+  other.click("Save changes")
+  one.click("Setup")
+  expect one.texts(css("tbody tr"))[0].ends_with(" 20 min, served 8 h")
+}
+
+test "a distance that's mended in a form that was left open doesn't undo a change of the rules" {
+  (one, other) = (open_tab("/?screen=setup"), open_tab("/?screen=setup"))
+  start_takotna(one)
+  for tab in [one, other] { tab.click("Change the rules") }
+  one.type("Last bib to start", "20")
+  one.click("Save changes")
+
+  other.type("Miles between them", "19")
+  other.click("Save changes")
+  expect one.texts(css("tbody tr"))[0] == "1 Ada 38 min 24 h and 8 h"
+  expect problem(other) == changed_meanwhile
+
+  other.click("Cancel")
+  other.click("Change the rules")
+  other.type("Miles between them", "19")
+  other.click("Save changes")
+  expect one.is_visible("Takotna, 19 miles from McGrath")
+}
+
+test "a Change form that was left open can't drop a penalty from another tab" {
+  tab = open_tab("/")
+  start_takotna(tab)
+  check_in(tab, 1)
+  tab.click("Change bib 1's stop")
+  give_penalty(open_tab("/"), 1, "15")
+  tab.click("Save changes")
+  expect problem(tab) == changed_meanwhile
+  tab.click("Cancel")
+  expect release_of(tab, "Ada") == "09:15 may leave in 15 min"
+}
+
 const tor_is_out = "From McGrath at 2027-03-01 09:00\n2 out 2027-03-01 08:00, 12 dogs, had long"
 
 test "a form that was left open doesn't undo the rests that a sheet has brought" {

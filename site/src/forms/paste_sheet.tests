@@ -1,8 +1,5 @@
 import test_tabs { BrowserTab, css, open_tab, wait }
-import ../helpers {
-  check_out, five_teams, open_backup, open_check_in, open_takotna, paste_sheet, preview_sheet,
-  problem, radio, release_of, sheet_a, sheet_from, toggle_on_roster,
-}
+import ../helpers { check_out, five_teams, open_backup, open_check_in, open_takotna, paste_sheet, preview_sheet, problem, radio, release_of, sheet_a, sheet_from, toggle_on_roster }
 
 with test_tabs
 

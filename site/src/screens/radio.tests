@@ -1,8 +1,5 @@
 import test_tabs { BrowserTab, css, open_tab, wait }
-import ../helpers {
-  check_in, check_out, check_out_early, drop_dog, give_penalty, open_backup, read_out,
-  start_reading, start_takotna,
-}
+import ../helpers { check_in, check_out, check_out_early, drop_dog, give_penalty, open_backup, read_out, start_reading, start_takotna }
 
 with test_tabs
 
