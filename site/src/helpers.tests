@@ -48,6 +48,13 @@ pub fn open_takotna(teams: Str, required: Rest? = none) -> BrowserTab {
   tab
 }
 
+pub fn roster_row(tab: BrowserTab, bib: Int) -> Text? {
+  tab.click("Setup")
+  row = tab.texts(css("tbody tr")).first_where(it => it.starts_with("{bib} "))
+  tab.click("Board")
+  row
+}
+
 pub fn toggle_on_roster(tab: BrowserTab, bib: Int, tick: Str) {
   for label in ["Setup", "Change team {bib}", tick, "Save changes", "Board"] { tab.click(label) }
 }

@@ -1,5 +1,8 @@
 import test_tabs { BrowserTab, css, open_tab, wait }
-import ../helpers { check_in, open_radioed, problem, radio, start_takotna }
+import ../helpers {
+  check_in, five_teams, open_radioed, open_takotna, problem, radio, roster_row, start_takotna,
+  toggle_on_roster,
+}
 
 with test_tabs
 
@@ -63,6 +66,17 @@ test "a departure radioed under the wrong bib takes its rests with it when it's 
   tab.click("They aren't on the trail after all")
   tab.click("Setup")
   expect tab.texts(css("tbody tr"))[9] == "10 Cal Pitka 12 min 24 h and 8 h"
+}
+
+test "a roster's tick that the radioed form took off comes back when that departure is taken back" {
+  tab = open_takotna(five_teams)
+  toggle_on_roster(tab, 3, "Had their 24 hours")
+  radio(tab, 3, time_out: "0800", toggle: "Had their 24 hours")
+  expect roster_row(tab, 3) == "3 June 26 min 24 h and 8 h"
+  tab.click("Change bib 3's radioed time")
+  tab.click("They aren't on the trail after all")
+  expect tab.is_visible("Bib 3 is no longer expected.")
+  expect roster_row(tab, 3) == "3 June 26 min, served 8 h"
 }
 
 // They left 348, 262, 151 and 44 minutes ago, on a run of 366.

@@ -56,6 +56,29 @@ fn wake_up_of(tab: BrowserTab, bib: Int) -> Text? {
   tab.texts(css(".sleeper .time"))[place]
 }
 
+test "with no rest due, a wake-up is suggested in two hours, and one that's an hour past is tomorrow's" {
+  tab = open_tab("/")
+  check_in(tab, 6)
+  tab.click("Wake-up for bib 6")
+  expect tab.value("Wake at") == "04:00"
+  tab.type("Wake at", "0130")
+  tab.click("Set wake-up")
+  expect problem(tab) == "That's before the team came in."
+  tab.type("Wake at", "0100")
+  tab.click("Set wake-up")
+  expect tab.is_visible("Bib 6 will be woken at Tue 01:00.")
+}
+
+test "in the last hour of a wait, a wake-up is suggested now, and can be at the release itself" {
+  tab = open_tab("/")
+  tab.click("Wake-up for bib 3")
+  tab.click("Take them off the list")
+  tab.click("Wake-up for bib 3")
+  expect tab.value("Wake at") == "02:00"
+  tab.type("Wake at", "0252")
+  expect tab.texts(css(".outlook")) == ["That's just when they may leave, at 02:52."]
+}
+
 test "a wake-up that's moved by a few minutes stays on its day, however far off the release is" {
   tab = open_tab("/")
   check_in(tab, 6, rest: "24-hour rest")

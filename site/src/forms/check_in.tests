@@ -1,6 +1,9 @@
 import json { Json }
 import test_tabs { BrowserTab, css, open_tab, wait }
-import ../helpers { check_in, check_out, open_check_in, open_takotna, open_tors_stop, pick_team, problem, release_of, three_teams, toggle_on_roster }
+import ../helpers {
+  check_in, check_out, open_check_in, open_takotna, open_tors_stop, pick_team, problem, release_of,
+  three_teams, toggle_on_roster,
+}
 import ../rules/checkpoint { Checkpoint }
 
 with test_tabs
@@ -44,6 +47,15 @@ test "a rest that was tapped, and then hidden by a tick, isn't saved" {
   expect tab.texts(css("tbody tr"))[5] == "6 Sam Nickoli 20 min 24 h and 8 h"
 }
 
+test "a rest that was hidden by a tick comes back when the tick is taken off" {
+  tab = open_tab("/")
+  open_check_in(tab, 6)
+  for label in ["24-hour rest", "Had their 24 hours", "Had their 24 hours"] { tab.click(label) }
+  expect tab.texts(css(".choices [aria-pressed=true]")) == ["24-hour rest"]
+  tab.click("Record arrival")
+  expect release_of(tab, "Sam Nickoli") == "Tue 02:20 may leave in 24 h 20 min"
+}
+
 test "a stop that's already saved keeps its declared rest while a tick hides it" {
   tab = open_tab("/")
   toggle_on_roster(tab, 2, "Had their 8 hours")
@@ -61,6 +73,19 @@ test "a team that left early and turns back starts its rest over" {
   tab.click("8-hour rest")
   tab.click("Record arrival")
   expect release_of(tab, "Tor Eriksen") == "10:00 may leave in 8 h"
+}
+
+test "a team can turn back in the minute that it left, but not before, and keeps its flag" {
+  tab = open_tab("/")
+  open_check_in(tab, 2)
+  tab.type("Time in", "2357")
+  tab.click("Record arrival")
+  expect problem(tab) == "That runs into another of this team's stops. Check the times."
+  tab.type("Time in", "2358")
+  tab.click("8-hour rest")
+  tab.click("Record arrival")
+  expect release_of(tab, "Tor Eriksen") == "07:58 may leave in 5 h 58 min"
+  expect tab.texts(css(".flag")) == [tors_flag]
 }
 
 test "a time before midnight means last night, and one that's still to come is refused" {

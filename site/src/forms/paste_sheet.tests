@@ -1,5 +1,8 @@
 import test_tabs { BrowserTab, css, open_tab, wait }
-import ../helpers { check_out, five_teams, open_backup, open_check_in, open_takotna, paste_sheet, preview_sheet, problem, radio, release_of, sheet_a, sheet_from, toggle_on_roster }
+import ../helpers {
+  check_out, five_teams, open_backup, open_check_in, open_takotna, paste_sheet, preview_sheet,
+  problem, radio, release_of, roster_row, sheet_a, sheet_from, toggle_on_roster,
+}
 
 with test_tabs
 
@@ -10,13 +13,6 @@ fn preview(tab: BrowserTab) -> List<Text> { tab.texts(css(".preview > p, .effect
 fn due(tab: BrowserTab) -> List<Text> {
   times = tab.texts(css(".due .big-time"))
   List.filled_by(times.size, i => "{tab.texts(css(".incoming h3"))[i]} {times[i]}")
-}
-
-fn june_on_the_roster(tab: BrowserTab) -> Text {
-  tab.click("Setup")
-  row = tab.texts(css("tbody tr"))[2]
-  tab.click("Board")
-  row
 }
 
 test "a sheet puts teams on the trail, and June isn't held again for her rest" {
@@ -48,7 +44,7 @@ test "a paste is one step of Undo, and the same sheet again is none" {
   tab = open_takotna(five_teams, required: :long)
   paste_sheet(tab, sheet_a)
   saved = tab.stored(:unsent, "checkpoint")
-  expect june_on_the_roster(tab) == "3 June 26 min, served 8 h"
+  expect roster_row(tab, 3) == "3 June 26 min, served 8 h"
 
   preview_sheet(tab, sheet_a)
   expect preview(tab) == [
@@ -62,7 +58,7 @@ test "a paste is one step of Undo, and the same sheet again is none" {
 
   tab.click("Undo")
   expect tab.is_visible("Undone: McGrath's 03:00 sheet was pasted in.") and tab.is_disabled("Undo")
-  expect due(tab) == [] and june_on_the_roster(tab) == "3 June 26 min 24 h and 8 h"
+  expect due(tab) == [] and roster_row(tab, 3) == "3 June 26 min 24 h and 8 h"
 }
 
 const correction =
@@ -81,7 +77,7 @@ test "a later sheet corrects an earlier one, which is then refused" {
     "June bib 3 Stays on the trail: left at 02:50 with 15 dogs, not at 02:52 with 15 dogs. Owes the 24-hour rest again.",
   ]
   tab.click("Save the sheet")
-  expect june_on_the_roster(tab) == "3 June 26 min 24 h and 8 h"
+  expect roster_row(tab, 3) == "3 June 26 min 24 h and 8 h"
 
   for _ in 0..2 {
     paste_sheet(tab, sheet_a)
@@ -99,7 +95,7 @@ test "a sheet doesn't take away a rest that was ticked on the roster, and says s
     "Had neither rest by this sheet, but the 24-hour rest by the roster. Only the roster in Setup can change that.",
   ]
   tab.click("Save the sheet")
-  expect june_on_the_roster(tab) == "3 June 26 min, served 8 h"
+  expect roster_row(tab, 3) == "3 June 26 min, served 8 h"
 }
 
 // June's long rest is ticked on the roster, and she's then radioed out at 08:00.
@@ -146,7 +142,7 @@ test "a sheet doesn't bring back a roster's tick that the radioed form took off"
 test "a line that takes a team off the trail doesn't bring that tick back either" {
   tab = radio_june_after_a_tick(true)
   paste_sheet(tab, "From McGrath at 2027-03-01 08:30\n3 {each("here", "scratched")}")
-  expect due(tab) == [] and june_on_the_roster(tab) == "3 June 26 min 24 h and 8 h"
+  expect due(tab) == [] and roster_row(tab, 3) == "3 June 26 min 24 h and 8 h"
 }
 
 test "a newer sheet with nothing new keeps out an older one, in a backup too, until it's undone" {
@@ -219,6 +215,44 @@ test "a late line is compared with the first check-in, and the rests from before
   tab.click("Record arrival")
   preview_sheet(tab, sheet_a)
   expect preview(tab).last() == "No change for bibs 1, 2, 3, 4."
+}
+
+fn takotna_expecting_ada_and_tor() -> BrowserTab {
+  tab = open_takotna(five_teams)
+  paste_sheet(tab, """
+    From McGrath at 2027-03-01 08:30
+    1 out 2027-03-01 06:30, 15 dogs, had both
+    2 out 2027-03-01 06:20, 14 dogs, had short
+    """)
+  tab
+}
+
+test "the first team in from a sheet sets the estimate for the next" {
+  tab = takotna_expecting_ada_and_tor()
+  expect tab.texts(css(".pace"))
+    == ["Estimates allow 2 h 15 min, at 8 mph, until a team has been timed."]
+  tab.click("Check in bib 1")
+  expect tab.texts(css(".choices button")) == ["None"]
+  tab.click("Record arrival")
+  expect tab.texts(css(".pace")) == ["Estimates allow 2 h 30 min, as the one run so far took."]
+  expect due(tab) == ["Tor 08:50"]
+  tab.click("Radio")
+  expect tab.has_text(css(".script"), "Next in should be bib 2, any time now.")
+}
+
+test "a later sheet takes back the rests of a team on the trail, and only warns about one that's in" {
+  tab = takotna_expecting_ada_and_tor()
+  tab.click("Check in bib 1")
+  tab.click("Record arrival")
+  preview_sheet(
+    tab,
+    "From McGrath at 2027-03-01 08:45\n1 out 2027-03-01 06:30, 15 dogs, had none\n2 scratched",
+  )
+  expect preview(tab) == [
+    "1 team will change.",
+    "Ada bib 1 Had neither rest by this sheet, but both rests by the roster. Only the roster in Setup can change that.",
+    "Tor bib 2 Comes off the trail: scratched. Owes the 8-hour rest again.",
+  ]
 }
 
 test "a sheet with one fault puts nobody on the trail" {

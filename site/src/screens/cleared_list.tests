@@ -1,6 +1,9 @@
 // In the practice night, bib 2 left 12 minutes before the end of its 8-hour rest.
 import test_tabs { BrowserTab, css, open_tab, wait }
-import ../helpers { change_tors_stop, check_in, check_out_early, open_backup, open_check_in, start_takotna, toggle_on_roster }
+import ../helpers {
+  change_tors_stop, check_in, check_out_early, open_backup, open_check_in, start_takotna,
+  toggle_on_roster,
+}
 
 with test_tabs
 

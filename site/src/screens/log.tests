@@ -45,6 +45,15 @@ test "a dropped dog that was forgotten can be added, once the counts agree" {
     == "1 Ada Kalluk Sun 10:55 Sun 11:03 16 in, 15 out Moose 8 min"
 }
 
+test "a count out can't be lowered without saying where the dogs went" {
+  tab = open_tab("/?screen=log")
+  tab.click("Change bib 1's stop of Sun 10:55")
+  tab.type("Dogs out", "14")
+  tab.click("Save changes")
+  expect problem(tab)
+    == "That leaves 2 dogs unaccounted for. Count again, or first record any dog left with the vets."
+}
+
 test "a check-out by mistake can be taken back, and the rest goes on unbroken" {
   tab = open_tab("/?screen=log")
   tab.click("Change bib 2's stop of Sun 16:10")

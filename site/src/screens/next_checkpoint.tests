@@ -1,5 +1,8 @@
 import test_tabs { css, open_tab, wait }
-import ../helpers { check_in, check_out, check_out_early, open_check_in, sheet_a, sheet_from, start_reading, start_takotna }
+import ../helpers {
+  check_in, check_out, check_out_early, open_check_in, sheet_a, sheet_from, start_reading,
+  start_takotna,
+}
 
 with test_tabs
 

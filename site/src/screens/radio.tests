@@ -1,5 +1,8 @@
 import test_tabs { BrowserTab, css, open_tab, wait }
-import ../helpers { check_in, check_out, check_out_early, drop_dog, give_penalty, open_backup, read_out, start_reading, start_takotna }
+import ../helpers {
+  check_in, check_out, check_out_early, drop_dog, five_teams, give_penalty, open_backup,
+  open_takotna, read_out, start_reading, start_takotna,
+}
 
 with test_tabs
 
@@ -51,6 +54,15 @@ test "what was read and then corrected or deleted is taken back" {
     "Bib 4, Wes Tallman. Disregard “In at 01:12 with 14 dogs.”",
     "Bib 7, Marta Reyes. Disregard “In at Sun 13:20 with 15 dogs.” In at Sun 13:20 with 16 dogs.",
   ]
+}
+
+test "what was read about a team that has since left the roster is taken back by its bib alone" {
+  tab = open_takotna(five_teams)
+  check_in(tab, 4)
+  read_out(tab)
+  for label in ["Board", "Change bib 4's stop", "Wrong team? Delete this stop"] { tab.click(label) }
+  for label in ["Setup", "Change team 4", "Out of the race? Remove this team"] { tab.click(label) }
+  expect news_in(tab) == ["Bib 4. Disregard “In at 09:00 with 14 dogs.”"]
 }
 
 test "a second dog of the same name is reported too" {

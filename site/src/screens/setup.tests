@@ -38,6 +38,27 @@ test "a change of rules says how many stops it touches, and then applies to them
   expect release_of(tab, "June Ambrose") == "03:00 may leave in 1 h"
 }
 
+test "the usual speed, a rest and the last bib can each be at its limit, and not past it" {
+  tab = open_tab("/?screen=setup")
+  tab.click("Change the rules")
+  for (field, limit, refusal) in [
+    ("Usual speed, in mph", 25, "Give the usual speed in whole miles an hour, up to 25."),
+    ("Long rest, in hours", 72, "A rest lasts from 1 to 72 hours."),
+    ("Last bib to start", 999, "A bib is a number from 1 to 999."),
+  ] {
+    tab.type(field, "{limit + 1}")
+    tab.click("Save changes")
+    expect problem(tab) == refusal
+    tab.type(field, "{limit}")
+  }
+
+  tab.click("Save changes")
+  tab.click("Board")
+  expect release_of(tab, "June Ambrose") == "Thu 11:38 may leave in 81 h 38 min"
+  expect tab.texts(css(".pace"))
+    == ["Estimates allow 1 h 56 min, at 25 mph, until a team has been timed."]
+}
+
 test "teams are added all together or not at all" {
   tab = open_tab("/?screen=setup")
   start_takotna(tab)
