@@ -52,12 +52,12 @@ fn Night.play(edit self) {
   @radio(9, ago: 262, dogs: 16)
   @radio(8, ago: 151, dogs: 14)
   @radio(12, ago: 44, dogs: 16)
-  @checkpoint.change_team(12, team => team.taken_earlier = Taken { long: true })
+  @checkpoint.change_team(12, team => team.correct_earlier_rests(Taken { long: true }))
 }
 
 fn Night.radio(edit self, bib: Bib, ago: Int, dogs: DogCount) {
   radioed = Radioed { left_at: @now - ago, dogs }
-  @checkpoint.change_team(bib, team => team.radioed = radioed)
+  @checkpoint.change_team(bib, team => team.put_on_trail(radioed, Taken {}))
 }
 
 fn Night.arrive(edit self, bib: Bib, ago: Int, run: Int, dogs: DogCount, declared: Rest?) {

@@ -1,5 +1,8 @@
 import test_tabs { css, open_tab, wait }
-import ../helpers { check_out, drop_dog, open_check_in, open_on_touch_screen, open_takotna, problem, release_of, tap_twice, three_teams }
+import ../helpers {
+  check_out, drop_dog, open_check_in, open_on_touch_screen, open_takotna, problem, release_of,
+  tap_twice, three_teams,
+}
 
 with test_tabs
 

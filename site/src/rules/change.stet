@@ -13,7 +13,7 @@ import ./roster { Starter }
 import ./sheet { Sheet }
 import ./stop { Departure, Dog, Stop, WakeUp }
 import ./tally { tally }
-import ./team { Radioed, Team }
+import ./team { Radioed }
 
 // `index` says which of the team's stops is meant.
 pub type Change =
@@ -114,15 +114,15 @@ fn Change.enter(self, edit log: Checkpoint) {
     }
     :edit_team(bib, musher, taken_earlier) => log.change_team(bib, team => {
       team.musher = musher
-      correct_earlier_rests(edit team, taken_earlier)
+      team.correct_earlier_rests(taken_earlier)
     })
     :remove_team(bib) => log.remove_team(bib)
     :radio(bib, radioed, taken_earlier) =>
-      log.change_team(bib, team => put_on_trail(edit team, radioed, taken_earlier))
-    :take_off_trail(bib) => log.change_team(bib, team => take_off_trail(edit team))
+      log.change_team(bib, team => team.put_on_trail(radioed, taken_earlier))
+    :take_off_trail(bib) => log.change_team(bib, team => team.take_off_trail())
     :paste(sheet) => log.paste(sheet)
     :arrive(bib, stop, taken_earlier) =>
-      log.change_team(bib, team => check_in(edit team, stop, taken_earlier))
+      log.change_team(bib, team => team.check_in(stop, taken_earlier))
     :drop_dog(bib, index, dog) => log.change_stop(bib, index, stop => stop.drop_dog(dog))
     :fly_out(bib, index, dog, at) =>
       log.change_stop(bib, index, stop => stop.set_flown_out(dog, at))
@@ -139,50 +139,7 @@ fn Change.enter(self, edit log: Checkpoint) {
     })
     :delete_stop(bib, index, was) => log.change_team(bib, team => {
       if team.stops.get(index) != was { fail Refusal.changed_meanwhile }
-      take_back_check_in(edit team, index)
+      team.delete_stop(index)
     })
   }
-}
-
-// Once a team has been here its rulings depend on its earlier rests, and a form that was left open
-// in another tab mustn't replace them in passing. So the next three only alter them until then.
-
-pub fn put_on_trail(edit team: Team, radioed: Radioed, taken_earlier: Taken) {
-  if team.stops.is_empty() {
-    if team.radioed is none or team.taken_without_radio is none {
-      team.taken_without_radio = team.taken_earlier
-    }
-
-    team.taken_earlier = taken_earlier
-  }
-
-  team.radioed = radioed
-}
-
-pub fn take_off_trail(edit team: Team) {
-  team.radioed = none
-  if team.taken_without_radio.take() is some(taken) and team.stops.is_empty() {
-    team.taken_earlier = taken
-  }
-}
-
-fn check_in(edit team: Team, stop: Stop, taken_earlier: Taken) {
-  if team.stops.is_empty() {
-    team.taken_without_check_in = team.taken_earlier
-    team.taken_earlier = taken_earlier
-  }
-
-  team.arrive(stop)
-}
-
-fn take_back_check_in(edit team: Team, index: Size) {
-  team.delete_stop(index)
-  if index == 0 and team.taken_without_check_in.take() is some(taken) { team.taken_earlier = taken }
-}
-
-// A rest that's changed on the roster stays so, whatever is taken back afterward.
-fn correct_earlier_rests(edit team: Team, corrected: Taken) {
-  was = replace(edit team.taken_earlier, corrected)
-  team.taken_without_radio = team.taken_without_radio.map(it => it.following(was, corrected))
-  team.taken_without_check_in = team.taken_without_check_in.map(it => it.following(was, corrected))
 }

@@ -5,6 +5,7 @@ import ./fixtures { takotna }
 import ./race { Rest }
 import ./report { unheard }
 import ./stop { Penalty }
+import ./team { Team }
 import ./visits { all_visits, early_departures }
 
 type TeamNumber = Int where 1 <= it <= 2

@@ -1,5 +1,4 @@
 // What a sheet from the previous checkpoint does to a team here.
-import ./change { put_on_trail, take_off_trail }
 import ./outcome { is_team_after_sheet }
 import ./sheet { Sheet }
 import ./team { Radioed, Team }
@@ -14,19 +13,9 @@ pub fn follow_sheet(edit team: Team, sheet: Sheet) {
 
   line = sheet.lines.get(team.bib) else return
   if is_out_of_date(sheet, team) { return }
-
-  // The rests that an earlier departure noted go with it, which leaves those from the roster. One
-  // that was unticked with that departure doesn't come back.
-  if team.stops.is_empty() and team.radioed is not none {
-    still_ticked = copy team.taken_earlier
-    take_off_trail(edit team)
-    team.taken_earlier.keep_only(still_ticked)
-  }
-
-  if line is :out(departure, had) {
-    var taken = copy team.taken_earlier
-    taken.add_all(had)
-    put_on_trail(edit team, Radioed { left_at: departure.at, dogs: departure.dogs }, taken)
+  match line {
+    :out(out, had) => team.put_on_trail_by_sheet(Radioed { left_at: out.at, dogs: out.dogs }, had)
+    :here | :scratched => team.take_off_trail_by_sheet()
   }
 }
 

@@ -62,13 +62,23 @@ test "a line is skipped if the team was radioed out after the sheet's time, and 
   expect after([radio, paste(101, line)]).teams != after([radio]).teams
 }
 
+fn all_but_radioed(team: Team) -> (Text, Taken, Taken?, Taken?, List<Stop>) {
+  (
+    team.musher,
+    team.taken_earlier,
+    team.taken_without_radio,
+    team.taken_without_check_in,
+    team.stops,
+  )
+}
+
 test "a sheet that comes late sets only the radioed time and dogs" {
   arrive = Change.arrive(1, Stop(200, 14), Taken { short: true })
-  var expected = copy after([arrive]).teams[1]
-  expected.radioed = Radioed { left_at: 90, dogs: 15 }
   late = paste(100, out(90, had: long))
-  expect after([arrive, late]).teams[1] == expected
-  expect after([arrive, late, paste(110, each(Line.here, :scratched))]).teams[1] == expected
+  team = copy after([arrive, late]).teams[1]
+  expect team.radioed == Radioed { left_at: 90, dogs: 15 }
+  expect all_but_radioed(team) == all_but_radioed(after([arrive]).teams[1])
+  expect after([arrive, late, paste(110, each(Line.here, :scratched))]).teams[1] == team
 }
 
 test "if that check-in was under the wrong bib, the same sheet then brings the rests" {

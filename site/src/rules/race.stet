@@ -73,8 +73,8 @@ pub fn Taken.add_all(edit self, more: Taken) {
   self = Taken { long: @long or more.long, short: @short or more.short }
 }
 
-pub fn Taken.keep_only(edit self, kept: Taken) {
-  self = Taken { long: @long and kept.long, short: @short and kept.short }
+pub fn Taken.shared_with(self, other: Taken) -> Taken {
+  Taken { long: @long and other.long, short: @short and other.short }
 }
 
 // These rests, but with each one that changed from `before` to `after` as it is in `after`.

@@ -45,7 +45,7 @@ test "a team that has served its adjustment isn't held for it again" {
   expect taken_before(rules, team, 0) == Taken {}
   expect taken_before(rules, team, 1) == Taken { long: true }
 
-  team.taken_earlier = Taken { long: true }
+  team.correct_earlier_rests(Taken { long: true })
   expect rulings(rules, team).map(it => it.may_leave_at) == [0, 2000]
 }
 

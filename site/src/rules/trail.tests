@@ -1,6 +1,6 @@
 import ./checkpoint { Miles, MilesAnHour }
 import ./fixtures { takotna }
-import ./race { Rules }
+import ./race { Rules, Taken }
 import ./stop { Stop }
 
 // Teams leave the previous checkpoint at the first time, and arrive at the second if there is one.
@@ -9,7 +9,7 @@ fn after(runs: [(Minute, Minute?)]) -> Checkpoint {
   for i, (left_at, arrived_at) in runs {
     checkpoint.add_team(i + 1, "Musher")
     checkpoint.change_team(i + 1, team => {
-      team.radioed = Radioed { left_at }
+      team.put_on_trail(Radioed { left_at }, Taken {})
       if arrived_at is some(at) { team.arrive(Stop(at, 14)) }
     })
   }
