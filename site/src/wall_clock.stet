@@ -76,8 +76,13 @@ pub fn read_clock(typed: Str) -> TimeOfDay? {
   TimeOfDay.of(try hour.parse_digits(10), try minute.parse_digits(10), 0)
 }
 
-// The day on which the clock shows this time nearest to `anchor`. So "23:55", typed just after
-// midnight, means a few minutes ago.
+// The next two find the day for a time, and measure differently on a night when the clocks change.
+// `nearest_day` goes by the clock's face, so that a time in or out is within 12 hours either way as
+// a volunteer reads them. `best_day` ranks real minutes, since a wake-up has to fall within a wait,
+// and that keeps its length.
+
+// The day on which the clock shows this time nearest to `anchor`, or the later of two. So "23:55",
+// typed just after midnight, means a few minutes ago.
 pub fn nearest_day(shown: TimeOfDay, anchor: Int) -> Date {
   ahead = day(anchor).at(shown) - as_local(anchor)
   shift = if ahead > 12h { -1 } else if ahead <= -12h { 1 } else { 0 }

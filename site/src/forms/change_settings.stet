@@ -6,8 +6,8 @@ import ../rules/race { Bib, Rules, max_bib }
 import ../rules/visits { stops_affected }
 import ./desk
 import ./frame { FormFrame }
+import ./mistake { Mistake }
 import ./settings_fields { Settings, SettingsFields }
-import ./time_entry { Mistake }
 
 fn settings_of(log: Checkpoint) -> Settings {
   Settings {

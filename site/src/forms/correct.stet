@@ -12,7 +12,8 @@ import ./desk
 import ./drop_dog { DogFields, read_dog }
 import ./fields { DogsField, RestField, TimeField, read_dogs }
 import ./frame { FormFrame }
-import ./time_entry { Mistake, TimeEntry }
+import ./mistake { Mistake }
+import ./time_entry { TimeEntry }
 
 // A row has its own key, so that its button goes with it and isn't handed to the next dog.
 data DogRow { key id: Int, dog: Dog }

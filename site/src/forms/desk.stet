@@ -8,7 +8,7 @@ import ../rules/refusal { Refusal }
 import ../rules/stale_forms { is_stale }
 import ../rules/visits { Visit }
 import ../wording
-import ./time_entry { Mistake }
+import ./mistake { Mistake }
 
 // A form that's about one stop.
 pub type StopForm = check_out | drop_dog | wake_up | correct

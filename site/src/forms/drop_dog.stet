@@ -5,7 +5,7 @@ import ../rules/stop { Dog }
 import ../rules/visits { Visit }
 import ./desk
 import ./frame { FormFrame }
-import ./time_entry { Mistake }
+import ./mistake { Mistake }
 
 const usual_reasons: List<Text> = [
   "Sore wrist", "Sore shoulder", "Sore feet", "Tired", "Not eating", "In heat",

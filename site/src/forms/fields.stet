@@ -5,7 +5,8 @@ import ../rules/race { Rest, Taken }
 import ../rules/stop { DogCount, max_dogs }
 import ../wall_clock
 import ../wording
-import ./time_entry { Mistake, TimeEntry }
+import ./mistake { Mistake }
+import ./time_entry { TimeEntry }
 
 // A blank count starts here when it's first tapped, as most teams are close to it.
 const usual_team = 14
@@ -31,7 +32,7 @@ pub view TimeField(label: Str, edit entry: TimeEntry, step: Int = 1) {
         inputmode="numeric"
         autocomplete="off"
         value={@entry.text}
-        on.input={@entry.set_text(value)}
+        on.input={@entry.set_text(value, logbook.now)}
       />
       <button
         type="button"

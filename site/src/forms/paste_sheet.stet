@@ -7,8 +7,8 @@ import ../sheet_text { read_sheet }
 import ../wall_clock { stamp }
 import ./desk
 import ./frame { FormFrame }
+import ./mistake { Mistake }
 import ./sheet_preview { Effect, effects_of }
-import ./time_entry { Mistake }
 
 type Pasted = blank | refused(message: Text) | sheet(Sheet)
 

@@ -4,7 +4,7 @@ import unicode
 import ../rules/checkpoint { Miles, MilesAnHour, Place, max_miles, max_speed }
 import ../rules/race { Bib, Rest, RestHours, Rules, StartGap, max_rest_hours, max_start_gap }
 import ../rules/roster { Starter, read_roster }
-import ./time_entry { Mistake }
+import ./mistake { Mistake }
 
 // The defaults are the Iditarod's.
 pub data Settings {

@@ -6,8 +6,8 @@ import ../rules/team { Team }
 import ./desk
 import ./fields { TakenEarlierField }
 import ./frame { FormFrame }
+import ./mistake { Mistake }
 import ./settings_fields { RosterField, read_starters }
-import ./time_entry { Mistake }
 
 pub view AddTeams() {
   var roster = ""

@@ -1,16 +1,9 @@
 // A time as it's being typed. The day follows the time by itself, until someone picks one.
-import time { Date, TimeOfDay }
+import time { Date }
 import ../rules/race { Minute }
 import ../wall_clock
-
-// Something in a form that has to be put right before the log is even asked.
-pub data Mistake { message: Text }
-
-// What the time is of, which decides the day that a typed one falls on.
-pub type Subject =
-  | past(anchor: Int)
-  | new_wake_up(release: Int, opened_at: Int)
-  | saved_wake_up(at: Int, opened_at: Int)
+import ./mistake { Mistake }
+import ./placing { Subject }
 
 pub type TimeEntry {
   pub readonly text: Text,
@@ -36,35 +29,12 @@ pub fn TimeEntry.about(subject: Subject, minute: Int) -> TimeEntry {
   TimeEntry { ..TimeEntry(minute), subject }
 }
 
-pub fn TimeEntry.set_text(edit self, text: Str) {
+pub fn TimeEntry.set_text(edit self, text: Str, now: Minute) {
   @text = text
   @exact = none
   if not @is_day_picked and wall_clock.read_clock(text) is some(shown) {
-    @day = @subject.day_meant(shown)
+    @day = @subject.place(shown, none, now).day
   }
-}
-
-fn Subject.day_meant(self, shown: TimeOfDay) -> Date {
-  match self {
-    :past(anchor) => wall_clock.nearest_day(shown, anchor)
-    :new_wake_up(release, opened_at) =>
-      wall_clock.best_day(shown, max(release, opened_at), it => rank_of_new(it, release, opened_at))
-    :saved_wake_up(at, opened_at) =>
-      wall_clock.best_day(shown, max(at, opened_at), it => rank_of_move(it, at, opened_at))
-  }
-}
-
-// A wake-up that's less than an hour past is meant to be due at once.
-fn is_long_past(minute: Int, now: Int) -> Bool { now - minute >= 60 }
-
-// The lowest is the last by the release, or else the first after it, that isn't long past.
-fn rank_of_new(minute: Int, release: Int, now: Int) -> (Bool, Bool, Int) {
-  (is_long_past(minute, now), minute > release, (minute - release).abs())
-}
-
-// The lowest is the nearest to the saved wake-up, or the earlier of two, that isn't long past.
-fn rank_of_move(minute: Int, saved: Int, now: Int) -> (Bool, Int, Int) {
-  (is_long_past(minute, now), (minute - saved).abs(), minute)
 }
 
 pub fn TimeEntry.pick_day(edit self, day: Date) {
@@ -80,15 +50,10 @@ pub fn TimeEntry.nudge(edit self, minutes: Int, now: Minute) {
   }
 }
 
-// Of two minutes that the clock shows alike, this takes the nearer one on the right side of `now`.
+// There's none if the text isn't a time, or is one that the clocks skip on that day.
 pub fn TimeEntry.minute(self, now: Minute) -> Minute? {
   if @exact is not none { return @exact }
-  minutes = wall_clock.minutes_at(@day, try wall_clock.read_clock(@text))
-  match @subject {
-    :past(anchor) => minutes.min_by(it => (it > now, (it - anchor).abs()))
-    :new_wake_up(_, _) => minutes.min_by(it => (it < now, (it - now).abs()))
-    :saved_wake_up(at, opened_at) => minutes.min_by(it => rank_of_move(it, at, opened_at))
-  }
+  @subject.place(try wall_clock.read_clock(@text), @day, now).minute
 }
 
 pub fn TimeEntry.read(self, now: Minute) -> Minute {

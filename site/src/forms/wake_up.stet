@@ -9,7 +9,8 @@ import ../wording
 import ./desk
 import ./fields { TimeField }
 import ./frame { FormFrame }
-import ./time_entry { Mistake, TimeEntry }
+import ./mistake { Mistake }
+import ./time_entry { TimeEntry }
 
 // Feeding a team and putting its booties on takes about an hour.
 const time_to_get_ready = 60

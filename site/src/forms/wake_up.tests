@@ -67,7 +67,7 @@ fn typed_in(shown: Int, now: Minute, release: Minute, saved: Minute?) -> Minute?
   team.arrive(stop) catch _ { panic("it's the team's first stop") }
 
   var entry = first_entry(visits_of(Rules { long_hours: 72, last_bib: 1 }, team)[0], now)
-  entry.set_text("{shown / 60}:{(shown % 60).zero_pad(2)}")
+  entry.set_text("{shown / 60}:{(shown % 60).zero_pad(2)}", now)
   entry.minute(now)
 }
 
