@@ -3,7 +3,8 @@ import ../logbook
 import ../parts { BigTime }
 import ../rules/change { Change }
 import ../rules/race { Rest, Taken }
-import ../rules/rests { Ruling, required_rest, rule_on, taken_before }
+import ../rules/rest_offer { rest_offer }
+import ../rules/rests { Ruling, rule_on, taken_before }
 import ../rules/stop { Stop }
 import ../rules/team { Team }
 import ../wall_clock { span, when }
@@ -39,7 +40,7 @@ pub view PickArrival() {
 pub view CheckIn(team: Team) {
   var time = TimeEntry(logbook.now)
   var dogs = team.expected_dogs()
-  var declared: Rest? = none
+  var tapped: Rest? = none
   var taken_earlier = team.taken_earlier
 
   live rules = logbook.checkpoint.rules
@@ -49,11 +50,13 @@ pub view CheckIn(team: Team) {
     taken_before(@rules, team, team.stops.size)
   }
 
-  fn read_form() -> Change {
-    var stop = Stop(@time.read_past(logbook.read_clock()), read_dogs(@dogs), declared: @declared)
+  live offer = rest_offer(@rules, @taken)
 
-    // A tick can hide a rest that was tapped before it, which would come back if the tick went.
-    if rule_on(@rules, team.bib, @taken, stop).rest != @declared { stop.declared = none }
+  // A hidden rest isn't saved, since it would hold the team if the tick were later taken off.
+  live declared = @offer.unless_hidden(@tapped)
+
+  fn read_form() -> Change {
+    stop = Stop(@time.read_past(logbook.read_clock()), read_dogs(@dogs), declared: @declared)
     :arrive(team.bib, stop, @taken_earlier)
   }
 
@@ -70,7 +73,7 @@ pub view CheckIn(team: Team) {
         "They set out with {wording.dogs(expected)}. Ask the musher, and tell the vets."
       </p>
     }
-    <RestField taken={@taken} required={required_rest(@rules, @taken)} declared={edit @declared}/>
+    <RestField offer={@offer} declared={edit @tapped}/>
     if team.stops.is_empty() {
       <TakenEarlierField taken={edit @taken_earlier}/>
     } else {

@@ -4,7 +4,8 @@ import icons { Icon }
 import unicode
 import ../logbook
 import ../rules/change { Change }
-import ../rules/rests { required_rest, taken_before }
+import ../rules/rest_offer { rest_offer }
+import ../rules/rests { taken_before }
 import ../rules/stop { Departure, Dog, Penalty, max_penalty }
 import ../rules/team { Team }
 import ../rules/visits { Visit }
@@ -36,7 +37,7 @@ pub view Correct(team: Team, visit: Visit) {
   var penalty = if visit.stop.penalty > 0 { "{visit.stop.penalty}" } else { "" }
 
   live rules = logbook.checkpoint.rules
-  live taken = taken_before(@rules, team, visit.index)
+  live offer = rest_offer(@rules, taken_before(@rules, team, visit.index))
 
   fn read_form() -> Change {
     now = logbook.read_clock()
@@ -65,7 +66,7 @@ pub view Correct(team: Team, visit: Visit) {
     accept="Save changes"
     on.submit={desk.submit(() => read_form())}
   >
-    <RestField taken={@taken} required={required_rest(@rules, @taken)} declared={edit @declared}/>
+    <RestField offer={@offer} declared={edit @declared}/>
     <label class="whole">
       "Penalty, in minutes" <input inputmode="numeric" autocomplete="off" value={edit @penalty}/>
     </label>

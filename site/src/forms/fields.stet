@@ -2,6 +2,7 @@
 import icons { Icon }
 import ../logbook
 import ../rules/race { Rest, Taken }
+import ../rules/rest_offer { RestOffer }
 import ../rules/stop { DogCount, max_dogs }
 import ../wall_clock
 import ../wording
@@ -81,27 +82,24 @@ pub fn read_dogs(count: Int?) -> DogCount {
     else fail Mistake { message: "Count the dogs: a team has from 1 to {max_dogs}." }
 }
 
-// Offers only the rests that the team still owes. If one is required here, the only choice is to
-// take the long one for the short one.
-pub view RestField(taken: Taken, required: Rest?, edit declared: Rest?) {
+pub view RestField(offer: RestOffer, edit declared: Rest?) {
   live rules = logbook.checkpoint.rules
-  live owed = [Rest.short, :long].filter(rest => not taken.has(rest))
-  live chosen = if @declared is some(rest) and @owed.has(rest) { @declared } else { required }
+  live shown = offer.shown(@declared)
 
   <fieldset class="whole">
     <legend>"Rest here"</legend>
-    if required is some(rest) {
+    if offer.required is some(rest) {
       <p>"The {wording.rest_name(@rules, rest)} is required at this checkpoint."</p>
     }
-    if required is none or (required == :short and not taken.long) {
+    if offer.has_choice() {
       <div class="choices">
-        if required is none {
-          <button type="button" aria-pressed={@chosen is none} on.click={@declared = none}>
+        if offer.required is none {
+          <button type="button" aria-pressed={@shown is none} on.click={@declared = none}>
             "None"
           </button>
         }
-        for rest in @owed {
-          <button type="button" aria-pressed={@chosen == rest} on.click={@declared = rest}>
+        for rest in offer.rests {
+          <button type="button" aria-pressed={@shown == rest} on.click={@declared = rest}>
             {wording.rest_name(@rules, rest)}
           </button>
         }
