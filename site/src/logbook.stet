@@ -19,6 +19,17 @@ import ./wording
 data Saved { log: Checkpoint? = none, round: Int = 0 }
 Saved is Json
 
+fn Saved.enter(edit self, change: Change, at: Minute) {
+  edit log = @log else fail Refusal.no_such_entry
+  change.apply(edit log, at)
+}
+
+// `known` is the round as this tab has it, and it may not have heard of another's save yet.
+fn Saved.end_round(edit self, known: Int) {
+  if @round != known { fail Refusal.changed_meanwhile }
+  @round += 1
+}
+
 // The `:unsent` area outlasts a battery that dies in the cold.
 live store = storage.slot(
   "checkpoint",
@@ -106,31 +117,36 @@ fn replace_log(take log: Checkpoint?) {
 // Makes a change whole or not at all, as one step of Undo.
 pub fn record(change: Change) {
   (before, at) = (Version { log: @checkpoint, note: @last_note }, read_clock())
+  if change is :report(_) { enter_report(change, at) } else { enter(change, at) }
+  @history.record(before)
+  @last_note = wording.describe(change, @checkpoint, at)
+}
+
+fn enter(change: Change, at: Minute) {
   if @is_practice {
     change.apply(edit @practice_log, at)
   } else {
+    @store.change(saved => saved.enter(change, at))
+  }
+}
+
+fn enter_report(report: Change, at: Minute) {
+  if @is_practice {
+    report.apply(edit @practice_log, at)
+  } else {
     round = @store.value.round
     @store.change(saved => {
-      if change is :report(_) {
-        // This tab may not have heard of another's save yet.
-        if saved.round != round { fail Refusal.changed_meanwhile }
-        saved.round += 1
-      }
-
-      edit log = saved.log else fail Refusal.no_such_entry
-      change.apply(edit log, at)
+      saved.end_round(round)
+      saved.enter(report, at)
     })
   }
 
-  if change is :report(_) {
-    drop_reading()
+  drop_reading()
 
-    // What has gone out over the radio has to be corrected, so that the next report takes it back.
-    @history.clear()
-  }
-
-  @history.record(before)
-  @last_note = wording.describe(change, @checkpoint, at)
+  // Undo puts an older log back whole, with its older record of what was heard. So an entry that
+  // was read out and then undone would vanish with no "Disregard". With no steps left from before
+  // the report, it has to be corrected instead, and the next report takes it back.
+  @history.clear()
 }
 
 pub fn undo_change() {
