@@ -73,7 +73,7 @@ fn two_in_the_morning(now: Minute) -> Minute {
 }
 
 // A timer stands still while the device sleeps, so anything that records the time calls this first.
-pub fn read_clock() -> Minute {
+pub fn refresh_now() -> Minute {
   @device_now = wall_clock.minute_of(Clock.now())
   @now
 }
@@ -81,20 +81,20 @@ pub fn read_clock() -> Minute {
 task keep_time {
   loop {
     await sleep(Clock.now().round_down(1m) + 1m - Clock.now())
-    _ = read_clock()
+    _ = refresh_now()
   }
 }
 
 task catch_up_after_sleep {
   loop {
     await Window.wait_for(["visibilitychange", "focus"])
-    _ = read_clock()
+    _ = refresh_now()
   }
 }
 
 pub fn skip_practice_ahead(minutes: Int) { @practice_lead += minutes }
 
-pub fn start_reading() { @reading = Reading { at: read_clock(), log: @checkpoint } }
+pub fn start_reading() { @reading = Reading { at: refresh_now(), log: @checkpoint } }
 
 pub fn drop_reading() { @reading = none }
 
@@ -116,7 +116,7 @@ fn replace_log(take log: Checkpoint?) {
 
 // Makes a change whole or not at all, as one step of Undo.
 pub fn record(change: Change) {
-  (before, at) = (Version { log: @checkpoint, note: @last_note }, read_clock())
+  (before, at) = (Version { log: @checkpoint, note: @last_note }, refresh_now())
   if change is :report(_) { enter_report(change, at) } else { enter(change, at) }
   @history.record(before)
   @last_note = wording.describe(change, @checkpoint, at)

@@ -5,7 +5,7 @@ import ./rules/checkpoint { Checkpoint }
 import ./rules/race { Minute, Taken }
 import ./rules/sheet { Line, Sheet }
 import ./rules/stop { Departure, DogCount, max_dogs }
-import ./wall_clock { minutes_at, read_clock, stamp }
+import ./wall_clock { minutes_at, parse_time, stamp }
 import ./wording
 
 // Why a sheet is refused. The lines are numbered from 1, blank ones included.
@@ -113,7 +113,7 @@ fn Typed.read_after_bib(self, sheet_at: Minute, known: Minute?) -> Line {
 // The clock shows some times twice in the fall. Of those that aren't after `limit`, this takes the
 // one that the log already has, so that pasting again moves nothing, or else the later one.
 fn Typed.read_time(self, date: Str, clock: Str, limit: Minute, known: Minute?) -> Minute {
-  (some(day), some(shown)) = (Date.parse(date), read_clock(clock))
+  (some(day), some(shown)) = (Date.parse(date), parse_time(clock))
     else fail @bad("Its time can't be read. A time is like “2027-03-01 02:52”.")
   minutes_at(day, shown).min_by(it => (it > limit, it != known, -it))
     else fail @bad("The clocks never showed {clock} on that day.")

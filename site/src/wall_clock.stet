@@ -62,7 +62,7 @@ pub fn from_now(minute: Int, now: Int) -> Text {
 }
 
 // Reads "02:14" or "2:14", and also "0214" or "214", since a phone's number pad has no colon.
-pub fn read_clock(typed: Str) -> TimeOfDay? {
+pub fn parse_time(typed: Str) -> TimeOfDay? {
   text = typed.trim()
   (hour, minute) = match text.cut(':') {
     (before, some(after)) => (before, after)

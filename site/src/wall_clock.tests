@@ -21,16 +21,16 @@ test "lengths of time leave out what's zero" {
 
 test "a time is read with or without its colon" {
   for typed in ["02:14", "2:14", "0214", " 214 "] {
-    expect read_clock(typed) == TimeOfDay.of(2, 14, 0)
+    expect parse_time(typed) == TimeOfDay.of(2, 14, 0)
   }
 
   for typed in ["", "2", "14", "2:4", ":14", "24:00", "0260", "-2:14", "00214", "2pm", "é1"] {
-    expect read_clock(typed) is none
+    expect parse_time(typed) is none
   }
 }
 
 test "every minute reads back from how it's shown" (minute: Minute) {
-  shown = read_clock(clock(minute)) else panic("it wasn't read")
+  shown = parse_time(clock(minute)) else panic("it wasn't read")
   expect minutes_at(day(minute), shown) == [minute]
 }
 

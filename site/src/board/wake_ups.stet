@@ -30,7 +30,7 @@ view SleeperCard(sleeper: Sleeper) {
   live is_due = sleeper.is_due(logbook.now)
 
   fn snooze() {
-    later = WakeUp { ..@wake_up, at: logbook.read_clock() + snooze_minutes }
+    later = WakeUp { ..@wake_up, at: logbook.refresh_now() + snooze_minutes }
     desk.record_at_once(:set_wake_up(@visit.bib, @visit.index, later))
   }
 

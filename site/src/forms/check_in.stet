@@ -10,7 +10,7 @@ import ../rules/team { Team }
 import ../wall_clock { span, when }
 import ../wording
 import ./desk
-import ./fields { DogsField, RestField, TakenEarlierField, TimeField, read_dogs }
+import ./fields { DogCountField, RestField, TakenEarlierField, TimeField, read_dog_count }
 import ./frame { FormFrame }
 import ./pick_team { Choice, PickTeam }
 import ./time_entry { TimeEntry }
@@ -56,7 +56,7 @@ pub view CheckIn(team: Team) {
   live declared = @offer.unless_hidden(@tapped)
 
   fn read_form() -> Change {
-    stop = Stop(@time.read_past(logbook.read_clock()), read_dogs(@dogs), declared: @declared)
+    stop = Stop(@time.read_past(logbook.refresh_now()), read_dog_count(@dogs), declared: @declared)
     :arrive(team.bib, stop, @taken_earlier)
   }
 
@@ -67,7 +67,7 @@ pub view CheckIn(team: Team) {
     on.submit={desk.submit(() => read_form())}
   >
     <TimeField label="Time in" entry={edit @time}/>
-    <DogsField label="Dogs in" count={edit @dogs}/>
+    <DogCountField label="Dogs in" count={edit @dogs}/>
     if team.expected_dogs() is some(expected) and @dogs is some(counted) and counted != expected {
       <p class="alert warning whole">
         "They set out with {wording.dogs(expected)}. Ask the musher, and tell the vets."

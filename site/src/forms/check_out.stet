@@ -8,8 +8,7 @@ import ../rules/visits { Visit, leaving_order, scratched_here }
 import ../wall_clock { span, when }
 import ../wording
 import ./desk
-import ./drop_dog { DogFields, read_dog }
-import ./fields { DogsField, TimeField, read_dogs }
+import ./fields { DogCountField, DroppedDogFields, TimeField, read_dog_count, read_dropped_dog }
 import ./frame { FormFrame }
 import ./pick_team { Choice, PickTeam }
 import ./time_entry { TimeEntry }
@@ -54,8 +53,17 @@ pub view CheckOut(visit: Visit) {
   }
 
   fn read_form() -> Change {
-    departure = Departure { at: @time.read_past(logbook.read_clock()), dogs: read_dogs(@dogs) }
-    :leave(visit.bib, visit.index, departure, @staying[..@short_by].map(dog => read_dog(dog)))
+    departure = Departure {
+      at: @time.read_past(logbook.refresh_now()),
+      dogs: read_dog_count(@dogs),
+    }
+
+    :leave(
+      visit.bib,
+      visit.index,
+      departure,
+      @staying[..@short_by].map(dog => read_dropped_dog(dog)),
+    )
   }
 
   <FormFrame
@@ -65,7 +73,7 @@ pub view CheckOut(visit: Visit) {
     on.submit={desk.submit(() => read_form())}
   >
     <TimeField label="Time out" entry={edit @time}/>
-    <DogsField
+    <DogCountField
       label="Dogs out"
       count={edit @dogs}
       hint="{visit.stop.dogs_in} came in, {visit.stop.dropped.size} dropped"
@@ -74,7 +82,9 @@ pub view CheckOut(visit: Visit) {
       <p class="alert warning whole">
         "That's {wording.dogs(@short_by)} short. Who stays with the vets?"
       </p>
-      for i in 0..@short_by { <DogFields label="Dog {i + 1}" dog={edit @staying[i]}/> }
+      for i in 0..@short_by {
+        <DroppedDogFields label="Dog {i + 1}" dog={edit @staying[i]}/>
+      }
     }
     if visit.ruling.has_wait() and @time.minute(logbook.now) is some(at) {
       if @early_by > 0 {

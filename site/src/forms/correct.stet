@@ -10,8 +10,9 @@ import ../rules/stop { Departure, Dog, Penalty, max_penalty }
 import ../rules/team { Team }
 import ../rules/visits { Visit }
 import ./desk
-import ./drop_dog { DogFields, read_dog }
-import ./fields { DogsField, RestField, TimeField, read_dogs }
+import ./fields {
+  DogCountField, DroppedDogFields, RestField, TimeField, read_dog_count, read_dropped_dog,
+}
 import ./frame { FormFrame }
 import ./mistake { Mistake }
 import ./time_entry { TimeEntry }
@@ -40,9 +41,9 @@ pub view Correct(team: Team, visit: Visit) {
   live offer = rest_offer(@rules, taken_before(@rules, team, visit.index))
 
   fn read_form() -> Change {
-    now = logbook.read_clock()
+    now = logbook.refresh_now()
     departure = if @has_left {
-      some(Departure { at: @time_out.read_past(now), dogs: read_dogs(@dogs_out) })
+      some(Departure { at: @time_out.read_past(now), dogs: read_dog_count(@dogs_out) })
     } else {
       none
     }
@@ -50,8 +51,8 @@ pub view Correct(team: Team, visit: Visit) {
     var stop = @was
     stop.correct(
       @time_in.read_past(now),
-      read_dogs(@dogs_in),
-      @dropped.map(row => read_dog(row.dog)),
+      read_dog_count(@dogs_in),
+      @dropped.map(row => read_dropped_dog(row.dog)),
       departure,
     )
     stop.declared = @declared
@@ -71,12 +72,12 @@ pub view Correct(team: Team, visit: Visit) {
       "Penalty, in minutes" <input inputmode="numeric" autocomplete="off" value={edit @penalty}/>
     </label>
     <TimeField label="Time in" entry={edit @time_in}/>
-    <DogsField label="Dogs in" count={edit @dogs_in}/>
+    <DogCountField label="Dogs in" count={edit @dogs_in}/>
     if @has_left {
       <TimeField label="Time out" entry={edit @time_out}/>
-      <DogsField label="Dogs out" count={edit @dogs_out}/>
+      <DogCountField label="Dogs out" count={edit @dogs_out}/>
     }
-    <DroppedDogs rows={edit @dropped}/>
+    <DroppedDogRows rows={edit @dropped}/>
     <div class="row whole">
       <label><input type="checkbox" checked={edit @has_scratched}/>"Scratched here"</label>
       if not @was.is_open() {
@@ -107,7 +108,7 @@ fn read_penalty(typed: Str) -> Penalty {
   }
 }
 
-view DroppedDogs(edit rows: List<DogRow>) {
+view DroppedDogRows(edit rows: List<DogRow>) {
   var next_id = @rows.size
 
   fn add_row() {
@@ -124,7 +125,7 @@ view DroppedDogs(edit rows: List<DogRow>) {
 
   for i, row in @rows {
     <div class="dog-row whole">
-      <DogFields label="Dog {i + 1}" dog={edit @rows[i].dog}/>
+      <DroppedDogFields label="Dog {i + 1}" dog={edit @rows[i].dog}/>
       <button
         type="button"
         class="icon"

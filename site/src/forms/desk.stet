@@ -33,7 +33,7 @@ pub var problem: Text? = none
 var seen: Checkpoint? = none
 
 pub fn open(form: Form) {
-  _ = logbook.read_clock()
+  _ = logbook.refresh_now()
   (@form, @problem, @seen) = (form, none, logbook.checkpoint)
 }
 

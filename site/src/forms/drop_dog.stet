@@ -1,11 +1,10 @@
 // Leaves a dog in the veterinarians' care.
-import unicode
 import ../rules/change { Change }
 import ../rules/stop { Dog }
 import ../rules/visits { Visit }
 import ./desk
+import ./fields { DroppedDogFields, read_dropped_dog }
 import ./frame { FormFrame }
-import ./mistake { Mistake }
 
 const usual_reasons: List<Text> = [
   "Sore wrist", "Sore shoulder", "Sore feet", "Tired", "Not eating", "In heat",
@@ -14,7 +13,7 @@ const usual_reasons: List<Text> = [
 pub view DropDog(visit: Visit) {
   var dog = Dog { name: "" }
 
-  fn read_form() -> Change { :drop_dog(visit.bib, visit.index, read_dog(@dog)) }
+  fn read_form() -> Change { :drop_dog(visit.bib, visit.index, read_dropped_dog(@dog)) }
 
   <FormFrame
     title="Drop a dog from {visit.musher}'s team"
@@ -22,7 +21,7 @@ pub view DropDog(visit: Visit) {
     accept="Leave with the vets"
     on.submit={desk.submit(() => read_form())}
   >
-    <DogFields label="Dog" dog={edit @dog}/>
+    <DroppedDogFields label="Dog" dog={edit @dog}/>
     <div class="row whole" role="group" aria-label="Usual reasons">
       for reason in usual_reasons {
         <button type="button" aria-pressed={@dog.reason == reason} on.click={@dog.reason = reason}>
@@ -31,18 +30,4 @@ pub view DropDog(visit: Visit) {
       }
     </div>
   </FormFrame>
-}
-
-pub view DogFields(label: Str, edit dog: Dog) {
-  <label>"{label}: name or tag" <input autocomplete="off" value={edit @dog.name}/></label>
-  <label>"{label}: reason" <input autocomplete="off" value={edit @dog.reason}/></label>
-}
-
-pub fn read_dog(typed: Dog) -> Dog {
-  name = unicode.trim(typed.name)
-  if name.is_empty() {
-    fail Mistake { message: "Give a name or a tag for each dog that stays behind." }
-  }
-
-  Dog { ..typed, name, reason: unicode.trim(typed.reason) }
 }

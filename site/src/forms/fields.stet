@@ -1,9 +1,10 @@
 // The controls that the forms share. Each can be worked by tapping alone, or by typing.
 import icons { Icon }
+import unicode
 import ../logbook
 import ../rules/race { Rest, Taken }
 import ../rules/rest_offer { RestOffer }
-import ../rules/stop { DogCount, max_dogs }
+import ../rules/stop { Dog, DogCount, max_dogs }
 import ../wall_clock
 import ../wording
 import ./mistake { Mistake }
@@ -53,7 +54,7 @@ pub view TimeField(label: Str, edit entry: TimeEntry, step: Int = 1) {
   </fieldset>
 }
 
-pub view DogsField(label: Str, edit count: Int?, hint: Str = "") {
+pub view DogCountField(label: Str, edit count: Int?, hint: Str = "") {
   fn nudge(change: Int) {
     @count = if @count is some(dogs) {
       (dogs.clamp(0, max_dogs + 1) + change).clamp(1, max_dogs)
@@ -77,9 +78,23 @@ pub view DogsField(label: Str, edit count: Int?, hint: Str = "") {
   </fieldset>
 }
 
-pub fn read_dogs(count: Int?) -> DogCount {
+pub fn read_dog_count(count: Int?) -> DogCount {
   DogCount.of(count else 0)
     else fail Mistake { message: "Count the dogs: a team has from 1 to {max_dogs}." }
+}
+
+pub view DroppedDogFields(label: Str, edit dog: Dog) {
+  <label>"{label}: name or tag" <input autocomplete="off" value={edit @dog.name}/></label>
+  <label>"{label}: reason" <input autocomplete="off" value={edit @dog.reason}/></label>
+}
+
+pub fn read_dropped_dog(typed: Dog) -> Dog {
+  name = unicode.trim(typed.name)
+  if name.is_empty() {
+    fail Mistake { message: "Give a name or a tag for each dog that stays behind." }
+  }
+
+  Dog { ..typed, name, reason: unicode.trim(typed.reason) }
 }
 
 pub view RestField(offer: RestOffer, edit declared: Rest?) {

@@ -25,7 +25,7 @@ pub view PasteSheet() {
     @pasted is :sheet(sheet) and @changed == 0 and @log.last_sheet_at == sheet.at
 
   fn save() {
-    _ = logbook.read_clock()
+    _ = logbook.refresh_now()
     if @is_saved_already { return desk.close() }
     desk.submit(() => match @pasted {
       :blank => fail Mistake { message: "Paste the sheet into the box first." }

@@ -3,7 +3,7 @@ import ../logbook
 import ../rules/change { Change }
 import ../rules/team { Radioed, Team }
 import ./desk
-import ./fields { DogsField, TakenEarlierField, TimeField, read_dogs }
+import ./fields { DogCountField, TakenEarlierField, TimeField, read_dog_count }
 import ./frame { FormFrame }
 import ./pick_team { Choice, PickTeam }
 import ./time_entry { TimeEntry }
@@ -24,8 +24,8 @@ pub view RadioedDeparture(team: Team) {
   var taken_earlier = team.taken_earlier
 
   fn read_form() -> Change {
-    left_at = @time.read_past(logbook.read_clock())
-    counted = if @dogs is none { none } else { some(read_dogs(@dogs)) }
+    left_at = @time.read_past(logbook.refresh_now())
+    counted = if @dogs is none { none } else { some(read_dog_count(@dogs)) }
     :radio(team.bib, Radioed { left_at, dogs: counted }, @taken_earlier)
   }
 
@@ -36,7 +36,7 @@ pub view RadioedDeparture(team: Team) {
     on.submit={desk.submit(() => read_form())}
   >
     <TimeField label="Time out" entry={edit @time}/>
-    <DogsField label="Dogs out" count={edit @dogs} hint="Leave it blank if they didn't say."/>
+    <DogCountField label="Dogs out" count={edit @dogs} hint="Leave it blank if they didn't say."/>
     if team.stops.is_empty() { <TakenEarlierField taken={edit @taken_earlier}/> }
     if team.radioed is not none {
       <p class="whole">

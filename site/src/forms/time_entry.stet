@@ -32,7 +32,7 @@ pub fn TimeEntry.about(subject: Subject, minute: Int) -> TimeEntry {
 pub fn TimeEntry.set_text(edit self, text: Str, now: Minute) {
   @text = text
   @exact = none
-  if not @is_day_picked and wall_clock.read_clock(text) is some(shown) {
+  if not @is_day_picked and wall_clock.parse_time(text) is some(shown) {
     @day = @subject.place(shown, none, now).day
   }
 }
@@ -53,11 +53,11 @@ pub fn TimeEntry.nudge(edit self, minutes: Int, now: Minute) {
 // There's none if the text isn't a time, or is one that the clocks skip on that day.
 pub fn TimeEntry.minute(self, now: Minute) -> Minute? {
   if @exact is not none { return @exact }
-  @subject.place(try wall_clock.read_clock(@text), @day, now).minute
+  @subject.place(try wall_clock.parse_time(@text), @day, now).minute
 }
 
 pub fn TimeEntry.read(self, now: Minute) -> Minute {
-  if wall_clock.read_clock(@text) is none {
+  if wall_clock.parse_time(@text) is none {
     fail Mistake { message: "Write the time on the 24-hour clock, as in 02:14 or 1430." }
   }
 

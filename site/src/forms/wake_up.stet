@@ -38,7 +38,7 @@ pub view AskToBeWoken(visit: Visit) {
   var place = visit.stop.wake_up?.place else ""
 
   fn read_form() -> Change {
-    at = @time.read(logbook.read_clock())
+    at = @time.read(logbook.refresh_now())
     if at < visit.stop.arrived_at { fail Mistake { message: "That's before the team came in." } }
     :set_wake_up(visit.bib, visit.index, WakeUp { at, place: unicode.trim(@place) })
   }

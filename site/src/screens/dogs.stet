@@ -10,7 +10,7 @@ pub view Dogs() {
   live dropped = dropped_dogs(logbook.checkpoint)
 
   <h1>"Every dog accounted for"</h1>
-  <DogCount/>
+  <DogTally/>
   <div class="lists">
     <DogList
       title="With the vets"
@@ -21,7 +21,7 @@ pub view Dogs() {
   </div>
 }
 
-view DogCount() {
+view DogTally() {
   live count = tally(logbook.checkpoint)
 
   <div class="sum">
@@ -56,7 +56,7 @@ view DogCard(dropped: DroppedDog) {
   live visit = dropped.visit
 
   fn set_flown_out(has_flown: Bool) {
-    at = if has_flown { some(logbook.read_clock()) } else { none }
+    at = if has_flown { some(logbook.refresh_now()) } else { none }
     desk.record_at_once(:fly_out(@visit.bib, @visit.index, dropped.number, at))
   }
 

@@ -6,7 +6,7 @@ import ../forms/desk
 import ../logbook
 import ../wall_clock { span, when }
 import ./cleared_list { ClearedList }
-import ./log_rows { Row, row_of, spreadsheet }
+import ./log_rows { Row, csv_of, row_of }
 
 pub view LogTable() {
   live rows = logbook.visits.map(visit => row_of(logbook.checkpoint.rules, visit))
@@ -25,8 +25,8 @@ pub view LogTable() {
   live table = data_table.table(@rows, row => row.id, @columns, default_sort: "-time_in")
 
   fn download() {
-    sheet = spreadsheet(@rows.sorted_by(row => row.time_in))
-    Files.download(File([sheet], "{logbook.checkpoint.place.name} log.csv"))
+    text = csv_of(@rows.sorted_by(row => row.time_in))
+    Files.download(File([text], "{logbook.checkpoint.place.name} log.csv"))
   }
 
   <h1>"The log"</h1>

@@ -1,4 +1,4 @@
-// The log as rows, for its table and for a spreadsheet.
+// The log as rows, for its table and for its CSV file.
 import csv
 import fields { Fields }
 import ../rules/race { Rules }
@@ -59,16 +59,16 @@ fn remark(visit: Visit) -> Text {
   if visit.ruling.rest is none { "" } else { "Rest complete" }
 }
 
-pub fn spreadsheet(rows: [Row]) -> Text {
-  var sheet = csv.Writer.for_people(',')
-  sheet.write_row([
+pub fn csv_of(rows: [Row]) -> Text {
+  var writer = csv.Writer.for_people(',')
+  writer.write_row([
     "Bib", "Musher", "In", "Dogs in", "Out", "Dogs out", "Dropped", "Rest", "Remark", "Penalty",
   ])
   for row in rows {
     time_out = row.time_out.map(stamp) else ""
     dogs_out = row.dogs_out.map(dogs => "{dogs}") else ""
     penalty = row.penalty.map(minutes => "{minutes}") else ""
-    sheet.write_row([
+    writer.write_row([
       "{row.bib}",
       row.musher,
       stamp(row.time_in),
@@ -83,5 +83,5 @@ pub fn spreadsheet(rows: [Row]) -> Text {
   }
 
   // Without this mark, Excel garbles a name such as Sørlie.
-  "\u{feff}{sheet.take_text()}"
+  "\u{feff}{writer.take_text()}"
 }

@@ -17,7 +17,7 @@ pub view ForTheNextCheckpoint() {
   action show_and_copy() {
     restart if running
 
-    now = logbook.read_clock()
+    now = logbook.refresh_now()
     (@is_shown, @outcome) = (true, "")
     is_copied = await Clipboard.write(@lines.join("\n"))
     @outcome = if is_copied {
