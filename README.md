@@ -178,7 +178,8 @@ flag without leaving a record, or take a record away.
 The proofs cover what the log does with an entry, and the lists and numbers that it works out.
 Getting from a form to an entry, and from those lists to the screen or to words, is only tested. The
 proofs take the times, counts and earlier rests that were entered as true, and say nothing about a
-step that stops with an internal error (a panic). The files named here are in site/src/rules/.
+step that stops with an internal error (a panic). The files named here are in site/src/rules/ or its
+claims/ folder.
 
 - **Dogs arriving equal dogs departing plus dogs still here,** in every stop and in the total. Each
   is counted where it is: gone in a team, flown out, here in a team or with the vets. Every dropped

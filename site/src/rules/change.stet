@@ -1,11 +1,11 @@
 // Everything that can be done to a log. A form makes one of these, and changes nothing itself.
 import ./checkpoint { Checkpoint, Place }
-import ./cleared_flags { flags_cleared_by }
-import ./fit { fits, stop_in }
-import ./flag_changes {
+import ./claims/fit { fits, stop_in }
+import ./claims/flag_changes {
   are_flags_kept, are_records_of, flags_are_kept, other_changes_need_no_record,
 }
-import ./outcome { are_settings_after, is_new_starter, is_team_kept }
+import ./claims/outcome { are_settings_after, is_new_starter, is_team_kept }
+import ./cleared_flags { flags_cleared_by }
 import ./race { Bib, Minute, Rules, Taken }
 import ./refusal { Refusal }
 import ./report { Reading }

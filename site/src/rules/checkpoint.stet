@@ -1,7 +1,7 @@
 // The whole log: where it's kept, the rules that it's kept by, and the teams.
 import json { Json }
+import ./claims/outcome { is_team_after_sheet }
 import ./cleared_flags { ClearedFlag }
-import ./outcome { is_team_after_sheet }
 import ./paste { follow_sheet }
 import ./race { Bib, Minute, Rules }
 import ./refusal { Refusal }

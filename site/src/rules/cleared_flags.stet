@@ -2,7 +2,7 @@
 // judge what was flagged before.
 import ./change { Change }
 import ./checkpoint { Checkpoint }
-import ./flag_changes { are_records_of }
+import ./claims/flag_changes { are_records_of }
 import ./race { Bib, Minute }
 import ./rests { rulings }
 import ./visits { Visit, all_visits }
@@ -46,7 +46,7 @@ pub fn flags_cleared_by(
     })
 }
 
-// No other change can alter a flag, as flag_changes.stet proves.
+// No other change can alter a flag, as claims/flag_changes.stet proves.
 pub fn cause_of(change: Change) -> Cause? {
   match change {
     :correct(_, _, _, _) => :corrected_stop

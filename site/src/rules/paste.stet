@@ -1,5 +1,5 @@
 // What a sheet from the previous checkpoint does to a team here.
-import ./outcome { is_team_after_sheet }
+import ./claims/outcome { is_team_after_sheet }
 import ./sheet { Sheet }
 import ./team { Radioed, Team }
 

@@ -7,6 +7,13 @@ import ./rests { rulings }
 import ./stop { Dog, Penalty }
 import ./visits { Visit, all_visits }
 
+// These are saved in what headquarters has heard, so a case has to keep its shape.
+//
+// A hold has two cases because `held` was being saved before there were penalties. A case's values
+// are saved by position, so with a third one, no older log that had reported a hold would open.
+//
+// `until` isn't a Minute because a wait that starts near the last Minute ends after it. A u32 has
+// room for that, and unlike an Int, it keeps out a saved number that's too large to show as a time.
 pub type Happening =
   | came_in(at: Minute, dogs: Int)
   | held(rest: Rest, until: u32)

@@ -2,7 +2,7 @@
 // back. By then another tab may have changed some of them, which the form would undo.
 import ./change { Change }
 import ./checkpoint { Checkpoint }
-import ./outcome { are_settings_after, is_team_kept }
+import ./claims/outcome { are_settings_after, is_team_kept }
 import ./paste { after_sheet }
 import ./race { Bib }
 import ./stop { WakeUp }

@@ -1,12 +1,12 @@
 // What mushers and volunteers rely on when a sheet is pasted. These follow from what `sheet_of` and
-// `Change.apply` claim. Only claims use this file.
-import ./checkpoint { Checkpoint }
+// `Change.apply` claim.
+import ../checkpoint { Checkpoint }
+import ../race { Rest }
+import ../rests { rulings }
+import ../sheet { Sheet, has_finished, sheet_of }
+import ../stop { Stop }
+import ../team { Team }
 import ./outcome { are_settings_after, is_team_kept, rests_on_roster }
-import ./race { Rest }
-import ./rests { rulings }
-import ./sheet { Sheet, has_finished, sheet_of }
-import ./stop { Stop }
-import ./team { Team }
 
 // What `Change.apply` says of a paste that it accepts.
 spec fn is_pasted(sheet: Sheet, before: Checkpoint, after: Checkpoint) -> Bool {

@@ -1,15 +1,15 @@
 // Which changes can add, alter or clear the flag on a departure that's already in the log, and the
-// records that they leave. Only claims use this file.
-import ./change { Change }
-import ./checkpoint { Checkpoint }
-import ./cleared_flags { ClearedFlag, cause_of }
+// records that they leave. cleared_flags.stet has the code that makes those records.
+import ../change { Change }
+import ../checkpoint { Checkpoint }
+import ../cleared_flags { ClearedFlag, cause_of }
+import ../race { Bib, Minute, Rules }
+import ../rests { rulings }
+import ../stop { Stop }
+import ../team { Team }
+import ../visits { Visit, all_visits }
 import ./fit { fits }
 import ./outcome { are_settings_after, is_team_kept }
-import ./race { Bib, Minute, Rules }
-import ./rests { rulings }
-import ./stop { Stop }
-import ./team { Team }
-import ./visits { Visit, all_visits }
 
 // README.md lists these in a volunteer's words. `index` is the departed stop's.
 spec fn can_alter_flag(change: Change, rules: Rules, team: Team, index: Int) -> Bool {

@@ -1,12 +1,12 @@
-// What an accepted change does to the log, and what it leaves alone. Only claims use this file.
-// Every field stays as it was unless an arm here says otherwise, so a new kind of change can alter
-// nothing until it's given one.
-import ./change { Change }
-import ./checkpoint { Checkpoint }
-import ./race { Bib, Taken }
-import ./sheet { Sheet }
-import ./stop { Dog, Stop }
-import ./team { Radioed, Team }
+// What an accepted change does to the log, and what it leaves alone. Every field stays as it was
+// unless an arm here says otherwise, so a new kind of change can alter nothing until it's given
+// one.
+import ../change { Change }
+import ../checkpoint { Checkpoint }
+import ../race { Bib, Taken }
+import ../sheet { Sheet }
+import ../stop { Dog, Stop }
+import ../team { Radioed, Team }
 
 pub spec fn are_settings_after(change: Change, before: Checkpoint, after: Checkpoint) -> Bool {
   (place, rules) = match change {

@@ -1,10 +1,10 @@
 // What a judge and a musher rely on when a penalty is given. These follow from what `rulings` and
-// `sheet_of` claim. Only claims use this file.
+// `sheet_of` claim. `rule_on`, in rests.stet, is what applies one.
+import ../race { Rules }
+import ../rests { rulings }
+import ../sheet { Line, is_line_for }
+import ../team { Team }
 import ./flag_changes { are_alike_up_to, rulings_go_by_stays }
-import ./race { Rules }
-import ./rests { rulings }
-import ./sheet { Line, is_line_for }
-import ./team { Team }
 
 // `plain` is the team as it would be with no penalties.
 spec fn is_without_penalties(plain: Team, team: Team) -> Bool {

@@ -1,9 +1,9 @@
-// Which changes the log has to accept. Only claims use this file.
-import ./change { Change }
-import ./checkpoint { Checkpoint }
-import ./race { Bib }
-import ./roster { Starter }
-import ./stop { Departure, Dog, Stop }
+// Which changes the log has to accept.
+import ../change { Change }
+import ../checkpoint { Checkpoint }
+import ../race { Bib }
+import ../roster { Starter }
+import ../stop { Departure, Dog, Stop }
 
 pub spec fn fits(change: Change, log: Checkpoint) -> Bool {
   match change {

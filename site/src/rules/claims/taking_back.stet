@@ -1,10 +1,10 @@
 // An entry under the wrong bib can be taken back, and that team then owes just the rests that it
-// owed before. These follow from what `Change.apply` claims. Only claims use this file.
-import ./checkpoint { Checkpoint }
+// owed before. These follow from what `Change.apply` claims.
+import ../checkpoint { Checkpoint }
+import ../race { Taken }
+import ../stop { Stop }
+import ../team { Radioed, Team }
 import ./outcome { is_team_kept }
-import ./race { Taken }
-import ./stop { Stop }
-import ./team { Radioed, Team }
 
 // `mistaken` is the log after the entry, and `mended` is the log once it has been taken back.
 pub proof fn a_deleted_check_in_leaves_nothing(
