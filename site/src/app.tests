@@ -1,7 +1,34 @@
 import test_tabs { css, open_tab, wait }
-import ./helpers { check_in, check_out, give_penalty, start_takotna }
+import ./helpers {
+  check_in, check_out, drop_dog, give_penalty, open_takotna, release_of, start_reading,
+  start_takotna, three_teams,
+}
 
 with test_tabs
+
+test "the example in README.md runs as shown" {
+  tab = open_takotna(three_teams)
+  check_in(tab, 1, rest: "24-hour rest")
+  expect release_of(tab, "Ada") == "Tue 09:20 may leave in 24 h 20 min"
+  drop_dog(tab, 1, "Moose", reason: "Sore wrist")
+  expect tab.texts(css(".team .facts")) == ["In 09:00 · 13 dogs · 1 dropped"]
+
+  wait(5m)
+  tab.click("Check out bib 1")
+  expect tab.texts(css(".outlook strong")) == ["24 h 15 min early."]
+  tab.click("Record early departure")
+  expect tab.texts(css("#flags")) == ["Left early Ada bib 1 24 h 15 min early, out at 09:05"]
+
+  start_reading(tab)
+  expect tab.texts(css(".script p")) == [
+    "This is Takotna checkpoint at 09:05.",
+    "Bib 1, Ada. In at 09:00 with 14 dogs. Held until Tue 09:20 for the 24-hour rest. Dropped Moose (Sore wrist). Out at 09:05 with 13 dogs, 24 h 15 min early.",
+    "We have 0 teams here with 0 dogs, and 1 dog with the vets.",
+    "Takotna clear.",
+  ]
+  tab.click("I've read this out")
+  expect tab.texts(css(".script p"))[1] == "Nothing new to report."
+}
 
 test "every screen fits a small phone" {
   tab = open_tab("/")
